@@ -1,0 +1,57 @@
+// One question of a form, as its author writes it.
+import json { Json }
+
+// An id also names an attachment in a submission, so it has to be safe as a file name.
+pub type Id = Text
+  where 1 <= it.size <= 64 and it.bytes.all(byte => byte is 'a'..='z' | '0'..='9' | '_' | '-'),
+    "must be 1 to 64 lower-case letters, digits, _ or -"
+
+// Text that can be shown on one line of a terminal.
+pub type Line = Text where is_line(it), "must be one line of printable text"
+
+pub fn is_line(text: Str) -> Bool {
+  not text.is_blank() and text.chars.all(char => not char.is_unsafe_to_print())
+}
+
+pub type Kind = text | digits | number | date | yes_no | choice | file
+
+// The upper limit is a thousand years, which keeps the arithmetic on times in range.
+pub type Days = Int where 1 <= it <= 365_000
+
+// A test of an earlier question's answer.
+pub data Condition {
+  question: Id,
+  one_of: List<Text> = [],
+  at_least: Int? = none,
+  at_most: Int? = none,
+}
+
+pub data Question {
+  id: Id,
+  wording: Line,
+  kind: Kind = :text,
+  choices: List<Line> = [],
+  // These limit a number's value, the characters in a text or in digits, or a file's bytes.
+  min: Int? = none,
+  max: Int? = none,
+  is_optional: Bool = false,
+  is_secret: Bool = false,
+  valid_days: Days? = none,
+  // The question is asked only if all of these hold.
+  conditions: List<Condition> = [],
+}
+
+pub Condition is Json { one_of as "is" }
+
+pub Question is Json {
+  wording as "ask"
+  kind as "type"
+  is_optional as "optional"
+  is_secret as "secret"
+  conditions as "when"
+}
+
+// Returns the answers that a condition can name, which are none unless they can be listed.
+pub fn Question.options(self) -> List<Text> {
+  if @kind is :yes_no { ["yes", "no"] } else { @choices.map(choice => Text(choice)) }
+}
