@@ -1,0 +1,113 @@
+// Answers: reading one from what was typed, and telling whether a question accepts it.
+import json { Json }
+import time
+import unicode
+import ./question { Question, is_line }
+
+pub type Value = text(Text) | number(Int) | date(time.Date) | yes_no(Bool) | choice(Text) | skipped
+
+pub Value is Json
+
+pub fn Value.describe(self) -> Text {
+  match self {
+    :text(text) | :choice(text) => text
+    :number(number) => "{number}"
+    :date(date) => "{date}"
+    :yes_no(is_yes) => if is_yes { "yes" } else { "no" }
+    :skipped => "(skipped)"
+  }
+}
+
+// Returns true if this value answers the question as it now stands.
+pub fn accepts(question: Question, value: Value) -> Bool {
+  match value {
+    :text(text) => {
+      is_right_kind = question.kind is :text or (question.kind is :digits and is_digits(text))
+      is_right_kind and is_line(text) and is_within_limits(question, text.char_count())
+    }
+    :number(number) => question.kind is :number and is_within_limits(question, number)
+    :date(_) => question.kind is :date
+    :yes_no(_) => question.kind is :yes_no
+    :choice(choice) => question.kind is :choice and question.choices.any(each => each == choice)
+    :skipped => question.is_optional
+  }
+}
+
+fn is_digits(text: Str) -> Bool { text.bytes.all(byte => byte.is_digit()) }
+
+fn is_within_limits(question: Question, amount: Int) -> Bool {
+  (question.min else amount) <= amount <= (question.max else amount)
+}
+
+// Returns the answer that was typed, or none if the question doesn't accept it.
+pub fn parse(question: Question, typed: [u8]) -> Value? {
+  text = unicode.trim(try typed.utf8())
+  value = if text.is_empty() { Value.skipped } else { try parse_by_kind(question, text) }
+  if accepts(question, value) { value } else { none }
+}
+
+fn parse_by_kind(question: Question, text: Str) -> Value? {
+  match question.kind {
+    :text | :digits => :text(text)
+    :number => :number(try text.to_int())
+    :date => :date(try time.Date.parse(text))
+    :yes_no => :yes_no(try parse_yes_no(text))
+    :choice => :choice(try parse_choice(question, text))
+    :file => none
+  }
+}
+
+pub fn parse_yes_no(text: Str) -> Bool? {
+  match text.lower_ascii() {
+    "y" | "yes" => true
+    "n" | "no" => false
+    else => none
+  }
+}
+
+fn parse_choice(question: Question, text: Str) -> Text? {
+  if has_numbered_choices(question) and text.to_int() is some(number) and number >= 1 {
+    return Text(try question.choices.get(number - 1))
+  }
+
+  key = unicode.name_key(text)
+  Text(try question.choices.first_where(choice => unicode.name_key(choice) == key))
+}
+
+// Choices can be picked by position, unless that could be confused with one that is a number.
+fn has_numbered_choices(question: Question) -> Bool {
+  question.choices.all(choice => unicode.trim(choice).to_int() is none)
+}
+
+// Says what the question accepts, as in "a whole number, at least 0".
+pub fn hint(question: Question) -> Text {
+  kind = match question.kind {
+    :text => "text{describe_limits(question, " characters")}"
+    :digits => "digits{describe_limits(question, " of them")}"
+    :number => "a whole number{describe_limits(question, "")}"
+    :date => "a date, as YYYY-MM-DD"
+    :yes_no => "yes or no"
+    :choice => describe_choices(question)
+    :file => "the path of a file{describe_limits(question, " bytes")}"
+  }
+
+  if question.is_optional { "{kind}; Enter to skip" } else { kind }
+}
+
+fn describe_limits(question: Question, unit: Str) -> Text {
+  match (question.min, question.max) {
+    (some(least), some(most)) if least == most => ", {least}{unit}"
+    (some(least), some(most)) => ", {least} to {most}{unit}"
+    (some(least), none) => ", at least {least}{unit}"
+    (none, some(most)) => ", at most {most}{unit}"
+    (none, none) => ""
+  }
+}
+
+fn describe_choices(question: Question) -> Text {
+  if not has_numbered_choices(question) { return question.options().join(" / ") }
+
+  var numbered = List<Text>()
+  for at, choice in question.choices { numbered.push("{at + 1} {choice}") }
+  numbered.join(" / ")
+}

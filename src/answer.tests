@@ -1,0 +1,59 @@
+const anything = Question { id: "q", wording: "Q?" }
+
+test "text is trimmed, and its limits count characters" {
+  name = Question { ..anything, min: 2, max: 3 }
+  expect parse(name, "  Zoë ") == Value.text("Zoë")
+  expect parse(name, each("Z", "Zoës", "", "a\tb")) is none
+  expect parse(name, ['a', 0xff]) is none
+  expect hint(name) == "text, 2 to 3 characters"
+}
+
+test "digits keep their leading zeros" {
+  pin = Question { ..anything, kind: :digits, min: 4, max: 4 }
+  expect parse(pin, "0042") == Value.text("0042")
+  expect parse(pin, each("042", "-042", "abcd")) is none
+  expect hint(pin) == "digits, 4 of them"
+}
+
+test "a number has to be whole and in range" {
+  amount = Question { ..anything, kind: :number, min: -5, max: 5 }
+  expect parse(amount, "-5") == Value.number(-5) and parse(amount, "5") == Value.number(5)
+  expect parse(amount, each("-6", "6", "1.5", "99999999999999999999")) is none
+}
+
+test "a date has to be on the calendar" {
+  born = Question { ..anything, kind: :date }
+  expect parse(born, "2024-02-29")?.describe() == "2024-02-29"
+  expect parse(born, each("2023-02-29", "29/02/2024", "2024-02-29 at noon")) is none
+}
+
+test "yes and no can be shortened" {
+  question = Question { ..anything, kind: :yes_no }
+  expect parse(question, each("Y", "yes")) == Value.yes_no(true)
+  expect parse(question, each("n", "NO")) == Value.yes_no(false)
+  expect parse(question, "maybe") is none
+}
+
+test "a choice is picked by its name or its position" {
+  work = Question { ..anything, kind: :choice, choices: ["Employed", "Retired"] }
+  expect parse(work, each("2", "retired")) == Value.choice("Retired")
+  expect parse(work, each("0", "3", "-9223372036854775808", "ret")) is none
+  expect hint(work) == "1 Employed / 2 Retired"
+}
+
+test "choices that are numbers aren't picked by position" {
+  children = Question { ..anything, kind: :choice, choices: ["0", "1", "more"] }
+  expect parse(children, "1") == Value.choice("1")
+  expect parse(children, "3") is none
+  expect hint(children) == "0 / 1 / more"
+}
+
+test "an empty line skips only an optional question" (question: Question) {
+  expect (parse(question, " ") == Value.skipped) == question.is_optional
+}
+
+test "an answer reads back from how it's shown" (question: Question, typed: Text) {
+  if parse(question, typed) is some(value) and value is not :skipped {
+    expect parse(question, value.describe()) == value
+  }
+}
