@@ -6,7 +6,11 @@ import ./question { Question, is_line }
 
 pub type Value = text(Text) | number(Int) | date(time.Date) | yes_no(Bool) | choice(Text) | skipped
 
+// An answer keeps what the customer was shown, so that a later change to the question is noticed.
+pub data Answer { wording: Text, options: List<Text> = [], value: Value, given: Moment }
+
 pub Value is Json
+pub Answer is Json
 
 pub fn Value.describe(self) -> Text {
   match self {

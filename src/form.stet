@@ -8,6 +8,10 @@ pub type Form {
   pub readonly title: Line,
   pub readonly questions: List<Question>,
 }
+  // An id names just one question.
+  claim every i in 0..@questions.size {
+    every j in 0..i { @questions[j].id != @questions[i].id }
+  }
 
 data Definition is Json { id: Id, title: Line, questions: List<Question> }
 
@@ -48,6 +52,10 @@ pub fn Form.new(id: Id, title: Line, questions: [Question]) -> Form {
   }
 
   Form { id, title, questions }
+}
+
+pub fn Form.find(self, id: Str) -> read Question? {
+  @questions.first_where(question => question.id == id)
 }
 
 fn mistake_in(question: Question, earlier: [Question]) -> Mistake? {

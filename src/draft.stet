@@ -1,0 +1,78 @@
+// The answers so far. A Draft is what gets saved, so it can't hold the answer to a secret question.
+import json { Json }
+import uuid { Uuid }
+import ./answer { Answer, Value }
+import ./form { Form }
+import ./question { Id, Question }
+
+pub type Draft {
+  pub readonly form: Form,
+  // This is chosen when the draft is begun, so every attempt to submit it has the same one.
+  pub readonly reference: Uuid,
+  pub readonly answers: Map<Text, Answer> = Map(),
+}
+  claim every id, _ in @answers { may_save(@form, id) }
+
+data Saved { form: Id, reference: Uuid, answers: Map<Text, Answer> }
+
+Saved is Json { is_saved = true }
+
+pub type Unusable = damaged(Text) | other_form(Text)
+
+pub fn Unusable.message(self) -> Text {
+  match self {
+    :damaged(reason) => "the draft is damaged, and has been left as it is: {reason}"
+    :other_form(id) => "this draft belongs to another form, {id}"
+  }
+}
+
+// A question that has left the form may have come back as a secret one under another id, so its
+// answer isn't kept either.
+pub fn may_save(form: Form, id: Str) -> Bool {
+  form.questions.any(question => question.id == id and not question.is_secret)
+}
+
+pub proof fn has_no_secrets(draft: Draft) {
+  claim every question in draft.form.questions {
+    if question.is_secret { not draft.answers.has(question.id) }
+  }
+}
+
+pub fn Draft.new(form: Form, reference: Uuid) -> Draft { Draft { form, reference } }
+
+// Carries answers over to the form as it now stands.
+pub fn Draft.resume(form: Form, reference: Uuid, take answers: Map<Text, Answer>) -> Draft {
+  // Nothing is lost but what may no longer be saved.
+  claim every id: Text {
+    result.answers.get(id) == if may_save(form, id) { (old answers).get(id) } else { none }
+  }
+
+  answers.retain((id, _) => may_save(form, id))
+  Draft { form, reference, answers }
+}
+
+pub fn Draft.record(edit self, question: Question, value: Value, now: Moment) {
+  require may_save(@form, question.id)
+  claim @answers.get(question.id) is some(answer) and answer.value == value and answer.given == now
+  claim every id: Text {
+    id == question.id or @answers.get(id) == (old @answers).get(id)
+  }
+
+  @answers[question.id] = Answer {
+    wording: question.wording,
+    options: question.options(),
+    value,
+    given: now,
+  }
+}
+
+pub fn Draft.encode(self) -> Text {
+  saved = Saved { form: @form.id, reference: @reference, answers: @answers }
+  json.pretty(json.encode(saved)) + "\n"
+}
+
+pub fn decode(form: Form, source: [u8]) -> Draft {
+  saved = json.decode_saved<Saved>(source) catch e { fail Unusable.damaged("{e}") }
+  if saved.form != form.id { fail Unusable.other_form(saved.form) }
+  Draft.resume(form, saved.reference, saved.answers)
+}

@@ -1,0 +1,40 @@
+const name = Question { id: "name", wording: "Name?" }
+const town = Question { id: "town", wording: "Town?" }
+
+fn answered() -> Draft {
+  var draft = Draft.new(Form.new("f", "F", [name, town]), uuid.nil)
+  draft.record(name, :text("Ann"), Moment.epoch())
+  draft.record(town, :text("Leeds"), Moment.epoch())
+  draft
+}
+
+test "any answer reads back as it was saved" (value: Value, seconds: u32) {
+  var draft = answered()
+  draft.record(town, value, Moment.from_seconds(seconds))
+  expect decode(draft.form, draft.encode()) == draft
+}
+
+test "an answer is dropped once its question is secret, or gone" {
+  secret_town = Question { ..town, is_secret: true }
+  changed = if each(true, false) {
+    Form.new("f", "F", [name, secret_town])
+  } else {
+    Form.new("f", "F", [name])
+  }
+
+  resumed = decode(changed, answered().encode())
+  expect resumed.answers.keys() == ["name"]
+  expect not resumed.encode().contains("Leeds")
+}
+
+test "a draft isn't resumed with another form" {
+  expect decode(Form.new("loan", "F", [name]), answered().encode()) fails Unusable.other_form("f")
+}
+
+test "a draft that's cut short isn't taken for a shorter one" {
+  draft = answered()
+  saved = draft.encode().trim()
+  for size in 0..saved.size {
+    expect decode(draft.form, saved[..size]) fails Unusable.damaged(_)
+  }
+}
