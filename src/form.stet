@@ -13,6 +13,15 @@ pub type Form {
     every j in 0..i { @questions[j].id != @questions[i].id }
   }
 
+  // A branch depends only on earlier answers, and never on a secret one.
+  claim every i in 0..@questions.size {
+    every condition in @questions[i].conditions {
+      any j in 0..i {
+        @questions[j].id == condition.question and not @questions[j].is_secret
+      }
+    }
+  }
+
 data Definition is Json { id: Id, title: Line, questions: List<Question> }
 
 pub table Mistake      | message: Str {

@@ -1,0 +1,165 @@
+// Works out which of a draft's answers still apply, and what has to be asked. Nothing here is
+// saved: it's worked out afresh from the form, the draft and the time.
+import ./answer { Answer, Value, accepts }
+import ./draft { Draft }
+import ./question { Condition, Question }
+
+pub type Need = unanswered | changed | expired
+
+pub type Assessment {
+  // The answers that count: they're on the branch taken, and don't have to be asked again.
+  pub readonly in_force: Map<Text, Answer>,
+}
+
+pub fn assess(draft: Draft, now: Moment) -> Assessment {
+  claim every question in draft.form.questions {
+    result.in_force.get(question.id) == answer_that_counts(draft, question, result.in_force, now)
+  }
+
+  claim every id, _ in result.in_force { draft.answers.has(id) }
+
+  var in_force = Map<Text, Answer>()
+  questions = draft.form.questions
+  for at, question in questions {
+    invariant every id, _ in in_force { draft.answers.has(id) }
+    invariant every i in at..questions.size { not in_force.has(questions[i].id) }
+    invariant every i in 0..at {
+      in_force.get(questions[i].id) == answer_that_counts(draft, questions[i], in_force, now)
+    }
+
+    answer = draft.answers.get(question.id) else continue
+    if applies(question, in_force) and reason_to_ask_again(question, answer, now) is none {
+      spec before = in_force
+      in_force[question.id] = answer
+
+      // No question so far depends on this one, so its answer doesn't move them on or off the
+      // branch.
+      prove every i in 0..=at {
+        every condition in questions[i].conditions { condition.question != question.id }
+      }
+
+      prove every i in 0..=at {
+        is_on_branch(questions[i], in_force) == is_on_branch(questions[i], before)
+      }
+    }
+  }
+
+  Assessment { in_force }
+}
+
+// Returns the first question to ask, and why. Secret ones wait for the submission.
+pub fn next_question(draft: Draft, now: Moment) -> (Question, Need)? {
+  claim if result is some((question, _)) {
+    draft.form.questions.has(question) and is_needed(draft, question, assess(draft, now), now)
+  }
+
+  claim if result is none {
+    every question in draft.form.questions {
+      not is_needed(draft, question, assess(draft, now), now)
+    }
+  }
+
+  assessment = assess(draft, now)
+  for question in draft.form.questions {
+    if question.is_secret or not assessment.applies(question) { continue }
+    if need_for(draft, question, now) is some(need) { return (question, need) }
+  }
+
+  none
+}
+
+// Returns true if the question is on the branch taken so far.
+pub fn Assessment.applies(self, question: Question) -> Bool { applies(question, @in_force) }
+
+fn applies(question: Question, in_force: Map<Text, Answer>) -> Bool {
+  claim result == is_on_branch(question, in_force)
+
+  question.conditions.all(condition => {
+    in_force.get(condition.question) is some(answer) and holds(condition, answer.value)
+  })
+}
+
+pub fn holds(condition: Condition, value: Value) -> Bool {
+  claim result == meets(value, condition)
+
+  match value {
+    :choice(_) | :yes_no(_) => condition.one_of.has(value.describe())
+    :number(number) => (condition.at_least else number) <= number <= (condition.at_most else number)
+    :text(_) | :date(_) | :skipped => false
+  }
+}
+
+// Says why a question would have to be asked if it applied, or returns none if it wouldn't.
+pub fn need_for(draft: Draft, question: Question, now: Moment) -> Need? {
+  answer = draft.answers.get(question.id) else return :unanswered
+  reason_to_ask_again(question, answer, now)
+}
+
+fn reason_to_ask_again(question: Question, answer: Answer, now: Moment) -> Need? {
+  claim (result is none) == is_current(question, answer, now)
+
+  if has_changed(question, answer) { return :changed }
+  if has_expired(question, answer, now) { return :expired }
+  none
+}
+
+// A new option counts as a change, since the customer might have preferred it.
+fn has_changed(question: Question, answer: Answer) -> Bool {
+  options = question.options()
+  has_same_options = options.all(option => answer.options.has(option))
+    and answer.options.all(option => options.has(option))
+  answer.wording != question.wording or not has_same_options or not accepts(question, answer.value)
+}
+
+// An answer that's dated in the future was given by a wrong clock, so its age is unknown.
+fn has_expired(question: Question, answer: Answer, now: Moment) -> Bool {
+  days = question.valid_days else return false
+  now < answer.given or now - answer.given >= 24h * days
+}
+
+// The rest defines the terms that the claims use.
+
+pub spec fn is_on_branch(question: Question, answers: Map<Text, Answer>) -> Bool {
+  every condition in question.conditions {
+    answers.get(condition.question) is some(answer) and meets(answer.value, condition)
+  }
+}
+
+spec fn meets(value: Value, condition: Condition) -> Bool {
+  match value {
+    :choice(choice) => condition.one_of.has(choice)
+    :yes_no(true) => condition.one_of.has("yes")
+    :yes_no(false) => condition.one_of.has("no")
+    :number(number) => {
+      (if condition.at_least is some(least) { number >= least })
+        and (if condition.at_most is some(most) { number <= most })
+    }
+    else => false
+  }
+}
+
+pub spec fn is_current(question: Question, answer: Answer, now: Moment) -> Bool {
+  answer.wording == question.wording
+    and (every option in question.options() { answer.options.has(option) })
+    and (every option in answer.options { question.options().has(option) })
+    and accepts(question, answer.value)
+    and (if question.valid_days is some(days) {
+      0 <= now.micros() - answer.given.micros() < days * 86_400_000_000
+    })
+}
+
+pub spec fn answer_that_counts(
+  draft: Draft,
+  question: Question,
+  others: Map<Text, Answer>,
+  now: Moment,
+) -> Answer? {
+  answer = try draft.answers.get(question.id)
+  if is_on_branch(question, others) and is_current(question, answer, now) { answer } else { none }
+}
+
+spec fn is_needed(draft: Draft, question: Question, assessment: Assessment, now: Moment) -> Bool {
+  not question.is_secret
+    and is_on_branch(question, assessment.in_force)
+    and not (draft.answers.get(question.id) is some(answer) and is_current(question, answer, now))
+}

@@ -1,0 +1,99 @@
+import uuid
+import ./form { Form }
+
+const start = Moment.from_seconds(1_800_000_000)
+
+const work = Question {
+  id: "work",
+  wording: "Work?",
+  kind: :choice,
+  choices: ["employed", "retired"],
+  valid_days: 30,
+}
+
+const pay = Question {
+  id: "pay",
+  wording: "Pay?",
+  kind: :number,
+  is_optional: true,
+  conditions: [Condition { question: "work", one_of: ["employed"] }],
+}
+
+const source = Question {
+  id: "source",
+  wording: "Source?",
+  conditions: [Condition { question: "pay", at_least: 100, at_most: 200 }],
+}
+
+const pin = Question { id: "pin", wording: "PIN?", is_secret: true }
+
+fn answered() -> Draft {
+  var draft = Draft.new(Form.new("f", "F", [pin, work, pay, source]), uuid.nil)
+  draft.record(work, :choice("employed"), start)
+  draft.record(pay, :number(100), start)
+  draft.record(source, :text("wages"), start)
+  draft
+}
+
+fn next(draft: Draft, now: Moment = start) -> (Text, Need)? {
+  (question, need) = try next_question(draft, now)
+  (question.id, need)
+}
+
+fn after_edit(questions: [Question]) -> (Text, Need)? {
+  next(Draft.resume(Form.new("f", "F", questions), uuid.nil, answered().answers))
+}
+
+test "a secret isn't asked for the draft" {
+  expect next(Draft.new(answered().form, uuid.nil)) == ("work", :unanswered)
+  expect next(answered()) is none
+}
+
+test "an abandoned branch doesn't count at any depth, and comes back with its answers" {
+  var draft = answered()
+  draft.record(work, :choice("retired"), start)
+  expect assess(draft, start).in_force.keys() == ["work"]
+  draft.record(work, :choice("employed"), start)
+  expect assess(draft, start).in_force.keys() == ["work", "pay", "source"]
+}
+
+test "a range includes its ends, and a skipped answer opens no branch" {
+  var draft = answered()
+  (value, is_open) = each(
+    (Value.number(99), false),
+    (Value.number(100), true),
+    (Value.number(200), true),
+    (Value.number(201), false),
+    (Value.skipped, false),
+  )
+  draft.record(pay, value, start)
+  expect assess(draft, start).in_force.has("source") == is_open
+}
+
+test "an answer expires on the stroke of its last day, or if the clock was wrong" {
+  expect next(answered(), start + 24h * 30 - 1ms) is none
+  expect next(answered(), start + 24h * each(30, 365_000)) == ("work", :expired)
+  expect next(answered(), start - 1s) == ("work", :expired)
+}
+
+test "renewing an expired answer doesn't repeat the questions below it" {
+  var draft = answered()
+  later = start + 24h * 31
+  expect assess(draft, later).in_force.is_empty()
+  draft.record(work, :choice("employed"), later)
+  expect next(draft, later) is none
+}
+
+test "new wording, options, type or limits are asked again" {
+  expect after_edit([Question { ..work, wording: "Job?" }]) == ("work", :changed)
+  expect after_edit([Question { ..work, choices: ["employed", "retired", "student"] }])
+    == ("work", :changed)
+  expect after_edit([work, Question { ..pay, kind: :text }]) == ("pay", :changed)
+  expect after_edit([work, Question { ..pay, max: 99 }]) == ("pay", :changed)
+}
+
+test "an edit that leaves an answer good asks nothing" {
+  expect after_edit([Question { ..work, choices: ["retired", "employed"] }]) is none
+  expect after_edit([work, Question { ..pay, max: 100, is_optional: false }]) is none
+  expect after_edit([Question { ..source, conditions: [] }, work]) is none
+}
