@@ -2,13 +2,19 @@
 import cli
 import io
 import system
+import ./commands
+import ./dialog
+import ./draft
 import ./form { Form }
+import ./workspace
 
 // Fills in a branching application form, over as many visits as it takes.
 data Options { command: Command }
 
 type Command =
-  | check(form: cli.File)  // look for mistakes in a form's definition
+  | fill(form: cli.File, folder: cli.File)    // start an application, or pick it up again
+  | status(form: cli.File, folder: cli.File)  // show the answers, and what's still needed
+  | check(form: cli.File)                     // look for mistakes in a form's definition
 
 Options is cli.Cli { command as "COMMAND" }
 
@@ -16,10 +22,9 @@ fn load_form(file: cli.File) -> Form { form.parse(io.read(file.path())) }
 
 fn run(command: Command) {
   match command {
-    :check(file) => {
-      checked = load_form(file)
-      Console.print("{checked.title}: {checked.questions.size.with_noun("question", "questions")}")
-    }
+    :fill(file, folder) => commands.fill(load_form(file), folder.path())
+    :status(file, folder) => commands.status(load_form(file), folder.path())
+    :check(file) => commands.check(load_form(file))
   }
 }
 
@@ -28,10 +33,14 @@ fn report(exit_code: u8, message: Str) -> u8 {
 }
 
 fn main() -> u8 {
+  system.private_file_modes()
   options = cli.read<Options>("pickup") catch e { return cli.report(e) }
   run(options.command) catch failure {
     return match failure {
       form.Invalid(invalid) => report(2, "the form is invalid: {invalid.message()}")
+      draft.Unusable(unusable) => report(1, unusable.message())
+      workspace.Refusal(refusal) => report(1, refusal.message)
+      dialog.Stopped(_) => report(3, "stopped. Your draft is saved, so pick it up when you like.")
       io.Error(error) => report(1, error.unquoted())
     }
   }

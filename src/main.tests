@@ -1,10 +1,37 @@
 // These tests run the real main on a simulated machine.
-import server/scenarios { CommandResult, run_command, write_file }
+import sim
+import server/scenarios {
+  CommandResult, becomes_true, check_concurrent, move_clock, power_loss, read_file, run_command,
+  start_command, write_file,
+}
 
 const account: [u8] = embed "../forms/account.json"
 
 fn with_tool(scene: fn()) {
   scenarios.run(main, autostart: false, files: [("form", account)], scene)
+}
+
+// The answers that complete the shortest branch of the form.
+const retired = "Ann Lee\n1960-04-01\n1 High St\nretired\n50\n\n"
+
+fn fill(input: Str) -> CommandResult { run_command("fill form app", input: input) }
+fn status() -> Text { run_command("status form app").stdout }
+
+// Returns the ids of the form's questions that a run asked.
+fn asked(run: CommandResult) -> List<Text> {
+  questions = form.parse(read_file("form") else panic("there's a form")).questions
+  questions.filter(each => run.stderr.contains("\n{each.wording} (")).map(each => Text(each.id))
+}
+
+fn saved_answers() -> List<Text> {
+  saved = read_file("app/draft/answers.json") else panic("there's a draft")
+  draft.decode(form.parse(account), saved).answers.keys()
+}
+
+fn edit_form(before: Str, after: Str) {
+  source = read_file("form") else panic("there's a form")
+  expect source.contains(before)
+  write_file("form", source.replace(before, after))
 }
 
 test "check counts a good form's questions, and names a bad one's mistake" with scenarios {
@@ -14,11 +41,99 @@ test "check counts a good form's questions, and names a bad one's mistake" with 
     expect run_command("check nowhere")
       == CommandResult { exit_code: 1, stderr: "pickup: nowhere: no such file or folder\n" }
 
-    write_file("form", account.replace(`"question": "deposit"`, `"question": "phone"`))
+    edit_form(`"question": "deposit"`, `"question": "phone"`)
     expect run_command("check form") == CommandResult {
       exit_code: 2,
       stderr: "pickup: the form is invalid: question source: "
         + "\"when\" has to name an earlier question\n",
     }
+  })
+}
+
+test "a customer stops halfway, and is asked only the rest" with scenarios {
+  with_tool(() => {
+    first = fill("Ann Lee\nsoon\n1960-04-01\n")
+    expect first.exit_code == 3 and first.stderr.contains("Please give a date, as YYYY-MM-DD.")
+    second = fill("1 High St\nretired\n50\n\n")
+    expect second.exit_code == 0 and asked(second) == ["address", "work", "deposit", "phone"]
+    expect asked(fill("")) == []
+    expect status() == """
+      Open a current account
+        name: Ann Lee
+        born: 1960-04-01
+        address: 1 High St
+        work: retired
+        deposit: 50
+        phone: (skipped)
+        pin: (secret, asked when you submit)
+
+      """
+  })
+}
+
+test "on return, expired answers and changed questions are asked again" with scenarios {
+  with_tool(() => {
+    expect fill("Ann\n1960-04-01\n1 High St\nself-employed\nno\n50\n\n").exit_code == 0
+    move_clock(24h * 31)
+    edit_form("your full name", "the name on your passport")
+    expect status().contains("name: (needed again: the question has changed)")
+    expect status().contains("work: (needed again: the answer has expired)")
+    expect status().contains("company: (depends on an earlier answer)")
+
+    again = fill("Ann Lee\nstudent\n")
+    expect again.exit_code == 0 and asked(again) == ["name", "work"]
+    expect again.stderr.contains("Your answer to this has expired. You had said: self-employed")
+    expect status().contains("company: (no longer applies, and won't be submitted)")
+  })
+}
+
+test "whatever fails, each answer before the question on the screen is kept" with scenarios {
+  with_tool(() => {
+    run = simulate(() => fill(retired))
+    power_loss()
+    expect fill("").exit_code is 0 | 3
+
+    // This looks in the draft, since an answer that's kept is asked again if the clock jumps back.
+    answered = if run.exit_code == 0 { asked(run).size } else { max(asked(run).size - 1, 0) }
+    for id in asked(run)[..answered] { expect saved_answers().has(id) }
+  })
+}
+
+test "a second run is turned away while the first has the application open" with scenarios {
+  with_tool(() => {
+    first = start_command("fill form app")
+    expect becomes_true(1s, () => first.stderr().contains("> "))
+    expect fill("Bob\n")
+      == CommandResult { exit_code: 1, stderr: "pickup: the application is open in another run\n" }
+    first.signal(:kill)
+    _ = first.wait_for_exit(1s)
+    expect fill(retired).exit_code == 0
+  })
+}
+
+test "two runs that start an application at once take turns" with scenarios {
+  with_tool(
+    () => check_concurrent(
+      "fill form app",
+      "fill form app",
+      reads: ["status form app"],
+      busy: ["open in another run"],
+      first_input: "Ann\n",
+      second_input: "Bob\n",
+    )
+  )
+}
+
+test "someone else's folder, and a damaged draft, are left alone" with scenarios {
+  with_tool(() => {
+    write_file("letters/draft/answers.json", "mine")
+    expect run_command("fill form letters").stderr.contains("has other files in it")
+    expect run_command("status form letters").stderr.contains("no application has been started")
+    expect read_file("letters/draft/answers.json") == "mine"
+
+    expect fill("Ann\n").exit_code == 3
+    write_file("app/draft/answers.json", "[")
+    expect fill(retired).stderr.starts_with("pickup: the draft is damaged")
+    expect read_file("app/draft/answers.json") == "["
   })
 }
