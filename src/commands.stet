@@ -18,6 +18,14 @@ pub fn fill(form: Form, folder: Path) {
   say("\nYour draft is complete, and ready to submit.")
 }
 
+pub fn change(form: Form, folder: Path, id: Str) {
+  opened = workspace.open(folder)
+  var draft = opened.resume(form)
+  interview.ask_again(opened, edit draft, id)
+  interview.ask_what_is_needed(opened, edit draft)
+  say("\nYour draft is complete, and ready to submit.")
+}
+
 pub fn status(form: Form, folder: Path) {
   opened = workspace.open(folder)
   draft = opened.read_draft(form) else fail Refusal.no_application

@@ -12,6 +12,19 @@ pub fn ask_what_is_needed(workspace: Workspace, edit draft: Draft) {
   }
 }
 
+pub table Unchangeable | message: Str {
+  unknown              | "the form has no question with that id"
+  secret               | "that answer is secret, so it's asked only when you submit"
+  off_branch           | "that question doesn't apply to your answers so far"
+}
+
+pub fn ask_again(workspace: Workspace, edit draft: Draft, id: Str) {
+  question = draft.form.find(id) else fail Unchangeable.unknown
+  if question.is_secret { fail Unchangeable.secret }
+  if not assessment.assess(draft, Clock.now()).applies(question) { fail Unchangeable.off_branch }
+  ask(workspace, edit draft, question, "Press Ctrl-D to keep your answer.")
+}
+
 table remark_on(need: Need) -> Str {
   :unanswered => ""
   :changed    => "This question has changed."

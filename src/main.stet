@@ -6,15 +6,17 @@ import ./commands
 import ./dialog
 import ./draft
 import ./form { Form }
+import ./interview
 import ./workspace
 
 // Fills in a branching application form, over as many visits as it takes.
 data Options { command: Command }
 
 type Command =
-  | fill(form: cli.File, folder: cli.File)    // start an application, or pick it up again
+  | fill(form: cli.File, folder: cli.File)  // start an application, or pick it up again
+  | change(form: cli.File, folder: cli.File, question: Text)  // answer one question again
   | status(form: cli.File, folder: cli.File)  // show the answers, and what's still needed
-  | check(form: cli.File)                     // look for mistakes in a form's definition
+  | check(form: cli.File)  // look for mistakes in a form's definition
 
 Options is cli.Cli { command as "COMMAND" }
 
@@ -23,6 +25,7 @@ fn load_form(file: cli.File) -> Form { form.parse(io.read(file.path())) }
 fn run(command: Command) {
   match command {
     :fill(file, folder) => commands.fill(load_form(file), folder.path())
+    :change(file, folder, id) => commands.change(load_form(file), folder.path(), id)
     :status(file, folder) => commands.status(load_form(file), folder.path())
     :check(file) => commands.check(load_form(file))
   }
@@ -40,6 +43,7 @@ fn main() -> u8 {
       form.Invalid(invalid) => report(2, "the form is invalid: {invalid.message()}")
       draft.Unusable(unusable) => report(1, unusable.message())
       workspace.Refusal(refusal) => report(1, refusal.message)
+      interview.Unchangeable(reason) => report(1, reason.message)
       dialog.Stopped(_) => report(3, "stopped. Your draft is saved, so pick it up when you like.")
       io.Error(error) => report(1, error.unquoted())
     }

@@ -137,3 +137,28 @@ test "someone else's folder, and a damaged draft, are left alone" with scenarios
     expect read_file("app/draft/answers.json") == "["
   })
 }
+
+fn change(id: Str, input: Str) -> CommandResult {
+  run_command("change form app {id}", input: input)
+}
+
+test "changing an answer asks its new branch, and changing it back asks nothing more"
+    with scenarios {
+  with_tool(() => {
+    expect fill(retired).exit_code == 0
+    expect asked(change("deposit", "10000\nA legacy\n")) == ["deposit", "source"]
+    expect asked(change("deposit", "9999\n")) == ["deposit"]
+    expect asked(change("deposit", "20000\n")) == ["deposit"]
+    expect change("deposit", "").exit_code == 3
+    expect status().contains("  deposit: 20000\n  source: A legacy\n")
+  })
+}
+
+test "only a question that's in the draft's branch can be changed" with scenarios {
+  with_tool(() => {
+    expect fill(retired).exit_code == 0
+    (id, reason) = each(("nope", "no question"), ("pin", "secret"), ("employer", "doesn't apply"))
+    refused = change(id, "1234\n")
+    expect refused.exit_code == 1 and refused.stderr.contains(reason) and asked(refused) == []
+  })
+}
