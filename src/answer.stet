@@ -2,9 +2,20 @@
 import json { Json }
 import time
 import unicode
+import ./digest { Digest }
 import ./question { Question, is_line }
 
-pub type Value = text(Text) | number(Int) | date(time.Date) | yes_no(Bool) | choice(Text) | skipped
+pub type Value =
+  | text(Text)
+  | number(Int)
+  | date(time.Date)
+  | yes_no(Bool)
+  | choice(Text)
+  | file(Attachment)
+  | skipped
+
+// The draft has its own copy of the file, which the digest names.
+pub data Attachment { name: Text, size: Size, sha256: Digest }
 
 // An answer keeps what the customer was shown, so that a later change to the question is noticed.
 pub data Answer { wording: Text, options: List<Text> = [], value: Value, given: Moment }
@@ -18,6 +29,7 @@ pub fn Value.describe(self) -> Text {
     :number(number) => "{number}"
     :date(date) => "{date}"
     :yes_no(is_yes) => if is_yes { "yes" } else { "no" }
+    :file(attachment) => "{attachment.name} ({attachment.size.with_noun("byte", "bytes")})"
     :skipped => "(skipped)"
   }
 }
@@ -33,8 +45,14 @@ pub fn accepts(question: Question, value: Value) -> Bool {
     :date(_) => question.kind is :date
     :yes_no(_) => question.kind is :yes_no
     :choice(choice) => question.kind is :choice and question.choices.any(each => each == choice)
+    :file(attachment) => accepts_file(question, attachment.size)
     :skipped => question.is_optional
   }
+}
+
+// Refusing empty files also refuses those in /proc, which can show this program's own memory.
+pub fn accepts_file(question: Question, size: Size) -> Bool {
+  question.kind is :file and size > 0 and is_within_limits(question, size)
 }
 
 fn is_digits(text: Str) -> Bool { text.bytes.all(byte => byte.is_digit()) }
@@ -43,7 +61,8 @@ fn is_within_limits(question: Question, amount: Int) -> Bool {
   (question.min else amount) <= amount <= (question.max else amount)
 }
 
-// Returns the answer that was typed, or none if the question doesn't accept it.
+// Returns the answer that was typed, or none if the question doesn't accept it. A file's path
+// isn't an answer until the file has been copied.
 pub fn parse(question: Question, typed: [u8]) -> Value? {
   text = unicode.trim(try typed.utf8())
   value = if text.is_empty() { Value.skipped } else { try parse_by_kind(question, text) }
@@ -92,7 +111,7 @@ pub fn hint(question: Question) -> Text {
     :date => "a date, as YYYY-MM-DD"
     :yes_no => "yes or no"
     :choice => describe_choices(question)
-    :file => "the path of a file{describe_limits(question, " bytes")}"
+    :file => "the path of a file that isn't empty{describe_limits(question, " bytes")}"
   }
 
   if question.is_optional { "{kind}; Enter to skip" } else { kind }

@@ -85,7 +85,7 @@ pub fn holds(condition: Condition, value: Value) -> Bool {
   match value {
     :choice(_) | :yes_no(_) => condition.one_of.has(value.describe())
     :number(number) => (condition.at_least else number) <= number <= (condition.at_most else number)
-    :text(_) | :date(_) | :skipped => false
+    :text(_) | :date(_) | :file(_) | :skipped => false
   }
 }
 

@@ -66,6 +66,8 @@ pub fn Draft.record(edit self, question: Question, value: Value, now: Moment) {
   }
 }
 
+pub fn Draft.forget(edit self, id: Str) { @answers.retain((other, _) => other != id) }
+
 pub fn Draft.encode(self) -> Text {
   saved = Saved { form: @form.id, reference: @reference, answers: @answers }
   json.pretty(json.encode(saved)) + "\n"

@@ -1,5 +1,7 @@
 // Asks the questions whose answers go in the draft, and saves each answer before going on.
-import ./answer { Value }
+import file_details
+import system
+import ./answer { Attachment, Value }
 import ./assessment { Need }
 import ./dialog { say }
 import ./draft { Draft, may_save }
@@ -39,14 +41,44 @@ fn ask(workspace: Workspace, edit draft: Draft, question: Question, remark: Str)
     say("{remark} You had said: {earlier.value.describe()}")
   }
 
-  value = read_value(question)
+  value = read_value(workspace, question)
   draft.record(question, value, Clock.now())
   workspace.save(draft)
 }
 
-fn read_value(question: Question) -> Value {
+fn read_value(workspace: Workspace, question: Question) -> Value {
   loop {
-    if answer.parse(question, dialog.read_line()) is some(value) { return value }
+    typed = dialog.read_line()
+    value = answer.parse(question, typed) else attach(workspace, question, typed)
+    if value is some(accepted) { return accepted }
     say("Please give {answer.hint(question)}.")
   }
+}
+
+// Copies the named file into the draft, or returns none if the question doesn't accept it.
+fn attach(workspace: Workspace, question: Question, typed: [u8]) -> Value? {
+  path = system.decode_file_name(typed.trim())
+  if question.kind is not :file or path.is_empty() { return none }
+
+  source = file_details.open_regular_file(customers_path(path)) catch e {
+    say(e.unquoted())
+    return none
+  }
+
+  (before_slash, after_slash) = path.cut_last('/')
+  source.fail_if_changed(() => {
+    size = source.size()
+    if not answer.accepts_file(question, size) { return none }
+    sha256 = workspace.store_attachment(source)
+    Value.file(Attachment { name: after_slash else before_slash, size, sha256 })
+  })
+}
+
+// Customers may attach any file that they can read. No shell is there to expand ~ for them.
+fn customers_path(typed: Str) -> Path {
+  if typed.strip_prefix("~/") is some(rest) and Env.get("HOME") is some(home) {
+    return system.any_path("{home}/{rest}")
+  }
+
+  system.any_path(typed)
 }

@@ -1,18 +1,25 @@
 // These tests run the real main on a simulated machine.
 import sim
 import server/scenarios {
-  CommandResult, becomes_true, check_concurrent, move_clock, power_loss, read_file, run_command,
-  start_command, write_file,
+  CommandResult, becomes_true, check_all_or_nothing, check_concurrent, count_files_containing,
+  remove_file, move_clock, power_loss, read_file, run_command, start_command, write_file,
 }
 
 const account: [u8] = embed "../forms/account.json"
 
 fn with_tool(scene: fn()) {
-  scenarios.run(main, autostart: false, files: [("form", account)], scene)
+  scenarios.run(
+    main,
+    autostart: false,
+    files: [("form", account), ("docs/slip.pdf", "PAYSLIP-1")],
+    scene,
+  )
 }
 
 // The answers that complete the shortest branch of the form.
 const retired = "Ann Lee\n1960-04-01\n1 High St\nretired\n50\n\n"
+
+const employed = "Ann Lee\n1960-04-01\n1 High St\nemployed\nAcme\ndocs/slip.pdf\n50\n\n"
 
 fn fill(input: Str) -> CommandResult { run_command("fill form app", input: input) }
 fn status() -> Text { run_command("status form app").stdout }
@@ -89,7 +96,7 @@ test "on return, expired answers and changed questions are asked again" with sce
 
 test "whatever fails, each answer before the question on the screen is kept" with scenarios {
   with_tool(() => {
-    run = simulate(() => fill(retired))
+    run = simulate(() => fill(employed))
     power_loss()
     expect fill("").exit_code is 0 | 3
 
@@ -160,5 +167,50 @@ test "only a question that's in the draft's branch can be changed" with scenario
     (id, reason) = each(("nope", "no question"), ("pin", "secret"), ("employer", "doesn't apply"))
     refused = change(id, "1234\n")
     expect refused.exit_code == 1 and refused.stderr.contains(reason) and asked(refused) == []
+  })
+}
+
+// Where the draft keeps the text of docs/slip.pdf.
+const stored_slip =
+  "app/draft/attachments/d649d9a71f75f48fed37764f42ae238b4f9f8f5dd0ef95441ed472574459caf7"
+
+test "the draft keeps its own copy of an attachment, until that's replaced" with scenarios {
+  with_tool(() => {
+    expect fill(employed).exit_code == 0
+    remove_file("docs/slip.pdf")
+    expect asked(fill("")) == [] and read_file(stored_slip) == "PAYSLIP-1"
+
+    write_file("docs/new.png", "PAYSLIP-22")
+    expect run_command("HOME=docs change form app payslip", input: "~/new.png\n").exit_code == 0
+    expect status().contains("payslip: new.png (10 bytes)") and read_file(stored_slip) is none
+  })
+}
+
+test "a file that's missing, empty, too large or a folder is refused" with scenarios {
+  with_tool(() => {
+    edit_form(`"type": "file"`, `"type": "file", "max": 9`)
+    write_file("empty", "")
+    write_file("large", "TEN-BYTES!")
+    run = fill(employed.replace("docs/slip.pdf", "nowhere\nempty\nlarge\ndocs\n\ndocs/slip.pdf"))
+    expect run.exit_code == 0 and run.stderr.count("Please give the path of a file") == 5
+    expect run.stderr.contains("nowhere: no such file or folder")
+    expect count_files_containing("TEN-BYTES!") == 1
+  })
+}
+
+test "an attachment that's been damaged or lost is asked for again" with scenarios {
+  with_tool(() => {
+    expect fill(employed).exit_code == 0
+    if each(true, false) { write_file(stored_slip, "PAYSLIP-2") } else { remove_file(stored_slip) }
+    expect asked(fill("docs/slip.pdf\n")) == ["payslip"]
+    expect read_file(stored_slip) == "PAYSLIP-1"
+  })
+}
+
+test "whatever fails while an attachment is replaced, the draft has one of the two" with scenarios {
+  with_tool(() => {
+    expect fill(employed).exit_code == 0
+    write_file("new.png", "PAYSLIP-22")
+    check_all_or_nothing("change form app payslip", input: "new.png\n", reads: ["status form app"])
   })
 }

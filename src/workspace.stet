@@ -2,9 +2,11 @@
 //
 //     .pickup               marks the folder as this program's
 //     draft/answers.json    replaced whole at each answer
+//     draft/attachments/    copies of the attached files, each named by its digest
 import file_changes
 import io
 import uuid
+import ./digest { Digest }
 import ./draft { Draft }
 import ./form { Form }
 
@@ -40,21 +42,56 @@ fn claim_and_lock(path: Path) -> Workspace {
 
 fn Workspace.draft_folder(self) -> Path { "{@path}/draft" }
 fn Workspace.answers_file(self) -> Path { "{@draft_folder()}/answers.json" }
+fn Workspace.attachments_folder(self) -> Path { "{@draft_folder()}/attachments" }
+fn Workspace.attachment_file(self, sha256: Digest) -> Path { "{@attachments_folder()}/{sha256}" }
 
 // Returns the draft as the form now allows it, or none if there isn't one. It saves nothing.
 pub fn Workspace.read_draft(self, form: Form) -> Draft? {
   saved = io.read(@answers_file()) catch io.Error { reason: :missing, .. } { return none }
-  draft.decode(form, saved)
+  var found = draft.decode(form, saved)
+  for id, answer in copy found.answers {
+    if answer.value is :file(attachment) and not @is_intact(attachment.sha256) {
+      Log.line("the file that was attached for {id} is missing or damaged")
+      found.forget(id)
+    }
+  }
+
+  found
+}
+
+fn Workspace.is_intact(self, sha256: Digest) -> Bool {
+  (digest.of_file(@attachment_file(sha256)) == sha256) catch io.Error { reason: :missing, .. } {
+    false
+  }
 }
 
 // Resumes the draft, or begins one. It's saved at once, so that an answer that has become secret
 // leaves the disk even if the customer answers nothing more.
 pub fn Workspace.resume(self, form: Form) -> Draft {
   resumed = @read_draft(form) else Draft.new(form, uuid.v4(Random.bytes(16)))
-  io.make_folders(@draft_folder())
+  io.make_folders(@attachments_folder())
   _ = file_changes.remove_temps(@draft_folder())
   @save(resumed)
   resumed
 }
 
-pub fn Workspace.save(self, changed: Draft) { io.save(@answers_file(), changed.encode()) }
+// A file is stored before the answer that names it, and removed only after that answer has gone.
+pub fn Workspace.save(self, changed: Draft) {
+  io.save(@answers_file(), changed.encode())
+
+  var attached = Set<Text>()
+  for _, answer in changed.answers {
+    if answer.value is :file(attachment) { attached.add(attachment.sha256) }
+  }
+
+  for name in io.list_names(@attachments_folder()) {
+    if not attached.has(name) { io.remove("{@attachments_folder()}/{name}") }
+  }
+}
+
+pub fn Workspace.store_attachment(self, source: io.File) -> Digest {
+  incoming: Path = "{@attachments_folder()}/incoming"
+  sha256 = digest.copy_file(source, incoming)
+  io.rename(incoming, @attachment_file(sha256))
+  sha256
+}
