@@ -6,17 +6,13 @@ import ./question { Condition, Question }
 
 pub type Need = unanswered | changed | expired
 
-pub type Assessment {
-  // The answers that count: they're on the branch taken, and don't have to be asked again.
-  pub readonly in_force: Map<Text, Answer>,
-}
-
-pub fn assess(draft: Draft, now: Moment) -> Assessment {
+// Returns the answers that count: they're on the branch taken, and needn't be asked again.
+pub fn answers_in_force(draft: Draft, now: Moment) -> Map<Text, Answer> {
   claim every question in draft.form.questions {
-    result.in_force.get(question.id) == answer_that_counts(draft, question, result.in_force, now)
+    result.get(question.id) == answer_that_counts(draft, question, result, now)
   }
 
-  claim every id, _ in result.in_force { draft.answers.has(id) }
+  claim every id, _ in result { draft.answers.has(id) }
 
   var in_force = Map<Text, Answer>()
   questions = draft.form.questions
@@ -44,24 +40,25 @@ pub fn assess(draft: Draft, now: Moment) -> Assessment {
     }
   }
 
-  Assessment { in_force }
+  in_force
 }
 
 // Returns the first question to ask, and why. Secret ones wait for the submission.
 pub fn next_question(draft: Draft, now: Moment) -> (Question, Need)? {
   claim if result is some((question, _)) {
-    draft.form.questions.has(question) and is_needed(draft, question, assess(draft, now), now)
+    draft.form.questions.has(question)
+      and is_needed(draft, question, answers_in_force(draft, now), now)
   }
 
   claim if result is none {
     every question in draft.form.questions {
-      not is_needed(draft, question, assess(draft, now), now)
+      not is_needed(draft, question, answers_in_force(draft, now), now)
     }
   }
 
-  assessment = assess(draft, now)
+  in_force = answers_in_force(draft, now)
   for question in draft.form.questions {
-    if question.is_secret or not assessment.applies(question) { continue }
+    if question.is_secret or not applies(question, in_force) { continue }
     if need_for(draft, question, now) is some(need) { return (question, need) }
   }
 
@@ -69,9 +66,7 @@ pub fn next_question(draft: Draft, now: Moment) -> (Question, Need)? {
 }
 
 // Returns true if the question is on the branch taken so far.
-pub fn Assessment.applies(self, question: Question) -> Bool { applies(question, @in_force) }
-
-fn applies(question: Question, in_force: Map<Text, Answer>) -> Bool {
+pub fn applies(question: Question, in_force: Map<Text, Answer>) -> Bool {
   claim result == is_on_branch(question, in_force)
 
   question.conditions.all(condition => {
@@ -158,8 +153,13 @@ pub spec fn answer_that_counts(
   if is_on_branch(question, others) and is_current(question, answer, now) { answer } else { none }
 }
 
-spec fn is_needed(draft: Draft, question: Question, assessment: Assessment, now: Moment) -> Bool {
+spec fn is_needed(
+  draft: Draft,
+  question: Question,
+  in_force: Map<Text, Answer>,
+  now: Moment,
+) -> Bool {
   not question.is_secret
-    and is_on_branch(question, assessment.in_force)
+    and is_on_branch(question, in_force)
     and not (draft.answers.get(question.id) is some(answer) and is_current(question, answer, now))
 }

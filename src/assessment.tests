@@ -52,9 +52,9 @@ test "a secret isn't asked for the draft" {
 test "an abandoned branch doesn't count at any depth, and comes back with its answers" {
   var draft = answered()
   draft.record(work, :choice("retired"), start)
-  expect assess(draft, start).in_force.keys() == ["work"]
+  expect answers_in_force(draft, start).keys() == ["work"]
   draft.record(work, :choice("employed"), start)
-  expect assess(draft, start).in_force.keys() == ["work", "pay", "source"]
+  expect answers_in_force(draft, start).keys() == ["work", "pay", "source"]
 }
 
 test "a range includes its ends, and a skipped answer opens no branch" {
@@ -67,7 +67,7 @@ test "a range includes its ends, and a skipped answer opens no branch" {
     (Value.skipped, false),
   )
   draft.record(pay, value, start)
-  expect assess(draft, start).in_force.has("source") == is_open
+  expect answers_in_force(draft, start).has("source") == is_open
 }
 
 test "an answer expires on the stroke of its last day, or if the clock was wrong" {
@@ -79,7 +79,7 @@ test "an answer expires on the stroke of its last day, or if the clock was wrong
 test "renewing an expired answer doesn't repeat the questions below it" {
   var draft = answered()
   later = start + 24h * 31
-  expect assess(draft, later).in_force.is_empty()
+  expect answers_in_force(draft, later).is_empty()
   draft.record(work, :choice("employed"), later)
   expect next(draft, later) is none
 }

@@ -23,7 +23,8 @@ pub table Unchangeable | message: Str {
 pub fn ask_again(workspace: Workspace, edit draft: Draft, id: Str) {
   question = draft.form.find(id) else fail Unchangeable.unknown
   if question.is_secret { fail Unchangeable.secret }
-  if not assessment.assess(draft, Clock.now()).applies(question) { fail Unchangeable.off_branch }
+  in_force = assessment.answers_in_force(draft, Clock.now())
+  if not assessment.applies(question, in_force) { fail Unchangeable.off_branch }
   ask(workspace, edit draft, question, "Press Ctrl-D to keep your answer.")
 }
 
