@@ -1,0 +1,95 @@
+// Asks the secret questions. Their answers leave this module only encrypted, or to be shown to
+// someone who has the key.
+import json { Json }
+import keys { Key, Keys }
+import terminal
+import unix { Process, ProcessControl, Terminal }
+import uuid { Uuid }
+import ./answer { Value }
+import ./dialog { Stopped, say }
+import ./question { Question }
+
+// The answers to these questions, as a JSON object that's encrypted for one application.
+pub type Encrypted { pub readonly questions: List<Text>, pub readonly ciphertext: Text }
+
+data Answers { by_id: Map<Text, Value> }
+
+Answers is Json { is_saved = true }
+
+pub table Problem | message: Str {
+  no_key          | "secret answers need the bank's key, of 16 bytes or more, in PICKUP_KEY"
+  not_encrypted   | "the secret answers couldn't be encrypted"
+  wrong_key       | "PICKUP_KEY isn't the key that these answers were encrypted with"
+  unreadable      | "the secret answers were decrypted, but can't be read"
+  may_dump_core   | "core dumps couldn't be turned off, so secret answers wouldn't be safe"
+}
+
+// Padding to a multiple of this hides the length of a short secret, or whether it's "yes" or "no".
+const padding_bytes = 1024
+
+pub fn ask(questions: [Question], reference: Uuid) -> Encrypted {
+  claim never uses files
+  claim if succeeds {
+    last Keys.seal returned :ok(sealed) and result.ciphertext == sealed
+  }
+
+  key = load_key()
+  keep_memory_off_disk()
+  var by_id = Map<Text, Value>()
+  for question in questions { by_id[question.id] = ask_one(question) }
+
+  var plain = json.encode(Answers { by_id })
+  plain.add(" ".repeat(plain.size.round_up(padding_bytes) - plain.size))
+  :ok(ciphertext) = Keys.seal(key, context(reference), plain) else fail Problem.not_encrypted
+  Encrypted { questions: by_id.keys(), ciphertext }
+}
+
+// Returns a line for each answer.
+pub fn reveal_all(ciphertext: Str, reference: Uuid) -> Text {
+  key = load_key()
+  keep_memory_off_disk()
+  plain = keys.unseal(key, context(reference), ciphertext) else fail Problem.wrong_key
+  answers = json.decode_saved<Answers>(plain) catch _ { fail Problem.unreadable }
+  answers.by_id.map((id, value) => "{id}: {value.describe()}\n").join("")
+}
+
+// Tying the ciphertext to its application stops it from being moved into another.
+fn context(reference: Uuid) -> Text { "pickup secrets {reference}" }
+
+fn load_key() -> Key {
+  key = Keys.get("PICKUP_KEY") else fail Problem.no_key
+  if not keys.has_min_size(key, 16) { fail Problem.no_key }
+  key
+}
+
+// A core dump or swap would put this process's memory on the disk.
+fn keep_memory_off_disk() {
+  // Linux ignores a limit of 0 when it pipes dumps to a collector, but a limit of 1 stops both
+  // kinds. Only a process whose hard limit is already 0 can't have that.
+  is_limited = ProcessControl.set_resource_limit(:core, 1, 1) is :done
+    or ProcessControl.set_resource_limit(:core, 0, 0) is :done
+  if not is_limited { fail Problem.may_dump_core }
+
+  // Most users aren't allowed to lock memory, and they still have to be able to apply.
+  _ = ProcessControl.lock_memory()
+}
+
+fn ask_one(question: Question) -> Value {
+  say("\n{question.wording} ({answer.hint(question)})")
+  loop {
+    typed = read_hidden("secret> ")
+    value = answer.parse(question, typed) else {
+      say("Please give {answer.hint(question)}.")
+      continue
+    }
+
+    // The customer can't see a slip in what's hidden.
+    if not Terminal.is_terminal(:input) or read_hidden("again> ") == typed { return value }
+    say("Those didn't match, so please start again.")
+  }
+}
+
+fn read_hidden(prompt: LogLine) -> List<u8> {
+  if not Terminal.is_terminal(:input) { return dialog.read_line() }
+  terminal.read_secret(prompt) else fail Stopped {}
+}

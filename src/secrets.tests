@@ -1,0 +1,53 @@
+import server/scenarios { CommandResult, becomes_true, run_command, start_command }
+
+const pin = Question { id: "pin", wording: "PIN?", kind: :digits, is_secret: true }
+const key = "PICKUP_KEY=0123456789abcdef"
+
+// Prints the size of the ciphertext, and then what it holds.
+fn ask_and_reveal() -> u8 {
+  {
+    encrypted = ask([pin], uuid.nil)
+    reference = if Env.args().is_empty() { uuid.nil } else { uuid.max_value }
+    Console.print("{encrypted.ciphertext.size}\n{reveal_all(encrypted.ciphertext, reference)}")
+  } catch e {
+    Problem(problem) = e else return 1
+    Console.print(problem.name)
+  }
+
+  0
+}
+
+test "a secret reads back, and its ciphertext doesn't show its length" with scenarios {
+  scenarios.run(ask_and_reveal, autostart: false, () => {
+    short = run_command(key, input: "oops\n007\n")
+    long = run_command(key, input: "12345678901234567890\n")
+    expect short.stdout.lines()[1] == "pin: 007" and not short.stderr.contains("oops")
+    expect short.stdout.lines()[0] == long.stdout.lines()[0]
+  })
+}
+
+test "secrets can't be read as another application's" with scenarios {
+  scenarios.run(ask_and_reveal, autostart: false, () => {
+    expect run_command("{key} other", input: "007\n").stdout == "wrong_key\n"
+  })
+}
+
+test "nothing is asked without a usable key" with scenarios {
+  scenarios.run(ask_and_reveal, autostart: false, () => {
+    expect run_command(each("", "PICKUP_KEY=short"), input: "007\n")
+      == CommandResult { stdout: "no_key\n" }
+  })
+}
+
+test "at a terminal, a secret has to be typed the same way twice" with scenarios {
+  scenarios.run(ask_and_reveal, autostart: false, () => {
+    run = start_command(key, has_terminal: true)
+    for at, typed in ["1111", "1112", "2222", "2222"] {
+      expect becomes_true(1s, () => run.terminal_output().count("> ") == at + 1)
+      run.type_text("{typed}\r")
+    }
+
+    expect run.wait_for_exit(1s) == 0
+    expect run.terminal_output().contains("didn't match") and run.stdout().contains("pin: 2222")
+  })
+}
