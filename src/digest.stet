@@ -6,6 +6,8 @@ import sha256
 
 pub type Digest = Text where it.size == 64 and it.bytes.all(byte => byte is '0'..='9' | 'a'..='f')
 
+pub fn of(bytes: [u8]) -> Digest { codec.hex(sha256.sha256(bytes)) }
+
 pub fn of_file(path: Path) -> Digest {
   pass_on(file_details.open_regular_file(path), _ => {})
 }

@@ -1,0 +1,114 @@
+// A sealed folder, which is read-only and holds one submission.
+//
+//     application.json    the answers
+//     attachments/        their files
+//     secrets.enc         the secret answers, encrypted, if there are any
+//     SHA256SUMS          a checksum for each of the above. Its own digest is the seal.
+//     receipt.txt         the reference, the time and the seal
+import file_details
+import io
+import json
+import ./digest { Digest }
+import ./secrets { Encrypted }
+import ./submission { Application, Submission }
+
+pub data Broken { file: Text }
+
+pub fn Broken.message(self) -> Text { "the seal is broken: {@file} isn't as it was submitted" }
+
+pub data DamagedAttachment { question: Text }
+
+pub fn DamagedAttachment.message(self) -> Text {
+  "the file that was attached for {@question} is damaged, so run fill to attach it again"
+}
+
+pub data Contents { application: Application, receipt: Text }
+
+// Writes a new folder, and makes it durable. `stored` has the draft's attachments.
+pub fn write(folder: Path, submission: Submission, secrets: Encrypted?, stored: Path) {
+  application = submission.application()
+  io.make_folders("{folder}/attachments")
+  for enclosure in application.attachments {
+    source = file_details.open_regular_file("{stored}/{enclosure.sha256}")
+    copied = digest.copy_file(source, "{folder}/attachments/{enclosure.file}")
+    if copied != enclosure.sha256 { fail DamagedAttachment { question: enclosure.question } }
+  }
+
+  io.save("{folder}/application.json", json.pretty(json.encode(application)) + "\n")
+  if secrets is some(encrypted) { io.save("{folder}/secrets.enc", encrypted.ciphertext + "\n") }
+  sums = checksums(folder).map(sum => sum.line()).join("")
+  io.save("{folder}/SHA256SUMS", sums)
+  io.save("{folder}/receipt.txt", receipt(application, digest.of(sums)))
+  make_read_only(folder)
+  io.sync_tree(folder)
+}
+
+// `verify` compares receipts with this, so a change of wording would break the earlier ones.
+fn receipt(application: Application, seal: Digest) -> Text {
+  """
+    Receipt for: {application.title}
+    Reference:   {application.reference}
+    Submitted:   {application.submitted}
+    Seal:        {seal}
+
+    """
+}
+
+data Checksum { file: Text, sha256: Digest }
+
+fn Checksum.line(self) -> Text { "{@sha256}  {@file}\n" }
+
+fn checksums(folder: Path) -> List<Checksum> {
+  var sums = List<Checksum>()
+  for entry in io.walk(folder, _ => true) {
+    if entry.name == "attachments" and entry.stat.kind is :folder { continue }
+    if entry.stat.kind is not :file { fail Broken { file: entry.name } }
+    if entry.name is "SHA256SUMS" | "receipt.txt" { continue }
+    sums.push(Checksum { file: entry.name, sha256: digest.of_file(entry.path) })
+  }
+
+  sums
+}
+
+fn make_read_only(folder: Path) {
+  for entry in io.walk(folder, _ => true) {
+    file_details.chmod(entry.path, if entry.stat.kind is :folder { 0o500 } else { 0o400 })
+  }
+
+  file_details.chmod(folder, 0o500)
+}
+
+// Removes what a `write` left, however far it got.
+pub fn remove_unfinished(folder: Path) {
+  if not io.exists(folder) { return }
+  file_details.chmod(folder, 0o700)
+  if io.exists("{folder}/attachments") { file_details.chmod("{folder}/attachments", 0o700) }
+  io.remove_tree(folder)
+}
+
+// Checks that no file has been changed, added or removed since the folder was written.
+pub fn verify(folder: Path) -> Contents {
+  sums = io.read("{folder}/SHA256SUMS")
+  listed = sums.utf8_lossy().lines()
+  found = checksums(folder)
+  for sum in found {
+    if not listed.has(sum.line().trim_suffix("\n")) { fail Broken { file: sum.file } }
+  }
+
+  for line in listed {
+    (_, some(file)) = line.cut_text("  ") else fail Broken { file: "SHA256SUMS" }
+    if not found.any(sum => sum.file == file) { fail Broken { file } }
+  }
+
+  saved = io.read("{folder}/application.json")
+  application = json.decode_saved<Application>(saved) catch _ {
+    fail Broken { file: "application.json" }
+  }
+
+  expected = receipt(application, digest.of(sums))
+  if io.read("{folder}/receipt.txt") != expected.bytes {
+    fail Broken { file: "receipt.txt or SHA256SUMS" }
+  }
+
+  Contents { application, receipt: expected }
+}

@@ -1,0 +1,64 @@
+import system { FakeDisk }
+import uuid
+import ./answer { Attachment }
+import ./draft { Draft }
+import ./form { Form }
+import ./question { Question }
+
+with Fs, Disk, FileInfo, FileControl = FakeDisk.new()
+
+// Seals a draft whose attachment said "scan" when it was attached, and now has these contents.
+fn seal(contents: Str = "scan") {
+  question = Question { id: "id", wording: "ID?", kind: :file }
+  attachment = Attachment { name: "me.png", size: 4, sha256: digest.of("scan") }
+  var draft = Draft.new(Form.new("f", "Form", [question]), uuid.nil)
+  draft.record(question, :file(attachment), Moment.epoch())
+  io.make_folders("stored")
+  io.save("stored/{attachment.sha256}", contents)
+  write("out", Submission.of(draft, Moment.epoch()) else panic("it's complete"), none, "stored")
+}
+
+fn unlock() {
+  for entry in io.walk(".", _ => true) { file_details.chmod(entry.path, 0o700) }
+}
+
+test "a sealed folder is read-only, and its receipt has the digest of its checksums" {
+  seal()
+  expect io.walk("out", _ => true).map(entry => entry.name)
+    == ["SHA256SUMS", "application.json", "attachments", "attachments/id.png", "receipt.txt"]
+  expect io.walk("out", _ => true).all(entry => {
+    file_details.metadata(entry.path, follow: false) is some(found) and (found.mode & 0o277) == 0
+  })
+
+  expect verify("out").receipt == """
+    Receipt for: Form
+    Reference:   00000000-0000-0000-0000-000000000000
+    Submitted:   1970-01-01T00:00:00.000Z
+    Seal:        {digest.of(io.read("out/SHA256SUMS"))}
+
+    """
+}
+
+test "a change to any byte of any file breaks the seal" (position: u16, flip: u8) {
+  seal()
+  file = each("SHA256SUMS", "application.json", "attachments/id.png", "receipt.txt")
+  edit bytes = Fs.files.get("out/{file}") else panic("it was written")
+  bytes[Int(position) % bytes.size] ^= max(flip, 1)
+  expect verify("out") fails Broken { .. }
+}
+
+test "a file that's added or removed breaks the seal" {
+  seal()
+  unlock()
+  io.save("out/attachments/extra", "x")
+  expect verify("out") fails Broken { file: "attachments/extra" }
+  io.remove("out/attachments/extra")
+  io.remove("out/attachments/id.png")
+  expect verify("out") fails Broken { file: "attachments/id.png" }
+}
+
+test "an attachment that has been damaged isn't sealed" {
+  expect seal("scam") fails DamagedAttachment { question: "id" }
+  remove_unfinished("out")
+  expect not io.exists("out")
+}
