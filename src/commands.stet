@@ -1,10 +1,16 @@
 // What each command does.
 import io
-import ./dialog { say }
+import ./dialog { Stopped, say }
+import ./draft { Draft }
 import ./form { Form }
 import ./interview
 import ./overview
-import ./workspace { Refusal }
+import ./sealed
+import ./secrets
+import ./submission { Submission }
+import ./workspace { Refusal, Workspace }
+
+pub data Incomplete {}
 
 pub fn check(form: Form) {
   io.write_stdout("{form.title}: {form.questions.size.with_noun("question", "questions")}\n")
@@ -28,6 +34,44 @@ pub fn change(form: Form, folder: Path, id: Str) {
 
 pub fn status(form: Form, folder: Path) {
   opened = workspace.open(folder)
+  if opened.is_submitted() {
+    reference = sealed.verify(opened.submitted_folder()).application.reference
+    return io.write_stdout("Submitted, with reference {reference}\n")
+  }
+
   draft = opened.read_draft(form) else fail Refusal.no_application
   io.write_stdout(overview.describe(draft, Clock.now()))
 }
+
+// Running this again only prints the same receipt, so it's always safe after a kill.
+pub fn submit(form: Form, folder: Path) {
+  // The run that reads secrets records no answers. If it asked a question that had just expired, a
+  // secret that was piped in or typed ahead could be taken as the answer and saved.
+  claim never uses Draft.record
+
+  opened = workspace.open(folder)
+  if opened.is_submitted() {
+    say("This application has already been submitted.")
+  } else {
+    review_and_submit(opened, opened.resume(form))
+  }
+
+  verify(opened.submitted_folder())
+}
+
+fn review_and_submit(opened: Workspace, draft: Draft) {
+  claim before Workspace.submit(_, _, _) { last dialog.confirm returned true }
+
+  now = Clock.now()
+  say(overview.describe(draft, now).trim_end())
+  reviewed = Submission.of(draft, now) else fail Incomplete {}
+  questions = reviewed.secret_questions()
+  encrypted = if questions.is_empty() { none } else { secrets.ask(questions, draft.reference) }
+  if not dialog.confirm("Submit this application?") { fail Stopped {} }
+
+  // An answer may have expired while the customer was deciding.
+  confirmed = Submission.of(draft, Clock.now()) else fail Incomplete {}
+  opened.submit(confirmed, encrypted)
+}
+
+pub fn verify(sealed_folder: Path) { io.write_stdout(sealed.verify(sealed_folder).receipt) }

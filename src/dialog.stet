@@ -2,6 +2,7 @@
 import io
 import system
 import unix { Stderr, Terminal }
+import ./answer { parse_yes_no }
 
 // The input ended, or the customer chose to stop.
 pub data Stopped {}
@@ -20,5 +21,12 @@ pub fn read_line() -> List<u8> {
     line = typed else fail Stopped {}
     if not is_terminal or line.size < terminal_line_bytes { return line }
     say("That's more than a terminal can take on one line.")
+  }
+}
+
+pub fn confirm(question: Str) -> Bool {
+  loop {
+    say("\n{question} (yes or no)")
+    if parse_yes_no(read_line().utf8_lossy().trim()) is some(is_yes) { return is_yes }
   }
 }

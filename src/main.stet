@@ -1,12 +1,16 @@
 // The command line, and how each failure is reported.
 import cli
 import io
+import keys
 import system
+import terminal
 import ./commands
 import ./dialog
 import ./draft
 import ./form { Form }
 import ./interview
+import ./sealed
+import ./secrets
 import ./workspace
 
 // Fills in a branching application form, over as many visits as it takes.
@@ -16,6 +20,8 @@ type Command =
   | fill(form: cli.File, folder: cli.File)  // start an application, or pick it up again
   | change(form: cli.File, folder: cli.File, question: Text)  // answer one question again
   | status(form: cli.File, folder: cli.File)  // show the answers, and what's still needed
+  | submit(form: cli.File, folder: cli.File)  // ask the secrets, seal it and print the receipt
+  | verify(sealed: cli.File)  // check a sealed folder, and print its receipt
   | check(form: cli.File)  // look for mistakes in a form's definition
 
 Options is cli.Cli { command as "COMMAND" }
@@ -27,6 +33,8 @@ fn run(command: Command) {
     :fill(file, folder) => commands.fill(load_form(file), folder.path())
     :change(file, folder, id) => commands.change(load_form(file), folder.path(), id)
     :status(file, folder) => commands.status(load_form(file), folder.path())
+    :submit(file, folder) => commands.submit(load_form(file), folder.path())
+    :verify(folder) => commands.verify(folder.path())
     :check(file) => commands.check(load_form(file))
   }
 }
@@ -45,6 +53,13 @@ fn main() -> u8 {
       workspace.Refusal(refusal) => report(1, refusal.message)
       interview.Unchangeable(reason) => report(1, reason.message)
       dialog.Stopped(_) => report(3, "stopped. Your draft is saved, so pick it up when you like.")
+      commands.Incomplete(_) => report(3, "some answers are needed first, so run fill")
+      sealed.Broken(broken) => report(1, broken.message())
+      sealed.DamagedAttachment(damaged) => report(1, damaged.message())
+      secrets.Problem(problem) => report(1, problem.message)
+      keys.CheckError(error) => report(1, "the key couldn't be used: {error}")
+      system.FsError(_) | terminal.NoTerminal(_) =>
+        report(1, "the secret couldn't be read from the terminal")
       io.Error(error) => report(1, error.unquoted())
     }
   }

@@ -1,8 +1,10 @@
 // These tests run the real main on a simulated machine.
 import sim
+import tasks
 import server/scenarios {
-  CommandResult, becomes_true, check_all_or_nothing, check_concurrent, count_files_containing,
-  remove_file, move_clock, power_loss, read_file, run_command, start_command, write_file,
+  CommandResult, becomes_true, check_all_or_nothing, check_concurrent, count_writes_containing,
+  count_files_containing, remove_file, move_clock, power_loss, read_file, run_command,
+  start_command, write_file,
 }
 
 const account: [u8] = embed "../forms/account.json"
@@ -11,6 +13,7 @@ fn with_tool(scene: fn()) {
   scenarios.run(
     main,
     autostart: false,
+    settings: ["PICKUP_KEY=0123456789abcdef"],
     files: [("form", account), ("docs/slip.pdf", "PAYSLIP-1")],
     scene,
   )
@@ -212,5 +215,124 @@ test "whatever fails while an attachment is replaced, the draft has one of the t
     expect fill(employed).exit_code == 0
     write_file("new.png", "PAYSLIP-22")
     check_all_or_nothing("change form app payslip", input: "new.png\n", reads: ["status form app"])
+  })
+}
+
+// The PIN, and then the confirmation.
+const last_answers = "918273\nyes\n"
+
+fn submit(input: Str = last_answers) -> CommandResult {
+  run_command("submit form app", input: input)
+}
+
+test "a draft is submitted once, and is then gone" with scenarios {
+  with_tool(() => {
+    expect fill(employed).exit_code == 0
+    first = submit()
+    expect first.exit_code == 0 and first.stdout.starts_with("Receipt for: Open a current account")
+    expect read_file("app/submitted/receipt.txt") == first.stdout
+    expect read_file("app/submitted/attachments/payslip.pdf") == "PAYSLIP-1"
+    expect read_file("app/draft/answers.json") is none and read_file(stored_slip) is none
+
+    expect submit("").stdout == first.stdout
+    expect run_command("verify app/submitted") == CommandResult { stdout: first.stdout }
+    expect status().starts_with("Submitted, with reference ")
+    refusal = CommandResult {
+      exit_code: 1,
+      stderr: "pickup: the application has already been submitted\n",
+    }
+
+    expect fill(retired) == refusal and change("name", "Bob\n") == refusal
+  })
+}
+
+test "nothing of an abandoned branch is left after submission" with scenarios {
+  with_tool(() => {
+    expect fill(employed).exit_code == 0 and change("work", "retired\n").exit_code == 0
+    remove_file("docs/slip.pdf")
+    traces = ["Acme", "slip.pdf", "PAYSLIP-1"]
+    expect traces.all(text => count_files_containing(text) > 0)
+    expect submit().exit_code == 0
+    power_loss()
+    expect traces.all(text => count_files_containing(text) == 0)
+  })
+}
+
+test "nothing is submitted without a yes" with scenarios {
+  with_tool(() => {
+    expect fill(retired).exit_code == 0
+    before = status()
+    expect submit(each("", "918273\n", "918273\n\n", "918273\nno\n")).exit_code == 3
+    expect status() == before
+  })
+}
+
+test "a piped secret isn't taken as the answer to a question that has expired" with scenarios {
+  with_tool(() => {
+    expect fill(retired).exit_code == 0
+    move_clock(24h * 91)
+    run = submit()
+    expect run.exit_code == 3
+      and run.stderr.ends_with("some answers are needed first, so run fill\n")
+    expect count_writes_containing("918273") == 0
+  })
+}
+
+test "an answer that expires during the last question isn't submitted" with scenarios {
+  with_tool(() => {
+    expect fill(retired).exit_code == 0
+    run = start_command("submit form app")
+    run.type_text("918273\n")
+    expect becomes_true(1s, () => run.stderr().contains("Submit this application?"))
+    move_clock(24h * 31)
+    run.type_text("yes\n")
+    expect run.wait_for_exit(1s) == 3 and status().contains("the answer has expired")
+  })
+}
+
+test "an answer leaves the draft when its question becomes secret" with scenarios {
+  with_tool(() => {
+    expect fill("Ann Lee\n").exit_code == 3
+    edit_form(`"max": 200`, `"secret": true`)
+    expect not status().contains("Ann Lee") and not fill("").stderr.contains("Ann Lee")
+    expect count_files_containing("Ann Lee") == 0
+  })
+}
+
+test "whatever fails, submission leaves the draft or one application" with scenarios {
+  with_tool(() => {
+    expect fill(employed).exit_code == 0
+    check_all_or_nothing(
+      "submit form app",
+      input: last_answers,
+      reads: ["status form app"],
+      // These have the time, or a random nonce, in them. `status` verifies them.
+      ignored_files: ["application.json", "secrets.enc", "SHA256SUMS", "receipt.txt"].map(
+        name => "app/submitted/{name}"
+      ),
+    )
+    expect count_writes_containing("918273") == 0
+  })
+}
+
+test "two submissions at once make one application" with scenarios {
+  with_tool(() => {
+    expect fill(employed).exit_code == 0
+    runs = simulate(only: [], () => tasks.map_index(2, _ => submit()))
+    receipt = read_file("app/submitted/receipt.txt") else panic("one of them submits")
+    expect runs.all(run => run.stdout == receipt or run.stderr.contains("open in another run"))
+  })
+}
+
+test "a change at the same time as a submission is either in it or refused" with scenarios {
+  with_tool(() => {
+    expect fill(employed).exit_code == 0
+    runs = simulate(only: [], () => {
+      tasks.map_index(2, at => if at == 0 { submit() } else { change("name", "Bob Ray\n") })
+    })
+
+    expect submit().exit_code == 0
+    expect read_file("app/submitted/application.json")?.contains("Bob Ray")
+      == (runs[1].exit_code == 0)
   })
 }

@@ -3,12 +3,20 @@
 //     .pickup               marks the folder as this program's
 //     draft/answers.json    replaced whole at each answer
 //     draft/attachments/    copies of the attached files, each named by its digest
+//     sealing/              a submission that's being written, and doesn't count yet
+//     submitted/            the sealed folder
+//
+// The application is submitted at the instant that sealing/ is renamed to submitted/. Each run
+// begins by removing the side that lost, in case the last run was killed before it could.
 import file_changes
 import io
 import uuid
 import ./digest { Digest }
 import ./draft { Draft }
 import ./form { Form }
+import ./sealed
+import ./secrets { Encrypted }
+import ./submission { Submission }
 
 pub type Workspace { path: Path, lock: io.Lock }
 
@@ -16,6 +24,7 @@ pub table Refusal | message: Str {
   no_application  | "no application has been started in that folder"
   not_ours        | "that folder has other files in it, so choose a new or empty one"
   in_use          | "the application is open in another run"
+  submitted       | "the application has already been submitted"
 }
 
 const marker = "This folder holds one application, and is managed by pickup."
@@ -37,13 +46,24 @@ fn claim_and_lock(path: Path) -> Workspace {
     fail Refusal.not_ours
   }
 
-  Workspace { path, lock }
+  opened = Workspace { path, lock }
+  if opened.is_submitted() {
+    opened.remove_draft()
+  } else {
+    sealed.remove_unfinished(opened.sealing_folder())
+  }
+
+  opened
 }
 
 fn Workspace.draft_folder(self) -> Path { "{@path}/draft" }
 fn Workspace.answers_file(self) -> Path { "{@draft_folder()}/answers.json" }
 fn Workspace.attachments_folder(self) -> Path { "{@draft_folder()}/attachments" }
 fn Workspace.attachment_file(self, sha256: Digest) -> Path { "{@attachments_folder()}/{sha256}" }
+fn Workspace.sealing_folder(self) -> Path { "{@path}/sealing" }
+pub fn Workspace.submitted_folder(self) -> Path { "{@path}/submitted" }
+
+pub fn Workspace.is_submitted(self) -> Bool { io.exists(@submitted_folder()) }
 
 // Returns the draft as the form now allows it, or none if there isn't one. It saves nothing.
 pub fn Workspace.read_draft(self, form: Form) -> Draft? {
@@ -68,6 +88,7 @@ fn Workspace.is_intact(self, sha256: Digest) -> Bool {
 // Resumes the draft, or begins one. It's saved at once, so that an answer that has become secret
 // leaves the disk even if the customer answers nothing more.
 pub fn Workspace.resume(self, form: Form) -> Draft {
+  if @is_submitted() { fail Refusal.submitted }
   resumed = @read_draft(form) else Draft.new(form, uuid.v4(Random.bytes(16)))
   io.make_folders(@attachments_folder())
   _ = file_changes.remove_temps(@draft_folder())
@@ -94,4 +115,28 @@ pub fn Workspace.store_attachment(self, source: io.File) -> Digest {
   sha256 = digest.copy_file(source, incoming)
   io.rename(incoming, @attachment_file(sha256))
   sha256
+}
+
+pub fn Workspace.submit(self, submission: Submission, secrets: Encrypted?) {
+  require (secrets?.questions else []) == submission.application().secret_questions
+
+  // The folder takes its name only when it's whole, and the draft goes only after that.
+  claim before io.rename_new(_, _, _) { sealed.write returned _ }
+  claim before Workspace.remove_draft(_) { io.rename_new returned _ }
+  claim if succeeds { io.rename_new returned _ }
+
+  sealed.write(@sealing_folder(), submission, secrets, @attachments_folder())
+  io.rename_new(@sealing_folder(), @submitted_folder())
+
+  // The customer is owed a receipt now, and the next run tries this again.
+  @remove_draft() catch e {
+    Log.line("submitted, but the draft couldn't be removed yet: {e}")
+  }
+}
+
+fn Workspace.remove_draft(self) {
+  // A killed run may have renamed the folder without syncing, and a power cut could still undo
+  // that.
+  io.sync(@path)
+  io.remove_tree(@draft_folder())
 }
