@@ -75,3 +75,9 @@ fn review_and_submit(opened: Workspace, draft: Draft) {
 }
 
 pub fn verify(sealed_folder: Path) { io.write_stdout(sealed.verify(sealed_folder).receipt) }
+
+pub fn reveal_secrets(sealed_folder: Path) {
+  application = sealed.verify(sealed_folder).application
+  if application.secret_questions.is_empty() { return }
+  io.write_stdout(secrets.reveal_all(sealed.read_ciphertext(sealed_folder), application.reference))
+}

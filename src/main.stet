@@ -22,6 +22,7 @@ type Command =
   | status(form: cli.File, folder: cli.File)  // show the answers, and what's still needed
   | submit(form: cli.File, folder: cli.File)  // ask the secrets, seal it and print the receipt
   | verify(sealed: cli.File)  // check a sealed folder, and print its receipt
+  | reveal_secrets(sealed: cli.File)  // for the bank: print a sealed folder's secret answers
   | check(form: cli.File)  // look for mistakes in a form's definition
 
 Options is cli.Cli { command as "COMMAND" }
@@ -35,6 +36,7 @@ fn run(command: Command) {
     :status(file, folder) => commands.status(load_form(file), folder.path())
     :submit(file, folder) => commands.submit(load_form(file), folder.path())
     :verify(folder) => commands.verify(folder.path())
+    :reveal_secrets(folder) => commands.reveal_secrets(folder.path())
     :check(file) => commands.check(load_form(file))
   }
 }

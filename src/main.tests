@@ -336,3 +336,31 @@ test "a change at the same time as a submission is either in it or refused" with
       == (runs[1].exit_code == 0)
   })
 }
+
+test "the bank's key reveals the secrets of the branch taken, and no write had them"
+    with scenarios {
+  with_tool(() => {
+    expect fill("Ann\n1960-04-01\n1 High St\nself-employed\nno\n50\n\n").exit_code == 0
+    expect submit("TAX-555\n111222\nno\n").exit_code == 3
+    if each(true, false) {
+      expect submit("TAX-555\n{last_answers}").exit_code == 0
+      expect run_command("reveal-secrets app/submitted").stdout
+        == "tax_number: TAX-555\npin: 918273\n"
+    } else {
+      expect change("work", "student\n").exit_code == 0 and submit().exit_code == 0
+      expect run_command("reveal-secrets app/submitted").stdout == "pin: 918273\n"
+    }
+
+    expect ["TAX-555", "111222", "918273"].all(text => count_writes_containing(text) == 0)
+    wrong = run_command("PICKUP_KEY=fedcba9876543210 reveal-secrets app/submitted")
+    expect wrong.exit_code == 1 and wrong.stdout == "" and wrong.stderr.contains("isn't the key")
+  })
+}
+
+test "a form without secrets needs no key" with scenarios {
+  source = `{"id": "f", "title": "F", "questions": [{"id": "name", "ask": "Name?"}]}`
+  scenarios.run(main, autostart: false, files: [("form", source)], () => {
+    expect fill("Ann\n").exit_code == 0 and submit("yes\n").exit_code == 0
+    expect run_command("reveal-secrets app/submitted") == CommandResult {}
+  })
+}

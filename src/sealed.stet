@@ -112,3 +112,5 @@ pub fn verify(folder: Path) -> Contents {
 
   Contents { application, receipt: expected }
 }
+
+pub fn read_ciphertext(folder: Path) -> Text { io.read_text("{folder}/secrets.enc").trim() }
