@@ -1,6 +1,5 @@
 // Talks to the customer. It uses standard error, which leaves standard output for results.
 import io
-import system
 import unix { Stderr, Terminal }
 import ./answer { parse_yes_no }
 
@@ -15,12 +14,29 @@ pub fn say(text: Str) { io.print_error(text) }
 pub fn read_line() -> List<u8> {
   loop {
     if Stderr.write("> ") is :failed(reason) { fail io.Error { path: "standard error", reason } }
-    typed = io.read_stdin_line(system.no_limit)
+    typed = read_until_enter()
     is_terminal = Terminal.is_terminal(:input)
     if typed is none or not is_terminal { say("") }  // No Enter was echoed.
     line = typed else fail Stopped {}
     if not is_terminal or line.size < terminal_line_bytes { return line }
     say("That's more than a terminal can take on one line.")
+  }
+}
+
+// Returns none if the input ends first, since half of an answer may be a different answer. It reads
+// a byte at a time, so that it never takes in the secret on the next line.
+fn read_until_enter() -> List<u8>? {
+  var line = List<u8>()
+  loop {
+    match Stdin.read(1) {
+      :ok(read) => if read == "\n".bytes { return line } else { line.extend(read) }
+      :closed => return none
+      :failed(reason) => fail io.Error { path: "standard input", reason }
+      :timed_out | :canceled | :malformed => fail io.Error {
+        path: "standard input",
+        reason: :canceled,
+      }
+    }
   }
 }
 

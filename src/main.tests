@@ -364,3 +364,10 @@ test "a form without secrets needs no key" with scenarios {
     expect run_command("reveal-secrets app/submitted") == CommandResult {}
   })
 }
+
+test "a line that's cut off isn't taken as an answer" with scenarios {
+  with_tool(() => {
+    expect fill("Ann Lee\r\n1960-04-01\r\n1 Hi").exit_code == 3
+    expect saved_answers() == ["name", "born"]
+  })
+}
