@@ -6,3 +6,7 @@ limits src/main.stet
   may read anything
   may edit args
   only src/interview may use system.any_path
+
+  // The module that sees secret answers can't write a file, and only it has the key.
+  only src/workspace, src/sealed, src/digest may use files except files.read
+  only src/secrets may use keys, terminal.read_secret

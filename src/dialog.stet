@@ -32,10 +32,7 @@ fn read_until_enter() -> List<u8>? {
       :ok(read) => if read == "\n".bytes { return line } else { line.extend(read) }
       :closed => return none
       :failed(reason) => fail io.Error { path: "standard input", reason }
-      :timed_out | :canceled | :malformed => fail io.Error {
-        path: "standard input",
-        reason: :canceled,
-      }
+      :timed_out | :canceled | :malformed => panic("nothing here cancels or times a read")
     }
   }
 }

@@ -52,7 +52,7 @@ pub fn Draft.resume(form: Form, reference: Uuid, take answers: Map<Text, Answer>
 }
 
 pub fn Draft.record(edit self, question: Question, value: Value, now: Moment) {
-  require may_save(@form, question.id)
+  proved require may_save(@form, question.id)
   claim @answers.get(question.id) is some(answer) and answer.value == value and answer.given == now
   claim every id: Text {
     id == question.id or @answers.get(id) == (old @answers).get(id)

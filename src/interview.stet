@@ -37,6 +37,11 @@ table remark_on(need: Need) -> Str {
 fn ask(workspace: Workspace, edit draft: Draft, question: Question, remark: Str) {
   proved require not question.is_secret and may_save(draft.form, question.id)
 
+  // The draft was saved with the new answer in it.
+  claim if succeeds {
+    last Workspace.save(_, saved) returned _ and identical(saved, draft)
+  }
+
   say("\n{question.wording} ({answer.hint(question)})")
   if draft.answers.get(question.id) is some(earlier) {
     say("{remark} You had said: {earlier.value.describe()}")
