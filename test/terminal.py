@@ -1,0 +1,74 @@
+#!/usr/bin/env python3
+"""Answers the built program at a real terminal, which echoes what's typed unless it's told not to."""
+import json
+import os
+import pty
+import resource
+import signal
+import subprocess
+import termios
+from pathlib import Path
+
+PROGRAM = os.environ["PROGRAM"]
+
+
+class Session:
+    def __init__(self, command):
+        self.pid, self.terminal = pty.fork()
+        if self.pid == 0:
+            os.execv(PROGRAM, [PROGRAM, command, "form.json", "app"])
+        self.screen = b""
+        self.seen = 0
+
+    def wait_for(self, text):
+        while text not in self.screen[self.seen:]:
+            self.screen += os.read(self.terminal, 4096)
+        self.seen = self.screen.index(text, self.seen) + len(text)
+
+    def answer(self, prompt, keys):
+        self.wait_for(prompt)
+        os.write(self.terminal, keys)
+
+    def exit_code(self):
+        return os.waitstatus_to_exitcode(os.waitpid(self.pid, 0)[1])
+
+    def echoes(self):
+        return bool(termios.tcgetattr(self.terminal)[3] & termios.ECHO)
+
+
+signal.alarm(60)
+os.environ["PICKUP_KEY"] = "0123456789abcdef"
+Path("form.json").write_text(json.dumps({"id": "f", "title": "Form", "questions": [
+    {"id": "name", "ask": "Name?"},
+    {"id": "town", "ask": "Town?"},
+    {"id": "pin", "ask": "PIN?", "secret": True},
+]}))
+
+# A line that the terminal has cut short isn't saved, and Ctrl-C keeps the answers before it.
+session = Session("fill")
+session.answer(b"> ", b"x" * 5000 + b"\r")
+session.wait_for(b"more than a terminal can take")
+session.answer(b"> ", b"Ann\r")
+session.answer(b"> ", b"Lee\x03")
+assert session.exit_code() == -signal.SIGINT
+
+session = Session("fill")
+session.answer(b"> ", b"Leeds\r")
+assert session.exit_code() == 0 and b"Name?" not in session.screen
+
+# Stopping at a secret gives the terminal its echo back.
+session = Session("submit")
+session.answer(b"secret> ", b"open ses\x03")
+session.wait_for(b"stopped")
+assert session.exit_code() == 3 and session.echoes()
+
+session = Session("submit")
+session.answer(b"secret> ", b"open sesame\r")
+assert resource.prlimit(session.pid, resource.RLIMIT_CORE) in [(1, 1), (0, 0)]
+session.answer(b"again> ", b"open sesame\r")
+session.answer(b"> ", b"yes\r")
+session.wait_for(b"Seal:")
+assert session.exit_code() == 0
+assert b"name: Ann\r\n  town: Leeds\r\n" in session.screen and b"sesame" not in session.screen
+assert subprocess.check_output([PROGRAM, "reveal-secrets", "app/submitted"]) == b"pin: open sesame\n"
+subprocess.run(["chmod", "-R", "u+w", "app"], check=True)
