@@ -19,6 +19,8 @@ pub fn answers_in_force(draft: Draft, now: Moment) -> Map<Text, Answer> {
   for at, question in questions {
     invariant every id, _ in in_force { draft.answers.has(id) }
     invariant every i in at..questions.size { not in_force.has(questions[i].id) }
+
+    // The claim already holds for the questions so far, and later answers don't disturb it.
     invariant every i in 0..at {
       in_force.get(questions[i].id) == answer_that_counts(draft, questions[i], in_force, now)
     }

@@ -42,7 +42,13 @@ pub fn Draft.new(form: Form, reference: Uuid) -> Draft { Draft { form, reference
 
 // Carries answers over to the form as it now stands.
 pub fn Draft.resume(form: Form, reference: Uuid, take answers: Map<Text, Answer>) -> Draft {
-  // Nothing is lost but what may no longer be saved.
+  // No answer is lost while its question is in the form and isn't secret.
+  claim every question in form.questions {
+    if not question.is_secret {
+      result.answers.get(question.id) == (old answers).get(question.id)
+    }
+  }
+
   claim every id: Text {
     result.answers.get(id) == if may_save(form, id) { (old answers).get(id) } else { none }
   }

@@ -42,6 +42,10 @@ fn ask(workspace: Workspace, edit draft: Draft, question: Question, remark: Str)
     last Workspace.save(_, saved) returned _ and identical(saved, draft)
   }
 
+  claim if succeeds {
+    last read_value returned given and draft.answers.get(question.id)?.value == given
+  }
+
   say("\n{question.wording} ({answer.hint(question)})")
   if draft.answers.get(question.id) is some(earlier) {
     say("{remark} You had said: {earlier.value.describe()}")
