@@ -21,3 +21,28 @@
 6. A kill during submission leaves me a draft that I can resume, or exactly one submitted
    application.
 7. My receipt matches what I submitted, and a later change to the sealed folder shows.
+
+## Other rules that a user would notice
+- A question has changed if its wording or its set of options has, or if it no longer accepts the
+  answer. Moving it, reordering its options or editing its `when` asks nothing again.
+- An answer expires `valid_days` times 24 hours after it was given. One that can expire and is dated
+  in the future counts as expired.
+- While an answer that decides a branch is being asked again, the answers below it are kept.
+- A skipped answer meets no condition.
+- `fill`, `change` and `submit` drop the answer to a question that has become secret or has left the
+  form. `status` changes no answer. A draft can't be resumed with a form that has another `id`.
+- `submit` asks only the secrets and the confirmation, and asks them afresh each time. If any other
+  answer is needed, even one that expires while it waits, it stops and says to run `fill`.
+- At a terminal, a secret is typed twice.
+- A line that ends without Enter isn't an answer. Nor is one of 4,095 bytes or more at a terminal.
+- Choices are picked by name, in any case, or by position unless one of them is a number.
+- An attachment is copied when it's given, and has to be a regular file that isn't empty. `~/` means
+  the home folder. If the copy is lost or damaged, it's asked for again.
+- A submitted attachment is named after its question, with its extension if that's up to 8 letters or
+  digits.
+- An application's folder has to start out new or empty, and what's in it is private to its user. A
+  second run on it is refused, and doesn't wait.
+- A damaged draft is reported, and never overwritten.
+- Once `submitted/` exists, `submit` prints the same receipt again, and `fill` and `change` refuse.
+  A kill can leave the old draft beside it until the next run removes it. So to collect an
+  application, copy `submitted/` and then remove the application's whole folder.
