@@ -300,6 +300,7 @@ test "an answer leaves the draft when its question becomes secret" with scenario
 }
 
 test "whatever fails, submission leaves the draft or one application" with scenarios {
+  set_time_limit(120s)
   with_tool(() => {
     expect fill(employed).exit_code == 0
     check_all_or_nothing(
