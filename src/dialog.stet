@@ -2,6 +2,7 @@
 import io
 import unix { Stderr, Terminal }
 import ./answer { parse_yes_no }
+import ./question { Question }
 
 // The input ended, or the customer chose to stop.
 pub data Stopped {}
@@ -9,18 +10,29 @@ pub data Stopped {}
 // Linux's terminal driver silently drops whatever is typed on a line after this many bytes.
 const terminal_line_bytes = 4095
 
+pub const too_long = "That's more than a terminal can take on one line."
+
 pub fn say(text: Str) { io.print_error(text) }
+
+pub fn heading(question: Question) -> Text { "\n{question.wording} ({answer.hint(question)})" }
+
+// What to say after an answer that the question doesn't accept.
+pub fn correction(question: Question) -> Text { "Please give {answer.hint(question)}." }
 
 pub fn read_line() -> List<u8> {
   loop {
-    if Stderr.write("> ") is :failed(reason) { fail io.Error { path: "standard error", reason } }
+    show_prompt()
     typed = read_until_enter()
     is_terminal = Terminal.is_terminal(:input)
     if typed is none or not is_terminal { say("") }  // No Enter was echoed.
     line = typed else fail Stopped {}
     if not is_terminal or line.size < terminal_line_bytes { return line }
-    say("That's more than a terminal can take on one line.")
+    say(too_long)
   }
+}
+
+fn show_prompt() {
+  if Stderr.write("> ") is :failed(reason) { fail io.Error { path: "standard error", reason } }
 }
 
 // Returns none if the input ends first, since half of an answer may be a different answer. It reads

@@ -46,7 +46,7 @@ fn ask(workspace: Workspace, edit draft: Draft, question: Question, remark: Str)
     last read_value returned given and draft.answers.get(question.id)?.value == given
   }
 
-  say("\n{question.wording} ({answer.hint(question)})")
+  say(dialog.heading(question))
   if draft.answers.get(question.id) is some(earlier) {
     say("{remark} You had said: {earlier.value.describe()}")
   }
@@ -61,7 +61,7 @@ fn read_value(workspace: Workspace, question: Question) -> Value {
     typed = dialog.read_line()
     value = answer.parse(question, typed) else attach(workspace, question, typed)
     if value is some(accepted) { return accepted }
-    say("Please give {answer.hint(question)}.")
+    say(dialog.correction(question))
   }
 }
 

@@ -358,6 +358,18 @@ test "the bank's key reveals the secrets of the branch taken, and no write had t
   })
 }
 
+test "a submission prints no secret, whether it's accepted, refused or cut off" with scenarios {
+  with_tool(() => {
+    expect fill("Ann\n1960-04-01\n1 High St\nself-employed\nno\n50\n\n").exit_code == 0
+    (ending, exit_code) = each(("918273", 3), ("918273\n918273\nno\n", 3), (last_answers, 0))
+    run = submit("TAX-555\n91827364\n{ending}")
+    expect run.exit_code == exit_code and run.stderr.contains("Please give digits")
+    for secret in ["TAX-555", "918273"] {
+      expect not run.stderr.contains(secret) and not run.stdout.contains(secret)
+    }
+  })
+}
+
 test "a form without secrets needs no key" with scenarios {
   source = `{"id": "f", "title": "F", "questions": [{"id": "name", "ask": "Name?"}]}`
   scenarios.run(main, autostart: false, files: [("form", source)], () => {

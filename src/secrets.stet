@@ -27,10 +27,22 @@ pub table Problem | message: Str {
 // Padding to a multiple of this hides the length of a short secret, or whether it's "yes" or "no".
 const padding_bytes = 1024
 
+const mismatch = "Those didn't match, so please start again."
+
 pub fn ask(questions: [Question], reference: Uuid) -> Encrypted {
   claim never uses files
   claim if succeeds {
     last Keys.seal returned :ok(sealed) and result.ciphertext == sealed
+  }
+
+  // Output often goes to a log file, so all that's printed is fixed, or comes from the form.
+  claim never uses Stdout except [terminal.read_secret]
+  claim never uses Log except [say, dialog.show_prompt, terminal.read_secret]
+  claim before terminal.read_secret(prompt, _) { prompt == "secret> " or prompt == "again> " }
+  claim before say(text) {
+    text == "" or text == mismatch or text == dialog.too_long or any question in questions {
+      text == dialog.heading(question) or text == dialog.correction(question)
+    }
   }
 
   key = load_key()
@@ -75,17 +87,17 @@ fn keep_memory_off_disk() {
 }
 
 fn ask_one(question: Question) -> Value {
-  say("\n{question.wording} ({answer.hint(question)})")
+  say(dialog.heading(question))
   loop {
     typed = read_hidden("secret> ")
     value = answer.parse(question, typed) else {
-      say("Please give {answer.hint(question)}.")
+      say(dialog.correction(question))
       continue
     }
 
     // The customer can't see a slip in what's hidden.
     if not Terminal.is_terminal(:input) or read_hidden("again> ") == typed { return value }
-    say("Those didn't match, so please start again.")
+    say(mismatch)
   }
 }
 

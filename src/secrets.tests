@@ -26,6 +26,13 @@ test "a secret reads back, and its ciphertext doesn't show its length" with scen
   })
 }
 
+test "what's printed doesn't depend on the secret" (secret: u64) with scenarios {
+  scenarios.run(ask_and_reveal, autostart: false, () => {
+    expect run_command(key, input: "x{secret}\n{secret}\n").stderr
+      == "\nPIN? (digits)\n> \nPlease give digits.\n> \n"
+  })
+}
+
 test "secrets can't be read as another application's" with scenarios {
   scenarios.run(ask_and_reveal, autostart: false, () => {
     expect run_command("{key} other", input: "007\n").stdout == "wrong_key\n"
