@@ -4,6 +4,7 @@ import io
 import keys
 import system
 import terminal
+import unix { ProcessControl }
 import ./commands
 import ./dialog
 import ./draft
@@ -12,6 +13,11 @@ import ./interview
 import ./sealed
 import ./secrets
 import ./workspace
+
+// Secrets are in memory only by way of these two, whose claims say how they're protected.
+claim never uses keys except [secrets.ask, secrets.reveal_all]
+claim never uses terminal.read_secret except [secrets.ask]
+claim never uses ProcessControl.set_resource_limit except [secrets.keep_memory_off_disk]
 
 // Fills in a branching application form, over as many visits as it takes.
 data Options { command: Command }

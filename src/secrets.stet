@@ -31,6 +31,8 @@ const mismatch = "Those didn't match, so please start again."
 
 pub fn ask(questions: [Question], reference: Uuid) -> Encrypted {
   claim never uses files
+  claim before read_hidden(_) { is_memory_kept_off_disk() }
+  claim never uses Stdin except [read_hidden]
   claim if succeeds {
     last Keys.seal returned :ok(sealed) and result.ciphertext == sealed
   }
@@ -58,6 +60,10 @@ pub fn ask(questions: [Question], reference: Uuid) -> Encrypted {
 
 // Returns a line for each answer.
 pub fn reveal_all(ciphertext: Str, reference: Uuid) -> Text {
+  claim never uses files
+  claim never uses Log
+  claim before keys.unseal(_, _, _) { is_memory_kept_off_disk() }
+
   key = load_key()
   keep_memory_off_disk()
   plain = keys.unseal(key, context(reference), ciphertext) else fail Problem.wrong_key
@@ -84,6 +90,14 @@ fn keep_memory_off_disk() {
 
   // Most users aren't allowed to lock memory, and they still have to be able to apply.
   _ = ProcessControl.lock_memory()
+}
+
+// The latest limit that was set stops core dumps, and a lock on memory has been asked for.
+spec fn is_memory_kept_off_disk() -> Bool {
+  last ProcessControl.set_resource_limit(resource, soft, hard) returned :done
+    and resource is :core
+    and 0 <= soft <= hard <= 1
+    and ProcessControl.lock_memory called
 }
 
 fn ask_one(question: Question) -> Value {

@@ -1,3 +1,4 @@
+import keys { FakeKeys }
 import server/scenarios { CommandResult, becomes_true, run_command, start_command }
 
 const pin = Question { id: "pin", wording: "PIN?", kind: :digits, is_secret: true }
@@ -57,4 +58,27 @@ test "at a terminal, a secret has to be typed the same way twice" with scenarios
     expect run.wait_for_exit(1s) == 0
     expect run.terminal_output().contains("didn't match") and run.stdout().contains("pin: 2222")
   })
+}
+
+fn bank_key() -> FakeKeys { FakeKeys.with_keys([("PICKUP_KEY", "0123456789abcdef")]) }
+
+test "no secret is asked for or decrypted while a core dump is possible"
+    with Keys, KeyChecks = bank_key() {
+  for _ in 0..4 {
+    ProcessControl.set_resource_limit.answer_next(:failed(:denied))
+  }
+
+  expect ask([pin], uuid.nil) fails Problem.may_dump_core
+  expect reveal_all("", uuid.nil) fails Problem.may_dump_core
+}
+
+test "a user who can't lock memory or raise the limit on core dumps isn't turned away"
+    with Keys, KeyChecks = bank_key() {
+  ProcessControl.set_resource_limit.answer_next(:failed(:denied))
+  ProcessControl.set_resource_limit.answer_next(:done)
+  ProcessControl.lock_memory.answer_next(:failed(:denied))
+  :ok(ciphertext) = Keys.seal(load_key(), context(uuid.nil), json.encode(Answers { by_id: Map() }))
+    else panic("the key is good")
+  expect reveal_all(ciphertext, uuid.nil) == ""
+  expect ProcessControl.lock_memory called
 }

@@ -70,5 +70,10 @@ session.answer(b"> ", b"yes\r")
 session.wait_for(b"Seal:")
 assert session.exit_code() == 0
 assert b"name: Ann\r\n  town: Leeds\r\n" in session.screen and b"sesame" not in session.screen
-assert subprocess.check_output([PROGRAM, "reveal-secrets", "app/submitted"]) == b"pin: open sesame\n"
+
+# The bank's run turns core dumps off too. Its limits can be read until it has been reaped.
+reveal = subprocess.Popen([PROGRAM, "reveal-secrets", "app/submitted"], stdout=subprocess.PIPE)
+os.waitid(os.P_PID, reveal.pid, os.WEXITED | os.WNOWAIT)
+assert resource.prlimit(reveal.pid, resource.RLIMIT_CORE) in [(1, 1), (0, 0)]
+assert reveal.communicate()[0] == b"pin: open sesame\n" and reveal.returncode == 0
 subprocess.run(["chmod", "-R", "u+w", "app"], check=True)
