@@ -8,7 +8,7 @@ import ./question { Question }
 pub data Stopped {}
 
 // Linux's terminal driver silently drops whatever is typed on a line after this many bytes.
-const terminal_line_bytes = 4095
+pub const terminal_line_bytes = 4095
 
 pub const too_long = "That's more than a terminal can take on one line."
 
@@ -20,6 +20,10 @@ pub fn heading(question: Question) -> Text { "\n{question.wording} ({answer.hint
 pub fn correction(question: Question) -> Text { "Please give {answer.hint(question)}." }
 
 pub fn read_line() -> List<u8> {
+  claim if succeeds {
+    result.size < 4095 or Terminal.is_terminal(:input) returned false
+  }
+
   loop {
     show_prompt()
     typed = read_until_enter()

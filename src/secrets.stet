@@ -116,6 +116,16 @@ fn ask_one(question: Question) -> Value {
 }
 
 fn read_hidden(prompt: LogLine) -> List<u8> {
+  claim if succeeds {
+    result.size < 4095 or Terminal.is_terminal(:input) returned false
+  }
+
   if not Terminal.is_terminal(:input) { return dialog.read_line() }
-  terminal.read_secret(prompt) else fail Stopped {}
+
+  // A hidden line isn't cut short as others are, but the customer is given one limit for both.
+  loop {
+    line = terminal.read_secret(prompt) else fail Stopped {}
+    if line.size < dialog.terminal_line_bytes { return line }
+    say(dialog.too_long)
+  }
 }

@@ -47,16 +47,31 @@ test "nothing is asked without a usable key" with scenarios {
   })
 }
 
+// Types each line at a terminal when it's prompted for, and returns all that was shown.
+fn type_at_terminal(lines: [Text]) -> Text {
+  run = start_command(key, has_terminal: true)
+  for at, line in lines {
+    expect becomes_true(1s, () => run.terminal_output().count("> ") == at + 1)
+    run.type_text("{line}\r")
+  }
+
+  expect run.wait_for_exit(1s) == 0
+  run.terminal_output()
+}
+
 test "at a terminal, a secret has to be typed the same way twice" with scenarios {
   scenarios.run(ask_and_reveal, autostart: false, () => {
-    run = start_command(key, has_terminal: true)
-    for at, typed in ["1111", "1112", "2222", "2222"] {
-      expect becomes_true(1s, () => run.terminal_output().count("> ") == at + 1)
-      run.type_text("{typed}\r")
-    }
+    shown = type_at_terminal(["1111", "1112", "2222", "2222"])
+    expect shown.contains("didn't match") and shown.contains("pin: 2222")
+  })
+}
 
-    expect run.wait_for_exit(1s) == 0
-    expect run.terminal_output().contains("didn't match") and run.stdout().contains("pin: 2222")
+test "a secret of 4,095 bytes is refused at a terminal, but may be piped in" with scenarios {
+  scenarios.run(ask_and_reveal, autostart: false, () => {
+    (too_long, longest) = ("1".repeat(4095), "2".repeat(4094))
+    shown = type_at_terminal([too_long, longest, longest])
+    expect shown.count("more than a terminal can take") == 1 and shown.contains("pin: {longest}\r")
+    expect run_command(key, input: "{too_long}\n").stdout.contains("pin: {too_long}\n")
   })
 }
 

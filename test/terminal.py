@@ -62,7 +62,10 @@ session.answer(b"secret> ", b"open ses\x03")
 session.wait_for(b"stopped")
 assert session.exit_code() == 3 and session.echoes()
 
+# A secret has the same limit on its line as any other answer.
 session = Session("submit")
+session.answer(b"secret> ", b"x" * 5000 + b"\r")
+session.wait_for(b"more than a terminal can take")
 session.answer(b"secret> ", b"open sesame\r")
 assert resource.prlimit(session.pid, resource.RLIMIT_CORE) in [(1, 1), (0, 0)]
 session.answer(b"again> ", b"open sesame\r")
