@@ -299,6 +299,35 @@ test "an answer leaves the draft when its question becomes secret" with scenario
   })
 }
 
+test "what a failed save left also goes when its question becomes secret" with scenarios {
+  with_tool(() => {
+    expect fill("").exit_code == 3
+    _ = simulate(() => fill("Ann Lee\n"))
+    edit_form(`"max": 200`, `"secret": true`)
+    expect fill("").exit_code == 3
+    expect count_files_containing("Ann Lee") == 0
+  })
+}
+
+test "so does a temporary that no later save would reuse" with scenarios {
+  with_tool(() => {
+    expect fill("").exit_code == 3
+    write_file("app/draft/.answers.json.0123456789abcdef.saving~", "Ann Lee")
+    edit_form(`"max": 200`, `"secret": true`)
+    _ = run_command(each("fill form app", "change form app born", "submit form app"))
+    expect count_files_containing("Ann Lee") == 0
+  })
+}
+
+test "whatever fails in the first run, the next run's answers survive a power cut" with scenarios {
+  with_tool(() => {
+    _ = simulate(() => fill(""))
+    expect fill("Ann Lee\n").exit_code == 3
+    power_loss()
+    expect saved_answers() == ["name"]
+  })
+}
+
 test "whatever fails, submission leaves the draft or one application" with scenarios {
   set_time_limit(120s)
   with_tool(() => {

@@ -67,6 +67,13 @@ pub fn Workspace.is_submitted(self) -> Bool { io.exists(@submitted_folder()) }
 
 // Returns the draft as the form now allows it, or none if there isn't one. It saves nothing.
 pub fn Workspace.read_draft(self, form: Form) -> Draft? {
+  claim never uses files except [files.read]
+
+  // Only a file that isn't there counts as no draft.
+  claim if succeeds and result is none {
+    io.read(@answers_file()) failed io.Error { reason: :missing, .. }
+  }
+
   saved = io.read(@answers_file()) catch io.Error { reason: :missing, .. } { return none }
   var found = draft.decode(form, saved)
   for id, answer in copy found.answers {
@@ -88,6 +95,20 @@ fn Workspace.is_intact(self, sha256: Digest) -> Bool {
 // Resumes the draft, or begins one. It's saved at once, so that an answer that has become secret
 // leaves the disk even if the customer answers nothing more.
 pub fn Workspace.resume(self, form: Form) -> Draft {
+  claim if succeeds {
+    last Workspace.save(_, saved) returned _ and identical(saved, result)
+  }
+
+  claim if succeeds { identical(result.form, form) }
+
+  // A new draft never takes the place of one that's there, or that couldn't be read.
+  claim before Workspace.save(_, saved) {
+    last Workspace.read_draft returned found and (found is none or identical(found, saved))
+  }
+
+  // A killed save may have left a temporary that holds such an answer.
+  claim if succeeds { file_changes.remove_temps(@draft_folder()) returned _ }
+
   if @is_submitted() { fail Refusal.submitted }
   resumed = @read_draft(form) else Draft.new(form, uuid.v4(Random.bytes(16)))
   io.make_folders(@attachments_folder())
@@ -98,6 +119,14 @@ pub fn Workspace.resume(self, form: Form) -> Draft {
 
 // A file is stored before the answer that names it, and removed only after that answer has gone.
 pub fn Workspace.save(self, changed: Draft) {
+  claim never uses files except [files.read, io.save, io.remove]
+  claim before io.save(path, contents, durable) {
+    path == @answers_file() and contents == changed.encode().bytes and durable
+  }
+
+  claim if succeeds { io.save returned _ }
+  claim before io.remove(_, _) { io.save returned _ }
+
   io.save(@answers_file(), changed.encode())
 
   var attached = Set<Text>()
