@@ -26,6 +26,15 @@ pub data Contents { application: Application, receipt: Text }
 
 // Writes a new folder, and makes it durable. `stored` has the draft's attachments.
 pub fn write(folder: Path, submission: Submission, secrets: Encrypted?, stored: Path) {
+  // The files are written, then made read-only, and then synced.
+  claim if succeeds {
+    io.sync_tree(folder) returned _ and make_read_only(folder) returned _
+  }
+
+  claim before io.save(_, _, _) { not make_read_only called }
+  claim before digest.copy_file(_, _) { not make_read_only called }
+  claim before make_read_only(_) { not io.sync_tree called }
+
   application = submission.application()
   io.make_folders("{folder}/attachments")
   for enclosure in application.attachments {

@@ -41,6 +41,11 @@ pub fn open(path: Path) -> Workspace {
 
 // The program removes files in its folder, so it mustn't adopt one that holds someone else's.
 fn claim_and_lock(path: Path) -> Workspace {
+  // Only the side that lost is removed.
+  claim before Workspace.remove_draft(opened) {
+    last io.exists(folder) returned true and folder == opened.submitted_folder()
+  }
+
   lock = io.lock("{path}/", wait: 0s) catch io.Error { reason: :busy, .. } { fail Refusal.in_use }
   file_changes.claim_folder(path, ".pickup", marker) catch io.Error { reason: :not_empty, .. } {
     fail Refusal.not_ours
@@ -150,9 +155,22 @@ pub fn Workspace.submit(self, submission: Submission, secrets: Encrypted?) {
   require (secrets?.questions else []) == submission.application().secret_questions
 
   // The folder takes its name only when it's whole, and the draft goes only after that.
-  claim before io.rename_new(_, _, _) { sealed.write returned _ }
+  claim before io.rename_new(from, to, durable) {
+    sealed.write(from) returned _ and to == @submitted_folder() and durable
+  }
+
   claim before Workspace.remove_draft(_) { io.rename_new returned _ }
   claim if succeeds { io.rename_new returned _ }
+
+  // That folder is written once, from this submission, and nothing else touches it.
+  claim never uses files except [sealed.write, io.rename_new, Workspace.remove_draft]
+  claim sealed.write.calls.size <= 1
+  claim before sealed.write(folder, written, encrypted, stored) {
+    folder == @sealing_folder()
+      and identical(written, submission)
+      and identical(encrypted, secrets)
+      and stored == @attachments_folder()
+  }
 
   sealed.write(@sealing_folder(), submission, secrets, @attachments_folder())
   io.rename_new(@sealing_folder(), @submitted_folder())
@@ -166,6 +184,10 @@ pub fn Workspace.submit(self, submission: Submission, secrets: Encrypted?) {
 fn Workspace.remove_draft(self) {
   // A killed run may have renamed the folder without syncing, and a power cut could still undo
   // that.
+  claim before io.remove_tree(folder, _) { folder == @draft_folder() and io.sync(@path) returned _ }
+  claim never uses files except [io.sync, io.remove_tree]
+  claim if succeeds { io.remove_tree returned _ }
+
   io.sync(@path)
   io.remove_tree(@draft_folder())
 }
