@@ -399,6 +399,25 @@ test "a submission prints no secret, whether it's accepted, refused or cut off" 
   })
 }
 
+test "a change to any sealed file, even the secrets, is reported by every command that reads it"
+    with scenarios {
+  with_tool(() => {
+    expect fill(employed).exit_code == 0 and submit().exit_code == 0
+    file = each("application.json", "attachments/payslip.pdf", "secrets.enc")
+    write_file("app/submitted/{file}", "forged\n")
+    for command in [
+      "verify app/submitted",
+      "reveal-secrets app/submitted",
+      "status form app",
+      "submit form app",
+    ] {
+      run = run_command(command)
+      expect run.exit_code == 1 and run.stdout == ""
+      expect run.stderr.ends_with("the seal is broken: {file} isn't as it was submitted\n")
+    }
+  })
+}
+
 test "a form without secrets needs no key" with scenarios {
   source = `{"id": "f", "title": "F", "questions": [{"id": "name", "ask": "Name?"}]}`
   scenarios.run(main, autostart: false, files: [("form", source)], () => {

@@ -97,7 +97,8 @@ pub fn remove_unfinished(folder: Path) {
 
 // Checks that no file has been changed, added or removed since the folder was written.
 pub fn verify(folder: Path) -> Contents {
-  sums = io.read("{folder}/SHA256SUMS")
+  // A plain read would wait forever on a pipe that had taken its place.
+  sums = file_details.open_regular_file("{folder}/SHA256SUMS").read_all()
   listed = sums.utf8_lossy().lines()
   found = checksums(folder)
   for sum in found {
@@ -107,6 +108,11 @@ pub fn verify(folder: Path) -> Contents {
   for line in listed {
     (_, some(file)) = line.cut_text("  ") else fail Broken { file: "SHA256SUMS" }
     if not found.any(sum => sum.file == file) { fail Broken { file } }
+  }
+
+  // The checksums don't list these two.
+  for name in ["attachments", "receipt.txt"] {
+    if not io.exists("{folder}/{name}") { fail Broken { file: name } }
   }
 
   saved = io.read("{folder}/application.json")

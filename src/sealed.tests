@@ -18,6 +18,11 @@ fn seal(contents: Str = "scan") {
   write("out", Submission.of(draft, Moment.epoch()) else panic("it's complete"), none, "stored")
 }
 
+fn sealed_path(name: Str) -> Path {
+  folder: Path = "out"
+  folder.inside(name) else panic("it's below the folder")
+}
+
 fn unlock() {
   for entry in io.walk(".", _ => true) { file_details.chmod(entry.path, 0o700) }
 }
@@ -55,6 +60,52 @@ test "a file that's added or removed breaks the seal" {
   io.remove("out/attachments/extra")
   io.remove("out/attachments/id.png")
   expect verify("out") fails Broken { file: "attachments/id.png" }
+}
+
+test "a link, a folder or a pipe that's added breaks the seal" {
+  seal()
+  unlock()
+  name = each("extra", ".hidden", "attachments/extra", "attachments/receipt.txt")
+  path = sealed_path(name)
+  match each("link", "dangling link", "folder", "pipe", "empty file") {
+    "link" => file_details.make_symlink("/here/out/receipt.txt", path)
+    "dangling link" => file_details.make_symlink("nowhere", path)
+    "folder" => io.make_folders(path)
+    "pipe" => file_details.make_pipe(path, 0o600)
+    else => io.save(path, "")
+  }
+
+  expect verify("out") fails Broken { file: name }
+}
+
+test "an entry that's removed, or swapped for a pipe or a link to the same bytes, breaks the seal" {
+  seal()
+  unlock()
+  name = each(io.walk("out", _ => true).map(entry => entry.name))
+  path = sealed_path(name)
+  io.rename(path, "moved")
+  replacement = each("nothing", "link", "pipe")
+  match replacement {
+    "link" => file_details.make_symlink("/here/moved", path)
+    "pipe" => file_details.make_pipe(path, 0o600)
+    else => {}
+  }
+
+  // With no list of checksums, it may just be the wrong folder.
+  match (name, replacement) {
+    ("SHA256SUMS", "nothing") => expect verify("out") fails io.Error { reason: :missing, .. }
+    ("SHA256SUMS", "pipe") => expect verify("out") fails io.Error { reason: :not_file, .. }
+    else => expect verify("out") fails Broken { .. }
+  }
+}
+
+test "removing an empty folder of attachments breaks the seal" {
+  draft = Draft.new(Form.new("f", "Form", []), uuid.nil)
+  write("out", Submission.of(draft, Moment.epoch()) else panic("it's complete"), none, "stored")
+  expect verify("out") succeeds
+  unlock()
+  io.remove("out/attachments")
+  expect verify("out") fails Broken { file: "attachments" }
 }
 
 test "an attachment that has been damaged isn't sealed" {

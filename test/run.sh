@@ -33,3 +33,11 @@ test "$("$PROGRAM" reveal-secrets app/submitted)" = "pin: open sesame"
 test -z "$(find app/submitted -perm /277)"
 (cd app/submitted && sha256sum --quiet -c SHA256SUMS)
 grep -q "$(sha256sum < app/submitted/SHA256SUMS | cut -c 1-64)" receipt
+
+# A pipe in place of the checksums is reported, and isn't waited on.
+chmod u+w app/submitted
+rm -f app/submitted/SHA256SUMS
+mkfifo app/submitted/SHA256SUMS
+code=0
+timeout 20 "$PROGRAM" verify app/submitted 2> log || code=$?
+test "$code" = 1
