@@ -36,6 +36,8 @@ pub fn Value.describe(self) -> Text {
 
 // Returns true if this value answers the question as it now stands.
 pub fn accepts(question: Question, value: Value) -> Bool {
+  claim result == is_valid_answer(question, value)
+
   match value {
     :text(text) => {
       is_right_kind = question.kind is :text or (question.kind is :digits and is_digits(text))
@@ -64,6 +66,8 @@ fn is_within_limits(question: Question, amount: Int) -> Bool {
 // Returns the answer that was typed, or none if the question doesn't accept it. A file's path
 // isn't an answer until the file has been copied.
 pub fn parse(question: Question, typed: [u8]) -> Value? {
+  claim if result is some(value) { is_valid_answer(question, value) }
+
   text = unicode.trim(try typed.utf8())
   value = if text.is_empty() { Value.skipped } else { try parse_by_kind(question, text) }
   if accepts(question, value) { value } else { none }
@@ -133,4 +137,36 @@ fn describe_choices(question: Question) -> Text {
   var numbered = List<Text>()
   for at, choice in question.choices { numbered.push("{at + 1} {choice}") }
   numbered.join(" / ")
+}
+
+// The rest defines the terms that the claims use. It follows README.md's table of fields, and calls
+// none of the code above, so that a slip there can't change the claims too.
+
+pub spec fn is_valid_answer(question: Question, value: Value) -> Bool {
+  if value is :skipped { return question.is_optional }
+
+  match question.kind {
+    :text => value is :text(text) and is_valid_text(question, text)
+    :digits => {
+      value is :text(text)
+        and is_valid_text(question, text)
+        and every byte in text.bytes { '0' <= byte <= '9' }
+    }
+    :number => value is :number(number) and meets_limits(question, number)
+    :date => value is :date(_)
+    :yes_no => value is :yes_no(_)
+    :choice => value is :choice(choice) and any offered in question.choices { offered == choice }
+    :file => value is :file(file) and file.size >= 1 and meets_limits(question, file.size)
+  }
+}
+
+spec fn is_valid_text(question: Question, text: Str) -> Bool {
+  not text.is_blank()
+    and (every char in text.chars { not char.is_unsafe_to_print() })
+    and meets_limits(question, text.char_count())
+}
+
+spec fn meets_limits(question: Question, amount: Int) -> Bool {
+  (if question.min is some(least) { amount >= least })
+    and (if question.max is some(most) { amount <= most })
 }

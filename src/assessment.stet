@@ -1,8 +1,8 @@
 // Works out which of a draft's answers still apply, and what has to be asked. Nothing here is
 // saved: it's worked out afresh from the form, the draft and the time.
-import ./answer { Answer, Value, accepts }
+import ./answer { Answer, Value, accepts, is_valid_answer }
 import ./draft { Draft }
-import ./question { Condition, Question }
+import ./question { Condition, Question, offers }
 
 pub type Need = unanswered | changed | expired
 
@@ -137,9 +137,8 @@ spec fn meets(value: Value, condition: Condition) -> Bool {
 
 pub spec fn is_current(question: Question, answer: Answer, now: Moment) -> Bool {
   answer.wording == question.wording
-    and (every option in question.options() { answer.options.has(option) })
-    and (every option in answer.options { question.options().has(option) })
-    and accepts(question, answer.value)
+    and (every option: Text { answer.options.has(option) == offers(question, option) })
+    and is_valid_answer(question, answer.value)
     and (if question.valid_days is some(days) {
       0 <= now.micros() - answer.given.micros() < days * 86_400_000_000
     })

@@ -53,5 +53,18 @@ pub Question is Json {
 
 // Returns the answers that a condition can name, which are none unless they can be listed.
 pub fn Question.options(self) -> List<Text> {
+  claim every option in result { offers(self, option) }
+  claim every option: Text {
+    if offers(self, option) { result.has(option) }
+  }
+
   if @kind is :yes_no { ["yes", "no"] } else { @choices.map(choice => Text(choice)) }
+}
+
+pub spec fn offers(question: Question, option: Str) -> Bool {
+  if question.kind is :yes_no {
+    option == "yes" or option == "no"
+  } else {
+    any choice in question.choices { choice == option }
+  }
 }
