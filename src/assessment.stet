@@ -154,7 +154,7 @@ pub spec fn answer_that_counts(
   if is_on_branch(question, others) and is_current(question, answer, now) { answer } else { none }
 }
 
-spec fn is_needed(
+pub spec fn is_needed(
   draft: Draft,
   question: Question,
   in_force: Map<Text, Answer>,

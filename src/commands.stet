@@ -62,6 +62,17 @@ pub fn submit(form: Form, folder: Path) {
 fn review_and_submit(opened: Workspace, draft: Draft) {
   claim before Workspace.submit(_, _, _) { last dialog.confirm returned true }
 
+  // What's submitted is this draft, as it stands by the clock after the customer's yes.
+  claim before Workspace.submit(_, submitted, _) {
+    last Clock.now returned now and identical(Submission.of(draft, now), submitted)
+  }
+
+  claim before Workspace.submit(_, _, _) {
+    after dialog.confirm returned _ { Clock.now called }
+  }
+
+  claim if succeeds { Workspace.submit returned _ }
+
   now = Clock.now()
   say(overview.describe(draft, now).trim_end())
   reviewed = Submission.of(draft, now) else fail Incomplete {}

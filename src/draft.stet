@@ -29,6 +29,8 @@ pub fn Unusable.message(self) -> Text {
 // A question that has left the form may have come back as a secret one under another id, so its
 // answer isn't kept either.
 pub fn may_save(form: Form, id: Str) -> Bool {
+  claim result == any question in form.questions { question.id == id and not question.is_secret }
+
   form.questions.any(question => question.id == id and not question.is_secret)
 }
 
@@ -60,6 +62,7 @@ pub fn Draft.resume(form: Form, reference: Uuid, take answers: Map<Text, Answer>
 pub fn Draft.record(edit self, question: Question, value: Value, now: Moment) {
   proved require may_save(@form, question.id)
   claim @answers.get(question.id) is some(answer) and answer.value == value and answer.given == now
+  claim identical(@form, old @form) and @reference == old @reference
   claim every id: Text {
     id == question.id or @answers.get(id) == (old @answers).get(id)
   }
@@ -72,7 +75,13 @@ pub fn Draft.record(edit self, question: Question, value: Value, now: Moment) {
   }
 }
 
-pub fn Draft.forget(edit self, id: Str) { @answers.retain((other, _) => other != id) }
+pub fn Draft.forget(edit self, id: Str) {
+  claim every other: Text {
+    @answers.get(other) == if other == id { none } else { (old @answers).get(other) }
+  }
+
+  @answers.retain((other, _) => other != id)
+}
 
 pub fn Draft.encode(self) -> Text {
   saved = Saved { form: @form.id, reference: @reference, answers: @answers }

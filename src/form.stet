@@ -54,6 +54,8 @@ pub fn parse(source: [u8]) -> Form {
 }
 
 pub fn Form.new(id: Id, title: Line, questions: [Question]) -> Form {
+  claim if succeeds { result.id == id and result.questions == questions }
+
   for at, question in questions {
     if mistake_in(question, questions[..at]) is some(mistake) {
       fail Invalid.mistake(question.id, mistake)

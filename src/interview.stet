@@ -1,14 +1,26 @@
 // Asks the questions whose answers go in the draft, and saves each answer before going on.
 import file_details
 import system
-import ./answer { Attachment, Value }
-import ./assessment { Need }
+import ./answer { Attachment, Value, is_valid_answer }
+import ./assessment { Need, answers_in_force, is_current, is_needed }
 import ./dialog { say }
 import ./draft { Draft, may_save }
 import ./question { Question }
 import ./workspace { Workspace }
 
 pub fn ask_what_is_needed(workspace: Workspace, edit draft: Draft) {
+  // It asks only what's needed at that moment, and ends only when nothing is.
+  claim before ask(_, current, question, _) {
+    last Clock.now returned now
+      and is_needed(current, question, answers_in_force(current, now), now)
+  }
+
+  claim if succeeds {
+    last Clock.now returned now and every question in draft.form.questions {
+      not is_needed(draft, question, answers_in_force(draft, now), now)
+    }
+  }
+
   while assessment.next_question(draft, Clock.now()) is some((question, need)) {
     ask(workspace, edit draft, question, remark_on(need))
   }
@@ -23,7 +35,7 @@ pub table Unchangeable | message: Str {
 pub fn ask_again(workspace: Workspace, edit draft: Draft, id: Str) {
   question = draft.form.find(id) else fail Unchangeable.unknown
   if question.is_secret { fail Unchangeable.secret }
-  in_force = assessment.answers_in_force(draft, Clock.now())
+  in_force = answers_in_force(draft, Clock.now())
   if not assessment.applies(question, in_force) { fail Unchangeable.off_branch }
   ask(workspace, edit draft, question, "Press Ctrl-D to keep your answer.")
 }
@@ -46,6 +58,18 @@ fn ask(workspace: Workspace, edit draft: Draft, question: Question, remark: Str)
     last read_value returned given and draft.answers.get(question.id)?.value == given
   }
 
+  // The new answer counts, so the customer isn't asked for it again at once.
+  claim if succeeds {
+    last Clock.now returned now
+      and draft.answers.get(question.id) is some(given)
+      and is_current(question, given, now)
+  }
+
+  // No other answer is lost or changed, even if this fails.
+  claim every id: Text {
+    id == question.id or draft.answers.get(id) == (old draft).answers.get(id)
+  }
+
   say(dialog.heading(question))
   if draft.answers.get(question.id) is some(earlier) {
     say("{remark} You had said: {earlier.value.describe()}")
@@ -57,6 +81,8 @@ fn ask(workspace: Workspace, edit draft: Draft, question: Question, remark: Str)
 }
 
 fn read_value(workspace: Workspace, question: Question) -> Value {
+  claim if succeeds { is_valid_answer(question, result) }
+
   loop {
     typed = dialog.read_line()
     value = answer.parse(question, typed) else attach(workspace, question, typed)

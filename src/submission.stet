@@ -100,6 +100,8 @@ pub Application is Json { is_saved = true }
 
 pub fn Submission.application(self) -> Application {
   claim identical(result.answers, @answers) and result.attachments == @enclosures()
+  claim result.reference == @reference and result.submitted == @time and result.form == @form.id
+  claim result.secret_questions == @secret_questions().map(question => Text(question.id))
 
   Application {
     reference: @reference,
