@@ -93,3 +93,11 @@ pub fn decode(form: Form, source: [u8]) -> Draft {
   if saved.form != form.id { fail Unusable.other_form(saved.form) }
   Draft.resume(form, saved.reference, saved.answers)
 }
+
+// Whatever is saved reads back, so an answer can't be lost on its way through the file's format.
+pub fn reads_back(draft: Draft) -> Bool {
+  claim succeeds and result
+
+  found = decode(draft.form, draft.encode())
+  found.reference == draft.reference and found.answers == draft.answers
+}

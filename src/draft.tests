@@ -8,9 +8,9 @@ fn answered() -> Draft {
   draft
 }
 
-test "any answer reads back as it was saved" (value: Value, seconds: u32) {
+test "any answer reads back as it was saved" (value: Value, given: Moment) {
   var draft = answered()
-  draft.record(town, value, Moment.from_seconds(seconds))
+  draft.record(town, value, given)
   expect decode(draft.form, draft.encode()) == draft
 }
 

@@ -10,7 +10,7 @@ import io
 import json
 import ./digest { Digest }
 import ./secrets { Encrypted }
-import ./submission { Application, Submission }
+import ./submission { Application, Enclosure, Submission }
 
 pub data Broken { file: Text }
 
@@ -35,15 +35,34 @@ pub fn write(folder: Path, submission: Submission, secrets: Encrypted?, stored: 
   claim before digest.copy_file(_, _) { not make_read_only called }
   claim before make_read_only(_) { not io.sync_tree called }
 
+  // Only the submission's own attachments are copied, and each copy has the digest that it lists.
+  claim before digest.copy_file(_, target) {
+    any enclosure in submission.enclosures() { target == attachment_path(folder, enclosure) }
+  }
+
+  claim if succeeds {
+    every enclosure in submission.enclosures() {
+      any digest.copy_file(_, target) returned copied {
+        target == attachment_path(folder, enclosure) and copied == enclosure.sha256
+      }
+    }
+  }
+
+  claim if succeeds {
+    any io.save(path, contents, _) returned _ {
+      path == application_path(folder) and contents == encode(submission.application()).bytes
+    }
+  }
+
   application = submission.application()
   io.make_folders("{folder}/attachments")
   for enclosure in application.attachments {
     source = file_details.open_regular_file("{stored}/{enclosure.sha256}")
-    copied = digest.copy_file(source, "{folder}/attachments/{enclosure.file}")
+    copied = digest.copy_file(source, attachment_path(folder, enclosure))
     if copied != enclosure.sha256 { fail DamagedAttachment { question: enclosure.question } }
   }
 
-  io.save("{folder}/application.json", json.pretty(json.encode(application)) + "\n")
+  io.save(application_path(folder), encode(application))
   if secrets is some(encrypted) { io.save("{folder}/secrets.enc", encrypted.ciphertext + "\n") }
   sums = checksums(folder).map(sum => sum.line()).join("")
   io.save("{folder}/SHA256SUMS", sums)
@@ -51,6 +70,14 @@ pub fn write(folder: Path, submission: Submission, secrets: Encrypted?, stored: 
   make_read_only(folder)
   io.sync_tree(folder)
 }
+
+fn application_path(folder: Path) -> Path { "{folder}/application.json" }
+
+fn attachment_path(folder: Path, enclosure: Enclosure) -> Path {
+  "{folder}/attachments/{enclosure.file}"
+}
+
+fn encode(application: Application) -> Text { json.pretty(json.encode(application)) + "\n" }
 
 // `verify` compares receipts with this, so a change of wording would break the earlier ones.
 fn receipt(application: Application, seal: Digest) -> Text {
@@ -115,7 +142,7 @@ pub fn verify(folder: Path) -> Contents {
     if not io.exists("{folder}/{name}") { fail Broken { file: name } }
   }
 
-  saved = io.read("{folder}/application.json")
+  saved = io.read(application_path(folder))
   application = json.decode_saved<Application>(saved) catch _ {
     fail Broken { file: "application.json" }
   }

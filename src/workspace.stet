@@ -79,6 +79,15 @@ pub fn Workspace.read_draft(self, form: Form) -> Draft? {
     io.read(@answers_file()) failed io.Error { reason: :missing, .. }
   }
 
+  // The only answers that are left out are attachments, and only after a look at their files.
+  claim if succeeds and result is some(kept) {
+    last draft.decode returned decoded and every id, answer in decoded.answers {
+      answer.value is :file(_) or kept.answers.get(id) == answer
+    }
+  }
+
+  claim before Draft.forget(_, _) { last Workspace.is_intact returned false }
+
   saved = io.read(@answers_file()) catch io.Error { reason: :missing, .. } { return none }
   var found = draft.decode(form, saved)
   for id, answer in copy found.answers {
