@@ -1,4 +1,5 @@
 // These tests run the real main on a simulated machine.
+import json
 import sim
 import tasks
 import server/scenarios {
@@ -6,6 +7,7 @@ import server/scenarios {
   count_files_containing, remove_file, move_clock, power_loss, read_file, run_command,
   start_command, write_file,
 }
+import ./submission { Application }
 
 const account: [u8] = embed "../forms/account.json"
 
@@ -430,5 +432,112 @@ test "a line that's cut off isn't taken as an answer" with scenarios {
   with_tool(() => {
     expect fill("Ann Lee\r\n1960-04-01\r\n1 Hi").exit_code == 3
     expect saved_answers() == ["name", "born"]
+  })
+}
+
+// The rest compares whole visits with a plain model of one small form.
+const mortgage = `{"id": "m", "title": "Mortgage", "questions": [`
+  + `{"id": "home", "ask": "Own?", "type": "yes_no", "valid_days": 2},`
+  + `{"id": "lease", "ask": "Lease?", "type": "file", "when": [{"question": "home", "is": ["no"]}]},`
+  + `{"id": "loan", "ask": "Loan?", "type": "yes_no", "when": [{"question": "home", "is": ["yes"]}]},`
+  + `{"id": "deed", "ask": "Deed?", "type": "file", "when": [{"question": "loan", "is": ["no"]}]},`
+  + `{"id": "code", "ask": "Code?", "secret": true, "when": [{"question": "loan", "is": ["yes"]}]}]}`
+
+type Step = answer_next(Bool) | change_home(Bool) | change_loan(Bool) | wait_a_day | reword_loan
+type Steps = List<Step> where it.size <= 12
+
+// The answers that are still good, with a file's contents standing for the file.
+data Model { answers: Map<Text, Text> = Map(), days_since_home: Int = 0, uploads: Int = 0 }
+
+fn Model.branch(self) -> List<Text> {
+  if @answers.get("home") == "no" { return ["home", "lease"] }
+  if @answers.get("home") != "yes" { return ["home"] }
+  if @answers.get("loan") == "no" { ["home", "loan", "deed"] } else { ["home", "loan"] }
+}
+
+fn Model.needed(self) -> List<Text> { @branch().filter(id => not @answers.has(id)) }
+
+// Notes an answer, and returns the line to type for it.
+fn Model.answer(edit self, id: Str, is_yes: Bool) -> Text {
+  if id is "lease" | "deed" {
+    @uploads += 1
+    @answers[id] = "UPLOAD-{@uploads}."
+    write_file("scan.pdf", "UPLOAD-{@uploads}.")
+    return "scan.pdf\n"
+  }
+
+  if id == "home" { @days_since_home = 0 }
+  @answers[id] = if is_yes { "yes" } else { "no" }
+  if is_yes { "yes\n" } else { "no\n" }
+}
+
+fn Model.answer_next(edit self, is_yes: Bool) {
+  needed = @needed()
+  run = fill(if needed is [id] { @answer(id, is_yes) } else { "" })
+  expect asked(run) == needed + @needed()
+  expect run.exit_code == if @needed().is_empty() { 0 } else { 3 }
+}
+
+fn Model.change(edit self, id: Str, is_yes: Bool) {
+  if @branch().has(id) {
+    run = change(id, @answer(id, is_yes))
+    expect asked(run) == [Text(id)] + @needed()
+  } else {
+    expect change(id, "yes\n").exit_code == 1
+  }
+}
+
+fn Model.take_step(edit self, step: Step) {
+  match step {
+    :answer_next(is_yes) => @answer_next(is_yes)
+    :change_home(is_yes) => @change("home", is_yes)
+    :change_loan(is_yes) => @change("loan", is_yes)
+    :wait_a_day => {
+      move_clock(24h)
+      @days_since_home += 1
+      if @days_since_home >= 2 { _ = @answers.swap_remove("home") }
+    }
+    :reword_loan => {
+      edit_form("Loan?", "Loan??")
+      _ = @answers.swap_remove("loan")
+    }
+  }
+}
+
+// Returns the sealed folder's answers, with each attachment as it is on the disk.
+fn submitted_answers() -> Map<Text, Text> {
+  saved = read_file("app/submitted/application.json") else panic("it was submitted")
+  application = json.decode_saved<Application>(saved)
+  Map.of_pairs(application.answers.map((id, given) => {
+    (Text(id), read_file("app/submitted/attachments/{id}.pdf") else given.value.describe())
+  }))
+}
+
+test "any series of visits asks and submits what a plain model does" (steps: Steps, is_yes: Bool)
+    with scenarios {
+  set_time_limit(120s)
+  with_tool(() => {
+    write_file("form", mortgage)
+    expect fill("").exit_code == 3
+    var model = Model {}
+    for step in steps { model.take_step(step) }
+    while not model.needed().is_empty() {
+      expect submit("yes\nyes\n").exit_code == 3
+      model.answer_next(is_yes)
+    }
+
+    branch = model.branch()
+    model.answers.retain((id, _) => branch.has(id))
+    has_code = model.answers.get("loan") == "yes"
+    expect submit(if has_code { "CODE-7\nyes\n" } else { "yes\n" }).exit_code == 0
+    expect submitted_answers() == model.answers
+    expect run_command("reveal-secrets app/submitted").stdout
+      == if has_code { "code: CODE-7\n" } else { "" }
+    expect count_writes_containing("CODE-7") == 0
+
+    remove_file("scan.pdf")
+    power_loss()
+    expect count_files_containing("UPLOAD-")
+      == model.answers.count((_, a) => a.starts_with("UPLOAD-"))
   })
 }
