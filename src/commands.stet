@@ -33,6 +33,9 @@ pub fn change(form: Form, folder: Path, id: Str) {
 }
 
 pub fn status(form: Form, folder: Path) {
+  // A look at the draft with the wrong edition of the form mustn't drop an answer.
+  claim never uses Workspace.save
+
   opened = workspace.open(folder)
   if opened.is_submitted() {
     reference = sealed.verify(opened.submitted_folder()).application.reference

@@ -54,6 +54,8 @@ fn read_until_enter() -> List<u8>? {
 }
 
 pub fn confirm(question: Str) -> Bool {
+  claim if succeeds { last parse_yes_no returned typed and typed == result }
+
   loop {
     say("\n{question} (yes or no)")
     if parse_yes_no(read_line().utf8_lossy().trim()) is some(is_yes) { return is_yes }

@@ -49,6 +49,10 @@ pub fn Invalid.message(self) -> Text {
 
 // Unknown fields are refused, since a misspelled "secret" would put a secret in the draft.
 pub fn parse(source: [u8]) -> Form {
+  claim if succeeds {
+    last json.decode_strict<Definition> returned written and result.questions == written.questions
+  }
+
   definition = json.decode_strict<Definition>(source) catch e { fail Invalid.unreadable("{e}") }
   Form.new(definition.id, definition.title, definition.questions)
 }

@@ -220,6 +220,17 @@ test "whatever fails while an attachment is replaced, the draft has one of the t
   })
 }
 
+test "whatever fails while a file is attached, the next run keeps it only if it's an answer"
+    with scenarios {
+  with_tool(() => {
+    expect fill("Ann\n1960-04-01\n1 High St\nemployed\nAcme\n").exit_code == 3
+    _ = simulate(() => fill("docs/slip.pdf\n"))
+    remove_file("docs/slip.pdf")
+    expect fill("").exit_code == 3
+    expect count_files_containing("PAYSLIP-1") == if saved_answers().has("payslip") { 1 } else { 0 }
+  })
+}
+
 // The PIN, and then the confirmation.
 const last_answers = "918273\nyes\n"
 
@@ -301,6 +312,14 @@ test "an answer leaves the draft when its question becomes secret" with scenario
   })
 }
 
+test "status drops no answer, even with a form that would" with scenarios {
+  with_tool(() => {
+    expect fill("Ann Lee\n").exit_code == 3
+    edit_form(`"id": "name"`, `"id": "full_name"`)
+    expect status().contains("full_name: (needed)") and saved_answers() == ["name"]
+  })
+}
+
 test "what a failed save left also goes when its question becomes secret" with scenarios {
   with_tool(() => {
     expect fill("").exit_code == 3
@@ -311,7 +330,7 @@ test "what a failed save left also goes when its question becomes secret" with s
   })
 }
 
-test "so does a temporary that no later save would reuse" with scenarios {
+test "a temporary that no later save would reuse is removed on return" with scenarios {
   with_tool(() => {
     expect fill("").exit_code == 3
     write_file("app/draft/.answers.json.0123456789abcdef.saving~", "Ann Lee")

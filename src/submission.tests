@@ -78,5 +78,6 @@ fn summary(application: Application) -> Text {
 
 test "an odd extension isn't kept" {
   expect file_name("id", scan("my.scan.PDF")) == "id.PDF"
+  expect file_name("id", scan("a.12345678")) == "id.12345678"
   expect file_name("id", scan(each("scan", "scan.", "a.b\nc", "a.b c", "a.extension"))) == "id"
 }
