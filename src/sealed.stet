@@ -77,7 +77,11 @@ fn attachment_path(folder: Path, enclosure: Enclosure) -> Path {
   "{folder}/attachments/{enclosure.file}"
 }
 
-fn encode(application: Application) -> Text { json.pretty(json.encode(application)) + "\n" }
+fn encode(application: Application) -> Text {
+  claim json.means_as_saved(result, application)
+
+  json.pretty(json.encode(application)) + "\n"
+}
 
 // `verify` compares receipts with this, so a change of wording would break the earlier ones.
 fn receipt(application: Application, seal: Digest) -> Text {
