@@ -34,7 +34,8 @@
 - `submit` asks only the secrets and the confirmation, and asks them afresh each time. If any other
   answer is needed, even one that expires while it waits, it stops and says to run `fill`.
 - At a terminal, a secret is typed twice.
-- A line that ends without Enter isn't an answer. Nor is one of 4,095 bytes or more at a terminal.
+- A line that ends without Enter isn't an answer. Nor is one of 4,095 bytes or more at a terminal,
+  even a secret. A longer answer can be piped in.
 - Choices are picked by name, in any case, or by position unless one of them is a number.
 - An attachment is copied when it's given, and has to be a regular file that isn't empty. `~/` means
   the home folder. If the copy is lost or damaged, it's asked for again.
@@ -42,6 +43,8 @@
   digits.
 - An application's folder has to start out new or empty, and what's in it is private to its user. A
   second run on it is refused, and doesn't wait.
+- The seal covers the names, kinds and contents of all that's in the folder, even an empty
+  `attachments/`, so a copy has to keep that too. It doesn't cover permissions, owners or times.
 - A damaged draft is reported, and never overwritten.
 - Once `submitted/` exists, `submit` prints the same receipt again, and `fill` and `change` refuse.
   A kill can leave the old draft beside it until the next run removes it. So to collect an

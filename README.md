@@ -44,26 +44,50 @@ A form is JSON with an `id`, a `title` and `questions`, as in [forms/account.jso
 | `when` | Conditions on earlier questions, which must all hold: `{"question": "work", "is": ["employed"]}`, or for a number `at_least` and `at_most` |
 
 ## What's proved, and what's tested
-Proved, for every form and draft:
-- A draft in memory never holds an answer to a question that the form marks secret. Carrying it
-  over to an edited form keeps every other answer whose question is still there, and recording one
-  answer leaves the rest alone.
-- A question isn't finished with until the draft has been saved with its answer.
-- The next question is always one that isn't secret, is on the branch, and has no current answer.
-  There's none only when no such question is left.
-- A submission has exactly the non-secret answers that its own answers lead to. Each is the draft's
-  own, and hasn't expired or had its question changed. Its list of attachments matches those answers.
-- The module that asks secrets returns the text that the cipher gave it. It writes no file, and
-  `submit` records no answer.
-- Submitting needs a confirmation. It renames the sealed folder into place only after writing it has
-  succeeded, and removes the draft only after that.
+The proofs hold for every form and draft. Where they're about files, they say which calls are made,
+with what and in what order. What those calls do to a disk, and which path names which file, is
+only tested. The cipher is Stet's own, which no cryptographer has reviewed.
 
-Checked on every submission: the secrets are those of the branch taken, and each copied attachment
-matches its digest.
+**Answers are kept.**
+- Proved: a question isn't finished with until a durable save of the draft with its answer has
+  succeeded, and the other answers are left alone. A draft's text reads back with the same answers.
+  Resuming starts afresh only if there's no draft file. It keeps every answer whose question is
+  still in the form and isn't secret, apart from attachments that fail their check.
+- Only tested: that check, and that the copy of an attachment lasts as long as its answer.
 
-Only tested: which answers a question offers and accepts; asking again for a damaged attachment;
-that the files on the disk match those values; that no write contains a secret; verifying a seal;
-locking; and recovery. The tests simulate kills, power cuts and disk failures at the file operations
-of answering, attaching and submitting. `slow/kill.py tmp/pickup` kills the real program at each
-system call that changes a file. Locking memory was only checked by hand, and the cipher is Stet's
-own, which no cryptographer has reviewed.
+**Secrets stay off the disk.**
+- Proved: a draft never holds an answer to a question that the form's file marks secret, and
+  `submit` records no answer. Resuming saves that draft at once, and clears its temporaries.
+- Proved: asking for secrets writes no file, prints only fixed messages and the form's own
+  questions, and returns the text that the cipher gave it. Before a secret is asked for or
+  decrypted, core dumps have been turned off and a lock on memory has been requested. The system may
+  refuse that lock, and nothing tests that it takes effect.
+- Only tested: that no write, and nothing else that `submit` prints, contains a secret; that a
+  terminal doesn't echo one; and that the key reveals what was typed.
+
+**Only what's needed is asked.**
+- Proved: `fill` asks only questions that aren't secret, are on the branch and have no current
+  answer, and finishes only when none is left. An answer is current if it has the question's wording
+  and options, fits its type and limits, and hasn't expired. One that has just been given is current.
+- Only tested: that what's typed is read as the right value, and that a good one isn't refused.
+
+**A submission is the branch finally taken.**
+- Proved: it has exactly the non-secret answers that its own answers lead to. Each is the draft's
+  own, and is current by the clock after the customer's yes. Its list of attachments matches those
+  answers, and the text saved as `application.json` reads back as that submission.
+- Checked on every submission: the secrets are those of the branch taken, and each listed attachment
+  has been copied and matches its digest.
+- Only tested: that the sealed folder holds nothing else, and that an abandoned branch leaves no
+  trace.
+
+**A kill leaves a draft or one application.**
+- Proved: submitting needs a yes. The folder that's renamed into place is the one just written from
+  that submission, and made read-only and synced first. The step that removes the draft runs only
+  after that rename, or once `submitted/` is found, and it syncs the application's folder first.
+- Only tested: locking, and recovery as a whole. The tests simulate kills, power cuts and disk
+  failures at the file operations of starting, answering, attaching and submitting.
+  `slow/kill.py tmp/pickup` kills the real program at each system call that changes a file.
+
+**A change to the sealed folder shows.**
+- Only tested: the receipt and `verify`. The tests change each file, remove or swap entries, and add
+  files, links, folders and pipes.
