@@ -52,8 +52,8 @@ only tested. The cipher is Stet's own, which no cryptographer has reviewed.
 - Proved: a question isn't finished with until a durable save of the draft with its answer has
   succeeded, and the other answers are left alone. A draft's text reads back with the same answers.
   Resuming starts afresh only if there's no draft file. It keeps every answer whose question is
-  still in the form and isn't secret, apart from attachments that fail their check.
-- Only tested: that check, and that the copy of an attachment lasts as long as its answer.
+  still in the form and isn't secret, though it may drop attachments once one is found damaged.
+- Only tested: finding and dropping the right one, and that a copy lasts as long as its answer.
 
 **Secrets stay off the disk.**
 - Proved: a draft never holds an answer to a question that the form's file marks secret, and
@@ -68,7 +68,7 @@ only tested. The cipher is Stet's own, which no cryptographer has reviewed.
 **Only what's needed is asked.**
 - Proved: `fill` asks only questions that aren't secret, are on the branch and have no current
   answer, and finishes only when none is left. An answer is current if it has the question's wording
-  and options, fits its type and limits, and hasn't expired. One that has just been given is current.
+  and options, fits its type and limits, and hasn't expired. One that's just been given is current.
 - Only tested: that what's typed is read as the right value, and that a good one isn't refused.
 
 **A submission is the branch finally taken.**

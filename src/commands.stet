@@ -17,6 +17,9 @@ pub fn check(form: Form) {
 }
 
 pub fn fill(form: Form, folder: Path) {
+  claim never uses Stdin except [interview.ask_what_is_needed]
+  claim if succeeds { interview.ask_what_is_needed returned _ }
+
   opened = workspace.open_or_create(folder)
   var draft = opened.resume(form)
   say("{form.title}\nEach answer is saved as you go. Press Ctrl-D to stop for now.")

@@ -19,6 +19,9 @@ claim never uses keys except [secrets.ask, secrets.reveal_all]
 claim never uses terminal.read_secret except [secrets.ask]
 claim never uses ProcessControl.set_resource_limit except [secrets.keep_memory_off_disk]
 
+// Nothing is submitted without the confirmation that this one claims.
+claim never uses workspace.Workspace.submit except [commands.review_and_submit]
+
 // The draft is removed only by way of these two, which claim that it has been submitted.
 claim never uses workspace.Workspace.remove_draft except [
   workspace.claim_and_lock,

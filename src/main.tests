@@ -457,10 +457,14 @@ test "a line that's cut off isn't taken as an answer" with scenarios {
 // The rest compares whole visits with a plain model of one small form.
 const mortgage = `{"id": "m", "title": "Mortgage", "questions": [`
   + `{"id": "home", "ask": "Own?", "type": "yes_no", "valid_days": 2},`
-  + `{"id": "lease", "ask": "Lease?", "type": "file", "when": [{"question": "home", "is": ["no"]}]},`
-  + `{"id": "loan", "ask": "Loan?", "type": "yes_no", "when": [{"question": "home", "is": ["yes"]}]},`
-  + `{"id": "deed", "ask": "Deed?", "type": "file", "when": [{"question": "loan", "is": ["no"]}]},`
-  + `{"id": "code", "ask": "Code?", "secret": true, "when": [{"question": "loan", "is": ["yes"]}]}]}`
+  + `{"id": "lease", "ask": "Lease?", "type": "file",`
+  + ` "when": [{"question": "home", "is": ["no"]}]},`
+  + `{"id": "loan", "ask": "Loan?", "type": "yes_no",`
+  + ` "when": [{"question": "home", "is": ["yes"]}]},`
+  + `{"id": "deed", "ask": "Deed?", "type": "file",`
+  + ` "when": [{"question": "loan", "is": ["no"]}]},`
+  + `{"id": "code", "ask": "Code?", "secret": true,`
+  + ` "when": [{"question": "loan", "is": ["yes"]}]}]}`
 
 type Step = answer_next(Bool) | change_home(Bool) | change_loan(Bool) | wait_a_day | reword_loan
 type Steps = List<Step> where it.size <= 12

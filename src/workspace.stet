@@ -79,6 +79,13 @@ pub fn Workspace.read_draft(self, form: Form) -> Draft? {
     io.read(@answers_file()) failed io.Error { reason: :missing, .. }
   }
 
+  claim before draft.decode(current, source) {
+    identical(current, form)
+      and last io.read(path, _) returned contents
+      and path == @answers_file()
+      and source == contents
+  }
+
   // The only answers that are left out are attachments, and only after a look at their files.
   claim if succeeds and result is some(kept) {
     last draft.decode returned decoded and every id, answer in decoded.answers {
