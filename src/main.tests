@@ -259,6 +259,18 @@ test "a draft is submitted once, and is then gone" with scenarios {
   })
 }
 
+test "a file that's named submitted doesn't cost the customer their draft" with scenarios {
+  with_tool(() => {
+    expect fill(employed).exit_code == 0
+    before = status()
+    write_file("app/submitted", "")  // A shell does this for `pickup submit … > app/submitted`.
+    run = submit()
+    expect run.exit_code == 1 and not run.stderr.contains("already been submitted")
+    remove_file("app/submitted")
+    expect status() == before and submit().exit_code == 0
+  })
+}
+
 test "nothing of an abandoned branch is left after submission" with scenarios {
   with_tool(() => {
     expect fill(employed).exit_code == 0 and change("work", "retired\n").exit_code == 0
