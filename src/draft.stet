@@ -88,8 +88,14 @@ pub fn Draft.encode(self) -> Text {
   json.pretty(json.encode(saved)) + "\n"
 }
 
+fn decode_saved(source: [u8]) -> Saved {
+  json.decode_saved<Saved>(source) catch e { fail Unusable.damaged("{e}") }
+}
+
+pub fn decode_reference(source: [u8]) -> Uuid { decode_saved(source).reference }
+
 pub fn decode(form: Form, source: [u8]) -> Draft {
-  saved = json.decode_saved<Saved>(source) catch e { fail Unusable.damaged("{e}") }
+  saved = decode_saved(source)
   if saved.form != form.id { fail Unusable.other_form(saved.form) }
   Draft.resume(form, saved.reference, saved.answers)
 }

@@ -46,6 +46,15 @@ fn claim_and_lock(path: Path) -> Workspace {
     last io.exists(folder) returned true and folder == opened.submitted_folder()
   }
 
+  // A draft's answers go only if an intact sealed folder has that draft's reference.
+  claim before Workspace.remove_draft(opened) {
+    io.read(opened.answers_file()) failed io.Error { reason: :missing, .. }
+      or (last draft.decode_reference returned reference
+        and last sealed.verify(folder) returned contents
+        and folder == opened.submitted_folder()
+        and contents.application.reference == reference)
+  }
+
   lock = io.lock("{path}/", wait: 0s) catch io.Error { reason: :busy, .. } { fail Refusal.in_use }
   file_changes.claim_folder(path, ".pickup", marker) catch io.Error { reason: :not_empty, .. } {
     fail Refusal.not_ours

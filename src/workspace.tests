@@ -1,3 +1,4 @@
+import file_details
 import system { FakeDisk }
 
 with Fs, Disk, FileInfo, FileControl = FakeDisk.new()
@@ -17,4 +18,27 @@ test "a power cut in the run after a kill leaves the draft or the application" {
   _ = open("app") catch _ {}
   Disk.restart(each(0..10))
   expect io.exists("app/draft/answers.json") or io.exists("app/submitted/receipt.txt")
+}
+
+test "nothing but its own intact submission takes a draft's place" {
+  kill_just_after_rename()
+  io.rename("app/submitted", "app/own")
+  match each("file", "folder", "pipe", "dangling link", "damaged", "another draft's") {
+    "file" => io.save("app/submitted", "")
+    "folder" => io.make_folders("app/submitted")
+    "pipe" => file_details.make_pipe("app/submitted", 0o600)
+    "dangling link" => file_details.make_symlink("nowhere", "app/submitted")
+    "damaged" => {
+      Fs.files["app/own/application.json"] = []
+      io.rename("app/own", "app/submitted")
+    }
+    else => {
+      io.save("app/draft/answers.json", Draft.new(Form.new("f", "F", []), uuid.nil).encode())
+      io.rename("app/own", "app/submitted")
+    }
+  }
+
+  saved = io.read("app/draft/answers.json")
+  expect open("app") fails _
+  expect io.read("app/draft/answers.json") == saved
 }
