@@ -49,3 +49,5 @@
 - Once `submitted/` exists, `submit` prints the same receipt again, and `fill` and `change` refuse.
   A kill can leave the old draft beside it until the next run removes it. So to collect an
   application, copy `submitted/` and then remove the application's whole folder.
+- A draft is removed only if `submitted/` is intact and has its reference. If anything else has that
+  name, the draft is kept, and every command on it refuses until that has been moved away.

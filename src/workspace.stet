@@ -25,6 +25,7 @@ pub table Refusal | message: Str {
   not_ours        | "that folder has other files in it, so choose a new or empty one"
   in_use          | "the application is open in another run"
   submitted       | "the application has already been submitted"
+  in_the_way      | "\"submitted\" isn't this draft's intact submission, so move it out of the folder"
 }
 
 const marker = "This folder holds one application, and is managed by pickup."
@@ -42,9 +43,7 @@ pub fn open(path: Path) -> Workspace {
 // The program removes files in its folder, so it mustn't adopt one that holds someone else's.
 fn claim_and_lock(path: Path) -> Workspace {
   // Only the side that lost is removed.
-  claim before Workspace.remove_draft(opened) {
-    last io.exists(folder) returned true and folder == opened.submitted_folder()
-  }
+  claim before Workspace.remove_draft(opened) { io.exists(opened.submitted_folder()) returned true }
 
   // A draft's answers go only if an intact sealed folder has that draft's reference.
   claim before Workspace.remove_draft(opened) {
@@ -62,6 +61,7 @@ fn claim_and_lock(path: Path) -> Workspace {
 
   opened = Workspace { path, lock }
   if opened.is_submitted() {
+    if opened.has_unsubmitted_draft() { fail Refusal.in_the_way }
     opened.remove_draft()
   } else {
     sealed.remove_unfinished(opened.sealing_folder())
@@ -78,6 +78,23 @@ fn Workspace.sealing_folder(self) -> Path { "{@path}/sealing" }
 pub fn Workspace.submitted_folder(self) -> Path { "{@path}/submitted" }
 
 pub fn Workspace.is_submitted(self) -> Bool { io.exists(@submitted_folder()) }
+
+// The name alone shows nothing, since a shell's > or a copy can make something called submitted.
+fn Workspace.has_unsubmitted_draft(self) -> Bool {
+  saved = io.read(@answers_file()) catch io.Error { reason: :missing, .. } { return false }
+  reference = draft.decode_reference(saved)
+  contents = sealed.verify(@submitted_folder()) catch e {
+    match e {
+      sealed.Broken(_) => return true
+      io.Error(error) => {
+        if error.reason is :missing | :not_folder | :is_folder | :not_file { return true }
+        fail error
+      }
+    }
+  }
+
+  contents.application.reference != reference
+}
 
 // Returns the draft as the form now allows it, or none if there isn't one. It saves nothing.
 pub fn Workspace.read_draft(self, form: Form) -> Draft? {

@@ -39,6 +39,6 @@ test "nothing but its own intact submission takes a draft's place" {
   }
 
   saved = io.read("app/draft/answers.json")
-  expect open("app") fails _
+  expect open("app") fails Refusal.in_the_way
   expect io.read("app/draft/answers.json") == saved
 }
