@@ -5,7 +5,7 @@ import tasks
 import server/scenarios {
   CommandResult, becomes_true, check_all_or_nothing, check_concurrent, count_writes_containing,
   count_files_containing, remove_file, move_clock, power_loss, read_file, run_command,
-  start_command, write_file,
+  start_command, write_file, main_host,
 }
 import ./submission { Application }
 
@@ -268,6 +268,22 @@ test "a file that's named submitted doesn't cost the customer their draft" with 
     expect run.exit_code == 1 and not run.stderr.contains("already been submitted")
     remove_file("app/submitted")
     expect status() == before and submit().exit_code == 0
+  })
+}
+
+test "the receipt is printed again even if the draft can't be removed" with scenarios {
+  with_tool(() => {
+    expect fill(employed).exit_code == 0
+    write_file("app/draft/stuck/file", "")
+    main_host().edit_disk(disk => disk.denied = ["app/draft/stuck/file"])
+    first = submit()
+    expect first.exit_code == 0 and first.stderr.contains("couldn't be removed yet")
+    again = submit("")
+    expect again.exit_code == 0 and again.stdout == first.stdout
+    expect again.stderr.contains("couldn't be removed yet")
+
+    main_host().edit_disk(disk => disk.denied = [])
+    expect submit("").stdout == first.stdout and read_file("app/draft/stuck/file") is none
   })
 }
 
