@@ -54,6 +54,11 @@ fn claim_and_lock(path: Path) -> Workspace {
         and contents.application.reference == reference)
   }
 
+  // No receipt is given for a submission that a power cut could still undo.
+  claim if succeeds {
+    io.sync(path) returned _ or sealed.remove_unfinished returned _
+  }
+
   lock = io.lock("{path}/", wait: 0s) catch io.Error { reason: :busy, .. } { fail Refusal.in_use }
   file_changes.claim_folder(path, ".pickup", marker) catch io.Error { reason: :not_empty, .. } {
     fail Refusal.not_ours
@@ -224,6 +229,9 @@ pub fn Workspace.submit(self, submission: Submission, secrets: Encrypted?) {
 }
 
 fn Workspace.remove_draft(self) {
+  // The customer is owed a receipt by now, and the next run tries this again.
+  claim succeeds
+
   // A killed run may have renamed the folder without syncing, and a power cut could still undo
   // that.
   claim before io.remove_tree(folder, _) { folder == @draft_folder() and io.sync(@path) returned _ }
