@@ -83,7 +83,9 @@ only tested. The cipher is Stet's own, which no cryptographer has reviewed.
 **A kill leaves a draft or one application.**
 - Proved: submitting needs a yes. The folder that's renamed into place is the one just written from
   that submission, and made read-only and synced first. The step that removes the draft runs only
-  after that rename, or once `submitted/` is found, and it syncs the application's folder first.
+  after that durable rename, or in a later run that has synced the application's folder and, if the
+  draft still has its answers, has verified `submitted/` and found the draft's reference in it. A
+  draft that can't be removed fails no command.
 - Only tested: locking, and recovery as a whole. The tests simulate kills, power cuts and disk
   failures at the file operations of starting, answering, attaching and submitting.
   `slow/kill.py tmp/pickup` kills the real program at each system call that changes a file.

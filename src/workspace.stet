@@ -43,7 +43,9 @@ pub fn open(path: Path) -> Workspace {
 // The program removes files in its folder, so it mustn't adopt one that holds someone else's.
 fn claim_and_lock(path: Path) -> Workspace {
   // Only the side that lost is removed.
-  claim before Workspace.remove_draft(opened) { io.exists(opened.submitted_folder()) returned true }
+  claim before Workspace.remove_draft(opened) {
+    io.exists(opened.submitted_folder()) returned true and io.sync(path) returned _
+  }
 
   // A draft's answers go only if an intact sealed folder has that draft's reference.
   claim before Workspace.remove_draft(opened) {
@@ -67,6 +69,9 @@ fn claim_and_lock(path: Path) -> Workspace {
   opened = Workspace { path, lock }
   if opened.is_submitted() {
     if opened.has_unsubmitted_draft() { fail Refusal.in_the_way }
+
+    // A killed run may have renamed the folder without syncing.
+    io.sync(path)
     opened.remove_draft()
   } else {
     sealed.remove_unfinished(opened.sealing_folder())
@@ -221,23 +226,18 @@ pub fn Workspace.submit(self, submission: Submission, secrets: Encrypted?) {
 
   sealed.write(@sealing_folder(), submission, secrets, @attachments_folder())
   io.rename_new(@sealing_folder(), @submitted_folder())
-
-  // The customer is owed a receipt now, and the next run tries this again.
-  @remove_draft() catch e {
-    Log.line("submitted, but the draft couldn't be removed yet: {e}")
-  }
+  @remove_draft()
 }
 
 fn Workspace.remove_draft(self) {
   // The customer is owed a receipt by now, and the next run tries this again.
   claim succeeds
 
-  // A killed run may have renamed the folder without syncing, and a power cut could still undo
-  // that.
-  claim before io.remove_tree(folder, _) { folder == @draft_folder() and io.sync(@path) returned _ }
-  claim never uses files except [io.sync, io.remove_tree]
-  claim if succeeds { io.remove_tree returned _ }
+  claim before io.remove_tree(folder, _) { folder == @draft_folder() }
+  claim never uses files except [io.remove_tree]
+  claim io.remove_tree called
 
-  io.sync(@path)
-  io.remove_tree(@draft_folder())
+  io.remove_tree(@draft_folder()) catch e {
+    Log.line("submitted, but the draft couldn't be removed yet: {e}")
+  }
 }
