@@ -212,6 +212,16 @@ test "an attachment that's been damaged or lost is asked for again" with scenari
   })
 }
 
+test "a folder in place of an attachment's copy doesn't lock the customer out" with scenarios {
+  with_tool(() => {
+    expect fill(employed).exit_code == 0
+    remove_file(stored_slip)
+    write_file("{stored_slip}/page1", "")
+    again = fill("docs/slip.pdf\n")
+    expect again.exit_code == 0 and asked(again) == ["payslip"]
+  })
+}
+
 test "whatever fails while an attachment is replaced, the draft has one of the two" with scenarios {
   with_tool(() => {
     expect fill(employed).exit_code == 0
