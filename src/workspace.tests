@@ -1,5 +1,7 @@
 import file_details
 import system { FakeDisk }
+import ./answer { Attachment }
+import ./question { Question }
 
 with Fs, Disk, FileInfo, FileControl = FakeDisk.new()
 
@@ -41,4 +43,49 @@ test "nothing but its own intact submission takes a draft's place" {
   saved = io.read("app/draft/answers.json")
   expect open("app") fails Refusal.in_the_way
   expect io.read("app/draft/answers.json") == saved
+}
+
+// Saves a draft with three attachments, each of which has its question's id as its contents.
+fn attach_three(opened: Workspace) -> Draft {
+  ids: List<question.Id> = ["a", "b", "c"]
+  questions = ids.map(id => Question { id, wording: "File?", kind: :file })
+  var saved = opened.resume(Form.new("f", "F", questions))
+  for asked in questions {
+    attachment = Attachment { name: "scan", size: 1, sha256: digest.of(asked.id) }
+    io.save(opened.attachment_file(attachment.sha256), asked.id)
+    saved.record(asked, :file(attachment), Moment.epoch())
+    opened.save(saved)
+  }
+
+  saved
+}
+
+test "whatever takes the place of one copy, resuming drops that attachment and no other" {
+  opened = open_or_create("app")
+  before = attach_three(opened)
+  lost = each("a", "b", "c", "a stray entry")
+  path = opened.attachment_file(digest.of(lost))
+  io.remove(path)
+  match each("nothing", "other bytes", "empty file", "tree", "pipe", "dangling link", "loop") {
+    "other bytes" => io.save(path, "z")
+    "empty file" => io.save(path, "")
+    "tree" => io.make_folders("{path}/inner")
+    "pipe" => file_details.make_pipe(path, 0o600)
+    "dangling link" => file_details.make_symlink("nowhere", path)
+    "loop" => file_details.make_symlink("./{digest.of(lost)}", path)
+    else => {}
+  }
+
+  kept = before.answers.keys().filter(id => id != lost)
+  expect opened.resume(before.form).answers.keys() == kept
+  expect io.list_names(opened.attachments_folder()) == kept.map(id => Text(digest.of(id))).sorted()
+}
+
+test "a copy that can't be read just now isn't taken for a damaged one" {
+  opened = open_or_create("app")
+  before = attach_three(opened)
+  Fs.denied = ["app/draft/attachments/{digest.of("b")}"]
+  expect opened.resume(before.form) fails io.Error { reason: :denied, .. }
+  Fs.denied = []
+  expect opened.resume(before.form) == before
 }
