@@ -38,7 +38,8 @@
   even a secret. A longer answer can be piped in.
 - Choices are picked by name, in any case, or by position unless one of them is a number.
 - An attachment is copied when it's given, and has to be a regular file that isn't empty. `~/` means
-  the home folder. If the copy is lost or damaged, it's asked for again.
+  the home folder. If the copy is lost or damaged, it's asked for again. If it can't be read, the
+  command stops and names it, since that may pass.
 - A submitted attachment is named after its question, with its extension if that's up to 8 letters or
   digits.
 - An application's folder has to start out new or empty, and what's in it is private to its user. A

@@ -9,6 +9,7 @@
 // The application is submitted at the instant that sealing/ is renamed to submitted/. Each run
 // begins by removing the side that lost, in case the last run was killed before it could.
 import file_changes
+import file_details
 import io
 import uuid
 import ./digest { Digest }
@@ -144,9 +145,8 @@ pub fn Workspace.read_draft(self, form: Form) -> Draft? {
 }
 
 fn Workspace.is_intact(self, sha256: Digest) -> Bool {
-  (digest.of_file(@attachment_file(sha256)) == sha256) catch io.Error { reason: :missing, .. } {
-    false
-  }
+  file = @attachment_file(sha256)
+  file_details.metadata(file, follow: false)?.kind == :file and digest.of_file(file) == sha256
 }
 
 // Resumes the draft, or begins one. It's saved at once, so that an answer that has become secret
@@ -176,13 +176,13 @@ pub fn Workspace.resume(self, form: Form) -> Draft {
 
 // A file is stored before the answer that names it, and removed only after that answer has gone.
 pub fn Workspace.save(self, changed: Draft) {
-  claim never uses files except [files.read, io.save, io.remove]
+  claim never uses files except [files.read, io.save, io.remove_tree]
   claim before io.save(path, contents, durable) {
     path == @answers_file() and contents == changed.encode().bytes and durable
   }
 
   claim if succeeds { io.save returned _ }
-  claim before io.remove(_, _) { io.save returned _ }
+  claim before io.remove_tree(_, _) { io.save returned _ }
 
   io.save(@answers_file(), changed.encode())
 
@@ -192,7 +192,7 @@ pub fn Workspace.save(self, changed: Draft) {
   }
 
   for name in io.list_names(@attachments_folder()) {
-    if not attached.has(name) { io.remove("{@attachments_folder()}/{name}") }
+    if not attached.has(name) { io.remove_tree("{@attachments_folder()}/{name}") }
   }
 }
 

@@ -72,7 +72,10 @@ test "whatever takes the place of one copy, resuming drops that attachment and n
     "tree" => io.make_folders("{path}/inner")
     "pipe" => file_details.make_pipe(path, 0o600)
     "dangling link" => file_details.make_symlink("nowhere", path)
-    "loop" => file_details.make_symlink("./{digest.of(lost)}", path)
+    "loop" => {
+      file_details.make_symlink("loop", path)
+      file_details.make_symlink("loop", "app/draft/attachments/loop")
+    }
     else => {}
   }
 
