@@ -191,6 +191,14 @@ test "the draft keeps its own copy of an attachment, until that's replaced" with
   })
 }
 
+test "an attachment's name can't hide the questions after it" with scenarios {
+  with_tool(() => {
+    write_file("docs/\u{1b}[8m.pdf", "PAYSLIP-1")
+    expect fill(employed.replace("slip", "\u{1b}[8m")).exit_code == 0
+    expect change("payslip", "").stderr.contains("You had said: \u{fffd}[8m.pdf")
+  })
+}
+
 test "a file that's missing, empty, too large or a folder is refused" with scenarios {
   with_tool(() => {
     edit_form(`"type": "file"`, `"type": "file", "max": 9`)

@@ -113,3 +113,22 @@ test "an attachment that has been damaged isn't sealed" {
   remove_unfinished("out")
   expect not io.exists("out")
 }
+
+// Rewrites the application's title, with checksums and a receipt to match.
+fn forge_title(title: Str) {
+  genuine = verify("out").receipt
+  old_seal = digest.of(io.read("out/SHA256SUMS"))
+  unlock()
+  saved = io.read_text("out/application.json")
+  io.save("out/application.json", saved.replace(`"Form"`, json.encode(Text(title))))
+  sums = checksums("out").map(sum => sum.line()).join("")
+  io.save("out/SHA256SUMS", sums)
+  io.save("out/receipt.txt", genuine.replace(old_seal, digest.of(sums)).replace("Form", title))
+}
+
+test "a rewritten folder can't show the genuine receipt and hide its own seal" {
+  seal()
+  conceal_the_rest = "\u{1b}[8m"
+  forge_title(verify("out").receipt.trim_prefix("Receipt for: ") + conceal_the_rest)
+  expect verify("out") fails Broken { file: "application.json" }
+}
