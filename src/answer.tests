@@ -57,3 +57,7 @@ test "an answer reads back from how it's shown" (question: Question, typed: Text
     expect parse(question, value.describe()) == value
   }
 }
+
+test "whatever a saved value holds, showing it can't drive the terminal" (value: Value) {
+  expect not value.describe().chars.any(char => char.is_unsafe_to_print())
+}

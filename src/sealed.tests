@@ -132,3 +132,13 @@ test "a rewritten folder can't show the genuine receipt and hide its own seal" {
   forge_title(verify("out").receipt.trim_prefix("Receipt for: ") + conceal_the_rest)
   expect verify("out") fails Broken { file: "application.json" }
 }
+
+test "whatever a folder's title is, a receipt that verifies is four plain lines" (title: Text) {
+  seal()
+  forge_title(title)
+  lines =
+    (verify("out") catch Broken { .. } { return }).receipt.trim_suffix("\n").split('\n').list()
+  expect lines.size == 4
+    and lines.all(line => not line.chars.any(char => char.is_unsafe_to_print()))
+  expect lines[3] == "Seal:        {digest.of(io.read("out/SHA256SUMS"))}"
+}

@@ -97,3 +97,13 @@ test "a user who can't lock memory or raise the limit on core dumps isn't turned
   expect reveal_all(ciphertext, uuid.nil) == ""
   expect ProcessControl.lock_memory called
 }
+
+// Whoever can submit has the key, and so can encrypt anything.
+test "whatever was encrypted, an answer is revealed as one plain line" (id: Text, value: Value)
+    with Keys, KeyChecks = bank_key() {
+  ProcessControl.set_resource_limit.answer_next(:done)
+  plain = json.encode(Answers { by_id: Map.of_pairs([(id, value)]) })
+  :ok(ciphertext) = Keys.seal(load_key(), context(uuid.nil), plain) else panic("the key is good")
+  line = reveal_all(ciphertext, uuid.nil).trim_suffix("\n")
+  expect not line.chars.any(char => char.is_unsafe_to_print())
+}
