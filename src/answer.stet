@@ -1,5 +1,6 @@
 // Answers: reading one from what was typed, and telling whether a question accepts it.
 import json { Json }
+import printf
 import time
 import unicode
 import ./digest { Digest }
@@ -23,8 +24,9 @@ pub data Answer { wording: Text, options: List<Text> = [], value: Value, given: 
 pub Value is Json
 pub Answer is Json
 
+// Returns one line that's safe to print, whatever a file's name or a saved value holds.
 pub fn Value.describe(self) -> Text {
-  match self {
+  description: Text = match self {
     :text(text) | :choice(text) => text
     :number(number) => "{number}"
     :date(date) => "{date}"
@@ -32,6 +34,8 @@ pub fn Value.describe(self) -> Text {
     :file(attachment) => "{attachment.name} ({attachment.size.with_noun("byte", "bytes")})"
     :skipped => "(skipped)"
   }
+
+  printf.replace_control_chars(description)
 }
 
 // Returns true if this value answers the question as it now stands.

@@ -80,7 +80,8 @@ pub fn holds(condition: Condition, value: Value) -> Bool {
   claim result == meets(value, condition)
 
   match value {
-    :choice(_) | :yes_no(_) => condition.one_of.has(value.describe())
+    :choice(choice) => condition.one_of.has(choice)
+    :yes_no(is_yes) => condition.one_of.has(if is_yes { "yes" } else { "no" })
     :number(number) => (condition.at_least else number) <= number <= (condition.at_most else number)
     :text(_) | :date(_) | :file(_) | :skipped => false
   }

@@ -1,5 +1,4 @@
 // Describes a draft for the customer, with a line for each question.
-import printf
 import ./answer { Answer }
 import ./assessment { Need, answers_in_force, applies, holds, need_for }
 import ./draft { Draft }
@@ -17,7 +16,7 @@ pub fn describe(draft: Draft, now: Moment) -> Text {
       describe_standing(draft, question, in_force, now)
     }
 
-    lines.add("  {question.id}: {printf.replace_control_chars(standing)}\n")
+    lines.add("  {question.id}: {standing}\n")
   }
 
   lines

@@ -9,6 +9,7 @@ import file_details
 import io
 import json
 import ./digest { Digest }
+import ./question { is_line }
 import ./secrets { Encrypted }
 import ./submission { Application, Enclosure, Submission }
 
@@ -150,6 +151,9 @@ pub fn verify(folder: Path) -> Contents {
   application = json.decode_saved<Application>(saved) catch _ {
     fail Broken { file: "application.json" }
   }
+
+  // No form has such a title, and it could imitate or hide the receipt's other lines.
+  if not is_line(application.title) { fail Broken { file: "application.json" } }
 
   expected = receipt(application, digest.of(sums))
   if io.read("{folder}/receipt.txt") != expected.bytes {

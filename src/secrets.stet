@@ -2,6 +2,7 @@
 // someone who has the key.
 import json { Json }
 import keys { Key, Keys }
+import printf
 import terminal
 import unix { Process, ProcessControl, Terminal }
 import uuid { Uuid }
@@ -68,7 +69,9 @@ pub fn reveal_all(ciphertext: Str, reference: Uuid) -> Text {
   keep_memory_off_disk()
   plain = keys.unseal(key, context(reference), ciphertext) else fail Problem.wrong_key
   answers = json.decode_saved<Answers>(plain) catch _ { fail Problem.unreadable }
-  answers.by_id.map((id, value) => "{id}: {value.describe()}\n").join("")
+  answers.by_id
+    .map((id, value) => "{printf.replace_control_chars(id)}: {value.describe()}\n")
+    .join("")
 }
 
 // Tying the ciphertext to its application stops it from being moved into another.
