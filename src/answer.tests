@@ -48,6 +48,13 @@ test "choices that are numbers aren't picked by position" {
   expect hint(children) == "0 / 1 / more"
 }
 
+test "typing 1 doesn't pick 0.5 when 1.0 is offered" {
+  rate = Question { ..anything, kind: :choice, choices: ["0.5", "1.0", "2.0"] }
+  expect parse(rate, "1") is none
+  expect parse(rate, "1.0") == Value.choice("1.0")
+  expect hint(rate) == "0.5 / 1.0 / 2.0"
+}
+
 test "an empty line skips only an optional question" (question: Question) {
   expect (parse(question, " ") == Value.skipped) == question.is_optional
 }
