@@ -55,6 +55,21 @@ test "typing 1 doesn't pick 0.5 when 1.0 is offered" {
   expect hint(rate) == "0.5 / 1.0 / 2.0"
 }
 
+test "typing the number that a choice begins with never picks another choice" {
+  number = each(1..=3)
+  numeric: Text =
+    each("", " ", "+", "-") + "{number}" + each("", ".0", ",000", "-5", "+", "%", " years")
+  question = Question { ..anything, kind: :choice, choices: ["none", "few", "many", numeric] }
+  picked = parse(question, "{number}")
+  expect picked is none or picked == Value.choice(numeric)
+  expect parse(question, numeric) == Value.choice(numeric)
+}
+
+test "a digit later in a choice leaves positions on" {
+  document = Question { ..anything, kind: :choice, choices: ["P60", "W-2", "-"] }
+  expect parse(document, "1") == Value.choice("P60")
+}
+
 test "an empty line skips only an optional question" (question: Question) {
   expect (parse(question, " ") == Value.skipped) == question.is_optional
 }
