@@ -36,7 +36,7 @@
 - At a terminal, a secret is typed twice.
 - A line that ends without Enter isn't an answer. Nor is one of 4,095 bytes or more at a terminal,
   even a secret. A longer answer can be piped in.
-- Choices are picked by name, in any case, or by position unless one of them is a number.
+- Choices are picked by name, in any case, or by position unless one of them begins with a number.
 - An attachment is copied when it's given, and has to be a regular file that isn't empty. `~/` means
   the home folder. If the copy is lost or damaged, it's asked for again. If it can't be read, the
   command stops and names it, since that may pass.

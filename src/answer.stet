@@ -105,9 +105,13 @@ fn parse_choice(question: Question, text: Str) -> Text? {
   Text(try question.choices.first_where(choice => unicode.name_key(choice) == key))
 }
 
-// Choices can be picked by position, unless that could be confused with one that is a number.
+const before_digits = ascii_set("+-.")
+
+// Choices can be picked by position, unless that could be confused with one such as 1.0 or 2-5.
 fn has_numbered_choices(question: Question) -> Bool {
-  question.choices.all(choice => unicode.trim(choice).to_int() is none)
+  question.choices.all(
+    choice => unicode.trim(choice).trim_chars(before_digits).get(0) is not some('0'..='9')
+  )
 }
 
 // Says what the question accepts, as in "a whole number, at least 0".
