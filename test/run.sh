@@ -41,3 +41,10 @@ mkfifo app/submitted/SHA256SUMS
 code=0
 timeout 20 "$PROGRAM" verify app/submitted 2> log || code=$?
 test "$code" = 1
+
+# A file in /sys says that it has a whole page, but this one holds only a few bytes.
+echo '{"id": "f", "title": "F", "questions": [{"id": "a", "ask": "A?", "type": "file", "min": 1000}]}' > min.json
+code=0
+echo /sys/devices/system/cpu/online | "$PROGRAM" fill min.json short 2> log || code=$?
+test "$code" = 3
+grep -q 'Please give the path' log
