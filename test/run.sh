@@ -48,3 +48,13 @@ code=0
 echo /sys/devices/system/cpu/online | "$PROGRAM" fill min.json short 2> log || code=$?
 test "$code" = 3
 grep -q 'Please give the path' log
+
+# Whatever kind of file is attached, the size that's recorded is that of the copy.
+sed 's/"min": 1000/"min": 1/' min.json > any.json
+truncate -s 70000 sparse
+ln -s form.json link
+for source in form.json sparse link /sys/devices/system/cpu/online; do
+  rm -rf sized
+  echo "$source" | "$PROGRAM" fill any.json sized 2> log
+  grep -q "\"size\": $(cat sized/draft/attachments/* | wc -c)," sized/draft/answers.json
+done
