@@ -1,7 +1,7 @@
 // Asks the questions whose answers go in the draft, and saves each answer before going on.
 import file_details
 import system
-import ./answer { Attachment, Value, is_valid_answer }
+import ./answer { Value, is_valid_answer }
 import ./assessment { Need, answers_in_force, is_current, is_needed }
 import ./dialog { say }
 import ./draft { Draft, may_save }
@@ -101,13 +101,11 @@ fn attach(workspace: Workspace, question: Question, typed: [u8]) -> Value? {
     return none
   }
 
+  // The size that a file reports can spare a copy, but only the copy's own size can be trusted.
+  if not answer.accepts_file(question, source.size()) { return none }
   (before_slash, after_slash) = path.cut_last('/')
-  source.fail_if_changed(() => {
-    size = source.size()
-    if not answer.accepts_file(question, size) { return none }
-    sha256 = workspace.store_attachment(source)
-    Value.file(Attachment { name: after_slash else before_slash, size, sha256 })
-  })
+  value = Value.file(workspace.store_attachment(source, after_slash else before_slash))
+  if answer.accepts(question, value) { value } else { none }
 }
 
 // Customers may attach any file that they can read. No shell is there to expand ~ for them.

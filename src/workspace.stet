@@ -12,6 +12,7 @@ import file_changes
 import file_details
 import io
 import uuid
+import ./answer { Attachment }
 import ./digest { Digest }
 import ./draft { Draft }
 import ./form { Form }
@@ -196,11 +197,12 @@ pub fn Workspace.save(self, changed: Draft) {
   }
 }
 
-pub fn Workspace.store_attachment(self, source: io.File) -> Digest {
+pub fn Workspace.store_attachment(self, source: io.File, name: Str) -> Attachment {
   incoming: Path = "{@attachments_folder()}/incoming"
   sha256 = digest.copy_file(source, incoming)
+  size = io.open(incoming).size()
   io.rename(incoming, @attachment_file(sha256))
-  sha256
+  Attachment { name, size, sha256 }
 }
 
 pub fn Workspace.submit(self, submission: Submission, secrets: Encrypted?) {

@@ -1,6 +1,5 @@
 import file_details
 import system { FakeDisk }
-import ./answer { Attachment }
 import ./question { Question }
 
 with Fs, Disk, FileInfo, FileControl = FakeDisk.new()
