@@ -52,8 +52,9 @@ only tested. The cipher is Stet's own, which no cryptographer has reviewed.
 - Proved: a question isn't finished with until a durable save of the draft with its answer has
   succeeded, and the other answers are left alone. A draft's text reads back with the same answers.
   Resuming starts afresh only if there's no draft file. It keeps every answer whose question is
-  still in the form and isn't secret, though it may drop attachments once one is found damaged.
-- Only tested: finding and dropping the right one, and that a copy lasts as long as its answer.
+  still in the form and isn't secret, except an attachment whose own copy is found damaged. A copy is
+  stored durably under its digest, and a save removes none that an answer names.
+- Only tested: telling a damaged copy from a good one, and that a copy has all of the customer's file.
 
 **Secrets stay off the disk.**
 - Proved: a draft never holds an answer to a question that the form's file marks secret, and
@@ -61,7 +62,7 @@ only tested. The cipher is Stet's own, which no cryptographer has reviewed.
 - Proved: asking for secrets writes no file, prints only fixed messages and the form's own
   questions, and returns the text that the cipher gave it. Before a secret is asked for or
   decrypted, core dumps have been turned off and a lock on memory has been requested. The system may
-  refuse that lock, and nothing tests that it takes effect.
+  refuse that lock, and it's tested to take effect only where the tests' user may lock memory.
 - Only tested: that no write, and nothing else that `submit` prints, contains a secret; that a
   terminal doesn't echo one; and that the key reveals what was typed.
 

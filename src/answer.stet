@@ -89,6 +89,8 @@ fn parse_by_kind(question: Question, text: Str) -> Value? {
 }
 
 pub fn parse_yes_no(text: Str) -> Bool? {
+  claim (result == true) == (text.lower_ascii() is "y" | "yes")
+
   match text.lower_ascii() {
     "y" | "yes" => true
     "n" | "no" => false

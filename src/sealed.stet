@@ -112,6 +112,13 @@ fn checksums(folder: Path) -> List<Checksum> {
 }
 
 fn make_read_only(folder: Path) {
+  claim before file_details.chmod(_, mode) { (mode & 0o222) == 0 }
+  claim if succeeds { file_details.chmod(folder) returned _ }
+  claim if succeeds {
+    last io.walk(folder) returned entries
+      and every entry in entries { file_details.chmod(entry.path) returned _ }
+  }
+
   for entry in io.walk(folder, _ => true) {
     file_details.chmod(entry.path, if entry.stat.kind is :folder { 0o500 } else { 0o400 })
   }

@@ -102,6 +102,7 @@ test "a user who can't lock memory or raise the limit on core dumps isn't turned
 test "whatever was encrypted, an answer is revealed as one plain line" (id: Text, value: Value)
     with Keys, KeyChecks = bank_key() {
   ProcessControl.set_resource_limit.answer_next(:done)
+  ProcessControl.lock_memory.answer_next(:done)
   plain = json.encode(Answers { by_id: Map.of_pairs([(id, value)]) })
   :ok(ciphertext) = Keys.seal(load_key(), context(uuid.nil), plain) else panic("the key is good")
   line = reveal_all(ciphertext, uuid.nil).trim_suffix("\n")

@@ -124,14 +124,15 @@ pub fn Workspace.read_draft(self, form: Form) -> Draft? {
       and source == contents
   }
 
-  // The only answers that are left out are attachments, and only after a look at their files.
+  claim before Draft.forget(_, _) { last Workspace.is_intact returned false }
+
+  // An answer is left out only if it's an attachment whose own copy is damaged.
   claim if succeeds and result is some(kept) {
     last draft.decode returned decoded and every id, answer in decoded.answers {
-      answer.value is :file(_) or kept.answers.get(id) == answer
+      kept.answers.get(id) == answer
+        or (answer.value is :file(file) and Workspace.is_intact(_, file.sha256) returned false)
     }
   }
-
-  claim before Draft.forget(_, _) { last Workspace.is_intact returned false }
 
   saved = io.read(@answers_file()) catch io.Error { reason: :missing, .. } { return none }
   var found = draft.decode(form, saved)
@@ -177,7 +178,7 @@ pub fn Workspace.resume(self, form: Form) -> Draft {
 
 // A file is stored before the answer that names it, and removed only after that answer has gone.
 pub fn Workspace.save(self, changed: Draft) {
-  claim never uses files except [files.read, io.save, io.remove_tree]
+  claim never uses files except [files.read, io.save, Workspace.remove_copy]
   claim before io.save(path, contents, durable) {
     path == @answers_file() and contents == changed.encode().bytes and durable
   }
@@ -185,19 +186,35 @@ pub fn Workspace.save(self, changed: Draft) {
   claim if succeeds { io.save returned _ }
   claim before io.remove_tree(_, _) { io.save returned _ }
 
-  io.save(@answers_file(), changed.encode())
-
-  var attached = Set<Text>()
-  for _, answer in changed.answers {
-    if answer.value is :file(attachment) { attached.add(attachment.sha256) }
+  // A copy stays for as long as an answer names it.
+  claim before Workspace.remove_copy(_, name) {
+    every _, answer in changed.answers {
+      if answer.value is :file(file) { file.sha256 != name }
+    }
   }
 
+  io.save(@answers_file(), changed.encode())
+
   for name in io.list_names(@attachments_folder()) {
-    if not attached.has(name) { io.remove_tree("{@attachments_folder()}/{name}") }
+    is_attached =
+      changed.answers.any((_, answer) => answer.value is :file(file) and file.sha256 == name)
+    if not is_attached { @remove_copy(name) }
   }
 }
 
+fn Workspace.remove_copy(self, name: Str) { io.remove_tree("{@attachments_folder()}/{name}") }
+
 pub fn Workspace.store_attachment(self, source: io.File, name: Str) -> Attachment {
+  // The copy is on the disk for good, under its digest, before an answer can name it.
+  claim if succeeds {
+    last digest.copy_file(_, copied) returned sha256
+      and result.sha256 == sha256
+      and last io.rename(from, to, durable) returned _
+      and from == copied
+      and to == @attachment_file(sha256)
+      and durable
+  }
+
   incoming: Path = "{@attachments_folder()}/incoming"
   sha256 = digest.copy_file(source, incoming)
   size = io.open(incoming).size()

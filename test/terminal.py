@@ -36,6 +36,17 @@ class Session:
         return bool(termios.tcgetattr(self.terminal)[3] & termios.ECHO)
 
 
+def process_status(pid, field):
+    lines = Path(f"/proc/{pid}/status").read_text().splitlines()
+    return next(line.split()[1] for line in lines if line.startswith(f"{field}:"))
+
+
+def may_lock_memory():
+    cap_ipc_lock = 1 << 14
+    is_unlimited = resource.getrlimit(resource.RLIMIT_MEMLOCK)[0] == resource.RLIM_INFINITY
+    return is_unlimited or int(process_status("self", "CapEff"), 16) & cap_ipc_lock
+
+
 signal.alarm(60)
 os.environ["PICKUP_KEY"] = "0123456789abcdef"
 Path("form.json").write_text(json.dumps({"id": "f", "title": "Form", "questions": [
@@ -68,6 +79,8 @@ session.answer(b"secret> ", b"x" * 5000 + b"\r")
 session.wait_for(b"more than a terminal can take")
 session.answer(b"secret> ", b"open sesame\r")
 assert resource.prlimit(session.pid, resource.RLIMIT_CORE) in [(1, 1), (0, 0)]
+if may_lock_memory():
+    assert int(process_status(session.pid, "VmLck")) >= int(process_status(session.pid, "VmData"))
 session.answer(b"again> ", b"open sesame\r")
 session.answer(b"> ", b"yes\r")
 session.wait_for(b"Seal:")
