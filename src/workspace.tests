@@ -44,6 +44,22 @@ test "nothing but its own intact submission takes a draft's place" {
   expect io.read("app/draft/answers.json") == saved
 }
 
+// Moving a real submission away would let the customer make a second one.
+test "a submission that can't be read just now isn't said to be in the way" {
+  kill_just_after_rename()
+  Fs.denied = ["app/submitted/SHA256SUMS"]
+  expect open("app") fails io.Error { reason: :denied, .. }
+  Fs.denied = []
+  expect open("app").is_submitted() and not io.exists("app/draft")
+}
+
+test "each draft has a reference of its own, and keeps it" {
+  form = Form.new("f", "F", [])
+  reference = open_or_create("ann").resume(form).reference
+  expect open_or_create("bob").resume(form).reference != reference
+  expect open("ann").resume(form).reference == reference
+}
+
 // Saves a draft with three attachments, each of which has its question's id as its contents.
 fn attach_three(opened: Workspace) -> Draft {
   ids: List<question.Id> = ["a", "b", "c"]
