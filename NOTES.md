@@ -8,8 +8,23 @@
 - **What does "sealed" mean?** Here it's read-only, with a checksum for every file, and a receipt
   that carries one digest of them all. It isn't a signature: someone who can rewrite the whole folder
   is only found out by comparing its seal with the customer's copy of the receipt.
+  It leaves out permissions, owners and times, so that an ordinary copy still verifies.
 - **Should the draft forget an abandoned branch at once?** It doesn't. A customer who changes an
   answer by mistake can change it back and lose nothing. Those answers go when the draft does.
+- **May a customer have the bank's key?** The key that encrypts also decrypts, so anyone who can run
+  `submit` can read the secrets in any sealed folder that they get hold of. That suits a terminal
+  that the bank controls. On customers' own machines, it would need a public key.
+- **Should `submit` refuse if it can't lock memory?** Most users may not lock it. It goes on without
+  a word, so a secret could reach swap. Refusing would turn those users away.
+- **Should an answer outlive its question?** It doesn't, in case the question came back as a secret
+  under another id. So one `fill`, `change` or `submit` with an older edition of the form loses the
+  answers that it lacks, for good. Numbering the editions would let an older one be refused.
+- **Do spaces at the ends of a secret count?** They're trimmed, as from any answer, which would
+  change a password that has them. A form could have a way to ask for the exact text.
+- **Does a secret need a limit at a terminal?** It has the same 4,094 bytes as other answers, though
+  only those would be cut short.
+- **Should a submitted folder refuse another form?** `status` and `submit` report what was submitted
+  there and exit with 0, whichever form is named. They could refuse, as they do for a draft.
 
 ## Rules that must always hold
 1. An answer that I've given is still there when I come back, whatever stopped the program.
@@ -36,6 +51,7 @@
 - At a terminal, a secret is typed twice.
 - A line that ends without Enter isn't an answer. Nor is one of 4,095 bytes or more at a terminal,
   even a secret. A longer answer can be piped in.
+- Text with a tab, another control character or a direction mark isn't accepted as an answer.
 - Choices are picked by name, in any case, or by position unless one of them begins with a number.
 - An attachment is copied when it's given, and has to be a regular file that isn't empty. `~/` means
   the home folder. If the copy is lost or damaged, it's asked for again. If it can't be read, the
@@ -45,7 +61,7 @@
 - An application's folder has to start out new or empty, and what's in it is private to its user. A
   second run on it is refused, and doesn't wait.
 - The seal covers the names, kinds and contents of all that's in the folder, even an empty
-  `attachments/`, so a copy has to keep that too. It doesn't cover permissions, owners or times.
+  `attachments/`, so a copy has to keep that too.
 - A damaged draft is reported, and never overwritten.
 - Once `submitted/` exists, `submit` prints the same receipt again, and `fill` and `change` refuse.
   A kill can leave the old draft beside it until the next run removes it. So to collect an

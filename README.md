@@ -54,7 +54,7 @@ only tested. The cipher is Stet's own, which no cryptographer has reviewed.
   Resuming starts afresh only if there's no draft file. It keeps every answer whose question is
   still in the form and isn't secret, except an attachment whose own copy is found damaged. A copy is
   stored durably under its digest, and a save removes none that an answer names.
-- Only tested: telling a damaged copy from a good one, and that a copy has all of the customer's file.
+- Only tested: telling a damaged copy from a good one, and that a copy has the whole file.
 
 **Secrets stay off the disk.**
 - Proved: a draft never holds an answer to a question that the form's file marks secret, and
@@ -62,9 +62,10 @@ only tested. The cipher is Stet's own, which no cryptographer has reviewed.
 - Proved: asking for secrets writes no file, prints only fixed messages and the form's own
   questions, and returns the text that the cipher gave it. Before a secret is asked for or
   decrypted, core dumps have been turned off and a lock on memory has been requested. The system may
-  refuse that lock, and it's tested to take effect only where the tests' user may lock memory.
+  refuse that lock.
 - Only tested: that no write, and nothing else that `submit` prints, contains a secret; that a
-  terminal doesn't echo one; and that the key reveals what was typed.
+  terminal doesn't echo one; that the key reveals what was typed, less any spaces at its ends; and
+  that the lock takes effect, if the tests' user may have one.
 
 **Only what's needed is asked.**
 - Proved: `fill` asks only questions that aren't secret, are on the branch and have no current
@@ -93,4 +94,5 @@ only tested. The cipher is Stet's own, which no cryptographer has reviewed.
 
 **A change to the sealed folder shows.**
 - Only tested: the receipt and `verify`. The tests change each file, remove or swap entries, and add
-  files, links, folders and pipes.
+  files, links, folders and pipes. They also rewrite a folder, checksums and all, and check that its
+  own seal is what's shown.
