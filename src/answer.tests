@@ -1,3 +1,5 @@
+import ./form { Form }
+
 const anything = Question { id: "q", wording: "Q?" }
 
 test "text is trimmed, and its limits count characters" {
@@ -75,6 +77,11 @@ test "an empty line skips only an optional question" (question: Question) {
 }
 
 test "an answer reads back from how it's shown" (question: Question, typed: Text) {
+  // No customer is offered both "A" and "a", since the form is refused.
+  _ = Form.new("f", "F", [Question { ..question, conditions: [] }]) catch e {
+    if e is :mistake(_, :repeated_choice) { return }
+  }
+
   if parse(question, typed) is some(value) and value is not :skipped {
     expect parse(question, value.describe()) == value
   }
