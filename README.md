@@ -52,9 +52,10 @@ only tested. The cipher is Stet's own, which no cryptographer has reviewed.
 - Proved: a question isn't finished with until a durable save of the draft with its answer has
   succeeded, and the other answers are left alone. A draft's text reads back with the same answers.
   Resuming starts afresh only if there's no draft file. It keeps every answer whose question is
-  still in the form and isn't secret, except an attachment whose own copy is found damaged. A copy is
-  stored durably under its digest, and a save removes none that an answer names.
-- Only tested: telling a damaged copy from a good one, and that a copy has the whole file.
+  still in the form and isn't secret, except an attachment whose own copy is found damaged. A copy
+  is stored durably, and a save removes none that an answer names.
+- Only tested: that a copy has the whole file, with the right size and digest, and telling a damaged
+  copy from a good one.
 
 **Secrets stay off the disk.**
 - Proved: a draft never holds an answer to a question that the form's file marks secret, and
@@ -86,8 +87,8 @@ only tested. The cipher is Stet's own, which no cryptographer has reviewed.
 - Proved: submitting needs a yes. The folder that's renamed into place is the one just written from
   that submission, and made read-only and synced first. The step that removes the draft runs only
   after that durable rename, or in a later run that has synced the application's folder and, if the
-  draft still has its answers, has verified `submitted/` and found the draft's reference in it. A
-  draft that can't be removed fails no command.
+  draft still has its answers, has verified `submitted/` and found the draft's reference in it.
+  That step doesn't fail, even if the draft can't be removed.
 - Only tested: locking, and recovery as a whole. The tests simulate kills, power cuts and disk
   failures at the file operations of starting, answering, attaching and submitting.
   `slow/kill.py tmp/pickup` kills the real program at each system call that changes a file.
