@@ -31,6 +31,7 @@ Memory is also locked against swap, but only if the user may do that (`ulimit -l
 
 ## Writing a form
 A form is JSON with an `id`, a `title` and `questions`, as in [forms/account.json](forms/account.json).
+It may have an `edition`, a whole number of 1 or more. Without one, it's edition 1.
 
 | A question's field | Meaning |
 |-|-|

@@ -3,8 +3,12 @@ import json { Json }
 import unicode
 import ./question { Condition, Id, Line, Question }
 
+// The bank numbers each edit of a form higher than the last.
+pub type Edition = Int where it >= 1
+
 pub type Form {
   pub readonly id: Id,
+  pub readonly edition: Edition,
   pub readonly title: Line,
   pub readonly questions: List<Question>,
 }
@@ -22,7 +26,7 @@ pub type Form {
     }
   }
 
-data Definition is Json { id: Id, title: Line, questions: List<Question> }
+data Definition is Json { id: Id, edition: Edition = 1, title: Line, questions: List<Question> }
 
 pub table Mistake      | message: Str {
   repeated_id          | "another question has this id"
@@ -50,15 +54,20 @@ pub fn Invalid.message(self) -> Text {
 // Unknown fields are refused, since a misspelled "secret" would put a secret in the draft.
 pub fn parse(source: [u8]) -> Form {
   claim if succeeds {
-    last json.decode_strict<Definition> returned written and result.questions == written.questions
+    last json.decode_strict<Definition> returned written
+      and result.id == written.id
+      and result.edition == written.edition
+      and result.questions == written.questions
   }
 
   definition = json.decode_strict<Definition>(source) catch e { fail Invalid.unreadable("{e}") }
-  Form.new(definition.id, definition.title, definition.questions)
+  Form.new(definition.id, definition.title, definition.questions, definition.edition)
 }
 
-pub fn Form.new(id: Id, title: Line, questions: [Question]) -> Form {
-  claim if succeeds { result.id == id and result.questions == questions }
+pub fn Form.new(id: Id, title: Line, questions: [Question], edition: Edition = 1) -> Form {
+  claim if succeeds {
+    result.id == id and result.edition == edition and result.questions == questions
+  }
 
   for at, question in questions {
     if mistake_in(question, questions[..at]) is some(mistake) {
@@ -66,7 +75,7 @@ pub fn Form.new(id: Id, title: Line, questions: [Question]) -> Form {
     }
   }
 
-  Form { id, title, questions }
+  Form { id, edition, title, questions }
 }
 
 pub fn Form.find(self, id: Str) -> read Question? {

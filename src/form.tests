@@ -62,3 +62,15 @@ test "an id can't name another folder, and wording can't drive the terminal" {
   expect with_questions(`{"id": "../a", "ask": "A?"}`) fails Invalid.unreadable(_)
   expect with_questions(`{"id": "a", "ask": "\u001b[2J"}`) fails Invalid.unreadable(_)
 }
+
+fn with_edition(edition: Str) -> Form {
+  parse(`{"id": "f", "title": "F", "questions": [], "edition": ` + edition + "}")
+}
+
+test "an edition is a whole number of 1 or more, and is 1 if it's left out" {
+  expect with_questions("").edition == 1
+  expect with_edition("1").edition == 1 and with_edition("20270108").edition == 20270108
+  expect with_edition(
+    each("0", "-1", "1.5", `"2"`, "null", "true", "[2]")
+  ) fails Invalid.unreadable(_)
+}
