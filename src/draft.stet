@@ -2,7 +2,7 @@
 import json { Json }
 import uuid { Uuid }
 import ./answer { Answer, Value }
-import ./form { Form }
+import ./form { Edition, Form }
 import ./question { Id, Question }
 
 pub type Draft {
@@ -13,7 +13,8 @@ pub type Draft {
 }
   claim every id, _ in @answers { may_save(@form, id) }
 
-data Saved { form: Id, reference: Uuid, answers: Map<Text, Answer> }
+// Drafts that were saved before forms had editions have none.
+data Saved { form: Id, edition: Edition = 1, reference: Uuid, answers: Map<Text, Answer> }
 
 Saved is Json { is_saved = true }
 
@@ -84,7 +85,7 @@ pub fn Draft.forget(edit self, id: Str) {
 }
 
 pub fn Draft.encode(self) -> Text {
-  saved = Saved { form: @form.id, reference: @reference, answers: @answers }
+  saved = Saved { form: @form.id, edition: @form.edition, reference: @reference, answers: @answers }
   json.pretty(json.encode(saved)) + "\n"
 }
 

@@ -38,3 +38,16 @@ test "a draft that's cut short isn't taken for a shorter one" {
     expect decode(draft.form, saved[..size]) fails Unusable.damaged(_)
   }
 }
+
+test "a draft is saved with its form's edition" (edition: Edition) {
+  draft = Draft.new(Form.new("f", "F", [name], edition), uuid.nil)
+  expect decode_saved(draft.encode()).edition == edition
+}
+
+test "a draft from before there were editions opens, as edition 1" {
+  saved = `{"form": "f", "reference": "00000000-0000-0000-0000-000000000000", "answers": {"name": `
+    + `{"wording": "Name?", "options": [], "value": {"text": "Ann"},`
+    + ` "given": "2027-01-07T09:00:00Z"}}}`
+  expect decode_saved(saved).edition == 1
+  expect decode(answered().form, saved).answers.get("name")?.value == Value.text("Ann")
+}
