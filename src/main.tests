@@ -500,6 +500,54 @@ test "a line that's cut off isn't taken as an answer" with scenarios {
   })
 }
 
+const first_edition =
+  `{"id": "account", "title": "Account", "questions": [` + `{"id": "name", "ask": "Name?"}]}`
+
+const second_edition = `{"id": "account", "title": "Account", "edition": 2, "questions": [`
+  + `{"id": "name", "ask": "Name?"}, {"id": "employer", "ask": "Employer?"},`
+  + `{"id": "payslip", "ask": "Payslip?", "type": "file"}]}`
+
+const tenth_edition = `{"id": "account", "title": "Account", "edition": 10, "questions": [`
+  + `{"id": "name", "ask": "Name?"}, {"id": "employer", "ask": "Employer?"}]}`
+
+// Begins with a draft that has all of the second edition's answers.
+fn with_editions(scene: fn()) {
+  with_tool(() => {
+    write_file("first", first_edition)
+    write_file("second", second_edition)
+    write_file("tenth", tenth_edition)
+    expect run_command("fill second app", input: "Ann\nAcme\ndocs/slip.pdf\n").exit_code == 0
+    scene()
+  })
+}
+
+const all_three = "Account\n  name: Ann\n  employer: Acme\n  payslip: slip.pdf (9 bytes)\n"
+
+fn edition_refusal(given: Int, highest: Int) -> CommandResult {
+  CommandResult {
+    exit_code: 1,
+    stderr: "pickup: this form is edition {given}, but the draft needs edition {highest} or later\n",
+  }
+}
+
+test "an older edition of the form erases no answer" with scenarios {
+  with_editions(() => {
+    run = run_command(each("change first app nmae", "submit first app"), input: "yes\n")
+    expect run_command("status second app").stdout == all_three
+    expect run == edition_refusal(1, 2)
+  })
+}
+
+test "fill raises a draft's edition without asking anything, and status doesn't" with scenarios {
+  with_editions(() => {
+    expect run_command("status tenth app")
+      == CommandResult { stdout: "Account\n  name: Ann\n  employer: Acme\n" }
+    expect run_command("status second app") == CommandResult { stdout: all_three }
+    expect run_command("fill tenth app").exit_code == 0
+    expect run_command("change second app name", input: "Bob\n") == edition_refusal(2, 10)
+  })
+}
+
 // The rest compares whole visits with a plain model of one small form.
 const mortgage = `{"id": "m", "title": "Mortgage", "questions": [`
   + `{"id": "home", "ask": "Own?", "type": "yes_no", "valid_days": 2},`
