@@ -108,3 +108,11 @@ pub fn reads_back(draft: Draft) -> Bool {
   found = decode(draft.form, draft.encode())
   found.reference == draft.reference and found.answers == draft.answers
 }
+
+// Whatever is saved opens with its own edition of its form, or a later one, and with nothing else.
+pub fn opens_with(draft: Draft, form: Form) -> Bool {
+  claim result == (form.id == draft.form.id and form.edition >= draft.form.edition)
+
+  _ = decode(form, draft.encode()) catch _ { return false }
+  true
+}

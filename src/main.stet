@@ -1,5 +1,6 @@
 // The command line, and how each failure is reported.
 import cli
+import file_changes
 import io
 import keys
 import system
@@ -27,6 +28,17 @@ claim never uses workspace.Workspace.remove_draft except [
   workspace.claim_and_lock,
   workspace.Workspace.submit,
 ]
+
+// Nothing is asked, and the draft isn't touched, until it's known to open with the form that's
+// given.
+claim before workspace.Workspace.save(_, _) { has_read_draft() }
+claim before workspace.Workspace.store_attachment(_, _, _) { has_read_draft() }
+claim before workspace.Workspace.submit(_, _, _) { has_read_draft() }
+claim before file_changes.remove_temps(_) { has_read_draft() }
+claim before dialog.read_line() { has_read_draft() }
+claim before secrets.ask(_, _) { has_read_draft() }
+
+spec fn has_read_draft() -> Bool { workspace.Workspace.read_draft returned _ }
 
 // Fills in a branching application form, over as many visits as it takes.
 data Options { command: Command }

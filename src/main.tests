@@ -548,6 +548,65 @@ test "fill raises a draft's edition without asking anything, and status doesn't"
   })
 }
 
+// Each edition has a file of its own to attach, so any other would drop it.
+fn write_edition(edition: Int) {
+  write_file(
+    "form",
+    `{"id": "f", "title": "F", "edition": `
+      + "{edition}"
+      + `, "questions": [`
+      + `{"id": "name", "ask": "Name?"},`
+      + `{"id": "scan`
+      + "{edition}"
+      + `", "ask": "Scan?", "type": "file"}]}`,
+  )
+}
+
+fn application_files() -> Map<Text, List<u8>> {
+  var files = main_host().edit_disk(disk => copy disk.files)
+  files.retain((path, _) => path.starts_with("app/"))
+  files
+}
+
+table Errand   | arguments: Str         | input: Str {
+  fill_nothing | "fill form app"        | ""
+  attach       | "fill form app"        | "docs/slip.pdf\n"
+  change_name  | "change form app name" | "Bob\n"
+  mistype_id   | "change form app nmae" | "Bob\n"
+  decline      | "submit form app"      | "no\n"
+  look         | "status form app"      | ""
+}
+
+type SmallEdition = Int where 1 <= it <= 4
+type Errands = List<(Errand, SmallEdition)> where it.size <= 8
+
+test "in any series of runs, just those with a lower edition are refused, and they change nothing" (
+  first: SmallEdition,
+  errands: Errands,
+) with scenarios {
+  set_time_limit(120s)
+  with_tool(() => {
+    write_edition(first)
+    expect fill("Ann\ndocs/slip.pdf\n").exit_code == 0
+    var highest = first
+    for (errand, edition) in errands {
+      write_edition(edition)
+      write_file("app/draft/attachments/incoming", "what a killed run left")
+      before = application_files()
+      run = run_command(errand.arguments, input: errand.input)
+      if edition < highest {
+        expect application_files() == before
+        expect run == edition_refusal(edition, highest)
+      } else {
+        expect not run.stderr.contains("edition")
+        if errand is not :mistype_id { expect run.exit_code is 0 | 3 }
+        if errand is not :change_name { expect not asked(run).has("name") }
+        if errand is not :look { highest = edition }
+      }
+    }
+  })
+}
+
 // The rest compares whole visits with a plain model of one small form.
 const mortgage = `{"id": "m", "title": "Mortgage", "questions": [`
   + `{"id": "home", "ask": "Own?", "type": "yes_no", "valid_days": 2},`
