@@ -16,9 +16,6 @@
   that the bank controls. On customers' own machines, it would need a public key.
 - **Should `submit` refuse if it can't lock memory?** Most users may not lock it. It goes on without
   a word, so a secret could reach swap. Refusing would turn those users away.
-- **Should an answer outlive its question?** It doesn't, in case the question came back as a secret
-  under another id. So one `fill`, `change` or `submit` with an older edition of the form loses the
-  answers that it lacks, for good. Numbering the editions would let an older one be refused.
 - **Do spaces at the ends of a secret count?** They're trimmed, as from any answer, which would
   change a password that has them. A form could have a way to ask for the exact text.
 - **Does a secret need a limit at a terminal?** It has the same 4,094 bytes as other answers, though
@@ -36,6 +33,7 @@
 6. A kill during submission leaves me a draft that I can resume, or exactly one submitted
    application.
 7. My receipt matches what I submitted, and a later change to the sealed folder shows.
+8. Opening my draft with a lower edition never changes it.
 
 ## Other rules that a user would notice
 - A question has changed if its wording or its set of options has, or if it no longer accepts the
@@ -46,6 +44,9 @@
 - A skipped answer meets no condition.
 - `fill`, `change` and `submit` drop the answer to a question that has become secret or has left the
   form. `status` changes no answer. A draft can't be resumed with a form that has another `id`.
+- A `change` or `submit` that's refused for another reason, such as a mistyped question id, has still
+  opened the draft, and so raises its edition. A draft that was saved without one is edition 1.
+- An `edition` is written in plain digits, so `2.0` is a mistake, and has to be below 2^63.
 - `submit` asks only the secrets and the confirmation, and asks them afresh each time. If any other
   answer is needed, even one that expires while it waits, it stops and says to run `fill`.
 - At a terminal, a secret is typed twice.

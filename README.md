@@ -31,7 +31,12 @@ Memory is also locked against swap, but only if the user may do that (`ulimit -l
 
 ## Writing a form
 A form is JSON with an `id`, a `title` and `questions`, as in [forms/account.json](forms/account.json).
-It may have an `edition`, a whole number of 1 or more. Without one, it's edition 1.
+
+It may have an `edition`, a whole number of 1 or more. Without one, it's edition 1. A draft remembers
+the highest edition that `fill`, `change` or `submit` has opened it with. Given a lower one, those
+commands and `status` change nothing and exit with 1. Editions with the same number can't be told
+apart, and a draft loses the answers that its form lacks. So **number every edit higher,** even one
+that undoes another.
 
 | A question's field | Meaning |
 |-|-|

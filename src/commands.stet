@@ -36,7 +36,8 @@ pub fn change(form: Form, folder: Path, id: Str) {
 }
 
 pub fn status(form: Form, folder: Path) {
-  // A look at the draft with the wrong edition of the form mustn't drop an answer.
+  // A look at the draft with a later edition of the form mustn't drop an answer, or raise the
+  // draft's edition.
   claim never uses Workspace.save
 
   opened = workspace.open(folder)

@@ -13,17 +13,22 @@ pub type Draft {
 }
   claim every id, _ in @answers { may_save(@form, id) }
 
-// Drafts that were saved before forms had editions have none.
+// No lower edition opens a draft, so the one that saved it is the highest so far.
 data Saved { form: Id, edition: Edition = 1, reference: Uuid, answers: Map<Text, Answer> }
 
 Saved is Json { is_saved = true }
 
-pub type Unusable = damaged(Text) | other_form(Text)
+pub type Unusable =
+  | damaged(Text)
+  | other_form(Text)
+  | lower_edition(given: Edition, highest: Edition)
 
 pub fn Unusable.message(self) -> Text {
   match self {
     :damaged(reason) => "the draft is damaged, and has been left as it is: {reason}"
     :other_form(id) => "this draft belongs to another form, {id}"
+    :lower_edition(given, highest) =>
+      "this form is edition {given}, but the draft needs edition {highest} or later"
   }
 }
 
@@ -98,6 +103,7 @@ pub fn decode_reference(source: [u8]) -> Uuid { decode_saved(source).reference }
 pub fn decode(form: Form, source: [u8]) -> Draft {
   saved = decode_saved(source)
   if saved.form != form.id { fail Unusable.other_form(saved.form) }
+  if form.edition < saved.edition { fail Unusable.lower_edition(form.edition, saved.edition) }
   Draft.resume(form, saved.reference, saved.answers)
 }
 
