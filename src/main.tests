@@ -607,6 +607,30 @@ test "in any series of runs, just those with a lower edition are refused, and th
   })
 }
 
+// A sealed folder of the form `account`, from before forms had editions.
+const sealed_account = embed "golden/submitted/"
+
+fn other_form_refusal(id: Str) -> CommandResult {
+  CommandResult { exit_code: 1, stderr: "pickup: this application belongs to another form, {id}\n" }
+}
+
+test "a loan doesn't get the receipt for an account" with scenarios {
+  with_tool(() => {
+    write_file("app/.pickup", "This folder holds one application, and is managed by pickup.")
+    for (name, contents) in sealed_account { write_file("app/submitted/{name}", contents) }
+    write_file("second", second_edition)
+    write_file(
+      "loan",
+      `{"id": "loan", "title": "Loan", "questions": [{"id": "name", "ask": "Name?"}]}`,
+    )
+
+    expect run_command(each("submit loan app", "status loan app"), input: "yes\n")
+      == other_form_refusal("account")
+    own = run_command("submit second app")
+    expect own.exit_code == 0 and own.stdout == read_file("app/submitted/receipt.txt")
+  })
+}
+
 // The rest compares whole visits with a plain model of one small form.
 const mortgage = `{"id": "m", "title": "Mortgage", "questions": [`
   + `{"id": "home", "ask": "Own?", "type": "yes_no", "valid_days": 2},`
