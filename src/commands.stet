@@ -1,5 +1,6 @@
 // What each command does.
 import io
+import terminal
 import ./dialog { Stopped, say }
 import ./draft { Draft }
 import ./form { Form }
@@ -40,6 +41,13 @@ pub fn status(form: Form, folder: Path) {
   // draft's edition.
   claim never uses Workspace.save
 
+  // What it reports is this form's draft, or this form's submission.
+  claim never uses Stdout except [io.write_stdout]
+  claim before io.write_stdout(_) {
+    (last Workspace.read_draft returned found and found?.form.id == form.id)
+      or (last sealed.verify returned contents and contents.application.form == form.id)
+  }
+
   opened = workspace.open(folder)
   if opened.is_submitted() {
     reference = sealed.verify(opened.submitted_folder()).application.reference
@@ -55,6 +63,14 @@ pub fn submit(form: Form, folder: Path) {
   // The run that reads secrets records no answers. If it asked a question that had just expired, a
   // secret that was piped in or typed ahead could be taken as the answer and saved.
   claim never uses Draft.record
+
+  // All that it prints as a result is the receipt of an intact submission of this form.
+  claim never uses Stdout except [io.write_stdout, terminal.read_secret]
+  claim before io.write_stdout(printed) {
+    last sealed.verify returned contents
+      and contents.application.form == form.id
+      and printed == contents.receipt.bytes
+  }
 
   opened = workspace.open(folder)
   if opened.is_submitted() {

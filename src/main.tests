@@ -631,6 +631,32 @@ test "a loan doesn't get the receipt for an account" with scenarios {
   })
 }
 
+test "a submission is reported for any edition of its own form, and for no other form"
+    with scenarios {
+  with_editions(() => {
+    saved = read_file("app/draft/answers.json") else panic("there's a draft")
+    receipt = run_command("submit second app", input: "yes\n").stdout
+    expect receipt.starts_with("Receipt for: Account\n")
+
+    // A kill can leave the draft beside its submission.
+    if each(false, true) { write_file("app/draft/answers.json", saved) }
+    id = each("account", "account2", "loan")
+    source = each(first_edition, second_edition, tenth_edition)
+    write_file("form", source.replace(`"account"`, `"` + id + `"`))
+    (command, report) = each(
+      ("submit", receipt),
+      ("status", "Submitted, with reference {draft.decode_reference(saved)}\n"),
+    )
+
+    run = run_command("{command} form app", input: "yes\n")
+    if id == "account" {
+      expect run.exit_code == 0 and run.stdout == report
+    } else {
+      expect run == other_form_refusal("account")
+    }
+  })
+}
+
 // The rest compares whole visits with a plain model of one small form.
 const mortgage = `{"id": "m", "title": "Mortgage", "questions": [`
   + `{"id": "home", "ask": "Own?", "type": "yes_no", "valid_days": 2},`
