@@ -20,8 +20,6 @@
   change a password that has them. A form could have a way to ask for the exact text.
 - **Does a secret need a limit at a terminal?** It has the same 4,094 bytes as other answers, though
   only those would be cut short.
-- **Should a submitted folder refuse another form?** `status` and `submit` report what was submitted
-  there and exit with 0, whichever form is named. They could refuse, as they do for a draft.
 
 ## Rules that must always hold
 1. An answer that I've given is still there when I come back, whatever stopped the program.
@@ -34,6 +32,7 @@
    application.
 7. My receipt matches what I submitted, and a later change to the sealed folder shows.
 8. Opening my draft with a lower edition never changes it.
+9. `submit` never gives me a receipt for a form other than the one that I named.
 
 ## Other rules that a user would notice
 - A question has changed if its wording or its set of options has, or if it no longer accepts the
@@ -64,8 +63,11 @@
 - The seal covers the names, kinds and contents of all that's in the folder, even an empty
   `attachments/`, so a copy has to keep that too.
 - A damaged draft is reported, and never overwritten.
-- Once `submitted/` exists, `submit` prints the same receipt again, and `fill` and `change` refuse.
-  A kill can leave the old draft beside it until the next run removes it. So to collect an
-  application, copy `submitted/` and then remove the application's whole folder.
+- Once `submitted/` exists, `fill` and `change` refuse. For any edition of its own form, `submit`
+  prints the same receipt again, and `status` the reference. For another form, both exit with 1,
+  print nothing on standard output, and name the form that it belongs to.
+- A kill can leave the old draft beside `submitted/` until the next run removes it, whichever form or
+  edition that run is given. So to collect an application, copy `submitted/` and then remove the
+  application's whole folder.
 - A draft is removed only if `submitted/` is intact and has its reference. If anything else has that
   name, the draft is kept, and every command on it refuses until that has been moved away.

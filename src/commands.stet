@@ -50,7 +50,7 @@ pub fn status(form: Form, folder: Path) {
 
   opened = workspace.open(folder)
   if opened.is_submitted() {
-    reference = sealed.verify(opened.submitted_folder()).application.reference
+    reference = opened.read_submission(form).application.reference
     return io.write_stdout("Submitted, with reference {reference}\n")
   }
 
@@ -73,13 +73,12 @@ pub fn submit(form: Form, folder: Path) {
   }
 
   opened = workspace.open(folder)
-  if opened.is_submitted() {
-    say("This application has already been submitted.")
-  } else {
-    review_and_submit(opened, opened.resume(form))
-  }
+  was_submitted = opened.is_submitted()
+  if not was_submitted { review_and_submit(opened, opened.resume(form)) }
 
-  verify(opened.submitted_folder())
+  receipt = opened.read_submission(form).receipt
+  if was_submitted { say("This application has already been submitted.") }
+  io.write_stdout(receipt)
 }
 
 fn review_and_submit(opened: Workspace, draft: Draft) {

@@ -80,6 +80,7 @@ fn main() -> u8 {
       form.Invalid(invalid) => report(2, "the form is invalid: {invalid.message()}")
       draft.Unusable(unusable) => report(1, unusable.message())
       workspace.Refusal(refusal) => report(1, refusal.message)
+      workspace.OtherForm(other) => report(1, other.message())
       interview.Unchangeable(reason) => report(1, reason.message)
       dialog.Stopped(_) => report(3, "stopped. Your draft is saved, so pick it up when you like.")
       commands.Incomplete(_) => report(3, "some answers are needed first, so run fill")

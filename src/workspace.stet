@@ -30,6 +30,10 @@ pub table Refusal | message: Str {
   in_the_way      | "\"submitted\" isn't this draft's intact submission, so move it out of the folder"
 }
 
+pub data OtherForm { id: Text }
+
+pub fn OtherForm.message(self) -> Text { "this application belongs to another form, {@id}" }
+
 const marker = "This folder holds one application, and is managed by pickup."
 
 pub fn open_or_create(path: Path) -> Workspace {
@@ -87,9 +91,15 @@ fn Workspace.answers_file(self) -> Path { "{@draft_folder()}/answers.json" }
 fn Workspace.attachments_folder(self) -> Path { "{@draft_folder()}/attachments" }
 fn Workspace.attachment_file(self, sha256: Digest) -> Path { "{@attachments_folder()}/{sha256}" }
 fn Workspace.sealing_folder(self) -> Path { "{@path}/sealing" }
-pub fn Workspace.submitted_folder(self) -> Path { "{@path}/submitted" }
+fn Workspace.submitted_folder(self) -> Path { "{@path}/submitted" }
 
 pub fn Workspace.is_submitted(self) -> Bool { io.exists(@submitted_folder()) }
+
+pub fn Workspace.read_submission(self, form: Form) -> sealed.Contents {
+  contents = sealed.verify(@submitted_folder())
+  if contents.application.form != form.id { fail OtherForm { id: contents.application.form } }
+  contents
+}
 
 // The name alone shows nothing, since a shell's > or a copy can make something called submitted.
 fn Workspace.has_unsubmitted_draft(self) -> Bool {
