@@ -454,6 +454,17 @@ test "the bank's key reveals the secrets of the branch taken, and no write had t
   })
 }
 
+test "the bank reads a password with the spaces at its ends" with scenarios {
+  with_tool(() => {
+    expect fill("Ann\n1960-04-01\n1 High St\nself-employed\nno\n50\n\n").exit_code == 0
+    run = submit(" pass word \n 918273 \nyes\n")
+    expect run.exit_code == 0 and not (run.stdout + run.stderr).contains("pass word")
+    expect count_writes_containing("pass word") == 0
+    expect run_command("reveal-secrets app/submitted").stdout
+      == "tax_number:  pass word \npin: 918273\n"
+  })
+}
+
 test "a submission prints no secret, whether it's accepted, refused or cut off" with scenarios {
   with_tool(() => {
     expect fill("Ann\n1960-04-01\n1 High St\nself-employed\nno\n50\n\n").exit_code == 0
