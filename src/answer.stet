@@ -72,6 +72,11 @@ fn is_within_limits(question: Question, amount: Int) -> Bool {
 pub fn parse(question: Question, typed: [u8]) -> Value? {
   claim if result is some(value) { is_valid_answer(question, value) }
 
+  // A secret text is what was typed, less the carriage return of a CR LF.
+  claim if question.is_secret and question.kind is :text and result is some(:text(secret)) {
+    typed == secret.bytes or typed == secret.bytes + ['\r']
+  }
+
   text = unicode.trim(try typed.utf8())
   value = if text.is_empty() { Value.skipped } else { try parse_by_kind(question, text) }
   if accepts(question, value) { value } else { none }

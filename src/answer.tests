@@ -10,6 +10,47 @@ test "text is trimmed, and its limits count characters" {
   expect hint(name) == "text, 2 to 3 characters"
 }
 
+const password = Question { ..anything, is_secret: true }
+
+test "the spaces at a secret text's ends count toward its limits, and a carriage return doesn't" {
+  question = Question { ..password, min: 3, max: 4 }
+  ending = each("", "\r")
+  for kept in [" a ", "a   ", "\u{a0}ab\u{3000}"] {
+    expect parse(question, "{kept}{ending}") == Value.text(kept)
+  }
+
+  for refused in [" a", " abcd", "abcd "] { expect parse(question, "{refused}{ending}") is none }
+}
+
+test "a line of spaces is blank, even for a secret text" {
+  line = each("", "   ", "   \r", "\u{a0}", "\t")
+  expect parse(password, line) is none
+  expect parse(Question { ..password, is_optional: true }, line) == Value.skipped
+}
+
+test "a control character at a secret text's end is refused, and isn't trimmed away" {
+  expect parse(password, each("\tpass", "pass\t", "\rpass", "pass\r\r")) is none
+}
+
+test "every answer but a secret text is trimmed" {
+  cases: List<(Question, Str)> = [
+    (anything, "a b"),
+    (Question { ..anything, kind: :digits }, "007"),
+    (Question { ..anything, kind: :number }, "-7"),
+    (Question { ..anything, kind: :date }, "2024-02-29"),
+    (Question { ..anything, kind: :yes_no }, "yes"),
+    (Question { ..anything, kind: :choice, choices: ["a", "b"] }, "b"),
+  ]
+
+  for (ordinary, typed) in cases {
+    line = " \t{typed}\u{a0} \r"
+    expect parse(ordinary, line)?.describe() == typed
+    if ordinary.kind is not :text {
+      expect parse(Question { ..ordinary, is_secret: true }, line)?.describe() == typed
+    }
+  }
+}
+
 test "digits keep their leading zeros" {
   pin = Question { ..anything, kind: :digits, min: 4, max: 4 }
   expect parse(pin, "0042") == Value.text("0042")

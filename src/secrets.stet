@@ -104,6 +104,10 @@ spec fn is_memory_kept_off_disk() -> Bool {
 }
 
 fn ask_one(question: Question) -> Value {
+  claim if succeeds {
+    last read_hidden returned typed and answer.parse(question, typed) == result
+  }
+
   say(dialog.heading(question))
   loop {
     typed = read_hidden("secret> ")

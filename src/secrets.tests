@@ -1,13 +1,16 @@
 import keys { FakeKeys }
 import server/scenarios { CommandResult, becomes_true, run_command, start_command }
+import ./question { Line }
 
 const pin = Question { id: "pin", wording: "PIN?", kind: :digits, is_secret: true }
 const key = "PICKUP_KEY=0123456789abcdef"
 
 // Prints the size of the ciphertext, and then what it holds.
-fn ask_and_reveal() -> u8 {
+fn ask_and_reveal() -> u8 { ask_and_reveal_one(pin) }
+
+fn ask_and_reveal_one(question: Question) -> u8 {
   {
-    encrypted = ask([pin], uuid.nil)
+    encrypted = ask([question], uuid.nil)
     reference = if Env.args().is_empty() { uuid.nil } else { uuid.max_value }
     Console.print("{encrypted.ciphertext.size}\n{reveal_all(encrypted.ciphertext, reference)}")
   } catch e {
@@ -63,6 +66,27 @@ test "at a terminal, a secret has to be typed the same way twice" with scenarios
   scenarios.run(ask_and_reveal, autostart: false, () => {
     shown = type_at_terminal(["1111", "1112", "2222", "2222"])
     expect shown.contains("didn't match") and shown.contains("pin: 2222")
+  })
+}
+
+const password = Question { id: "word", wording: "Password?", is_secret: true }
+
+type Spaces = Int where 0 <= it <= 3
+
+test "any text secret is revealed exactly as it was typed, piped in or at a terminal" (
+  before: Spaces,
+  text: Line,
+  after: Spaces,
+  has_return: Bool,
+) with scenarios {
+  scenarios.run(() => ask_and_reveal_one(password), autostart: false, () => {
+    typed = " ".repeat(before) + text + " ".repeat(after)
+    piped = run_command(key, input: typed + if has_return { "\r\n" } else { "\n" })
+    expect piped.stdout.lines()[1] == "word: {typed}"
+    expect piped.stderr == "\nPassword? (text)\n> \n"
+    if typed.size < 4095 {
+      expect type_at_terminal([typed, typed]).contains("\nword: {typed}\r\n")
+    }
   })
 }
 
