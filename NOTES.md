@@ -16,8 +16,6 @@
   that the bank controls. On customers' own machines, it would need a public key.
 - **Should `submit` refuse if it can't lock memory?** Most users may not lock it. It goes on without
   a word, so a secret could reach swap. Refusing would turn those users away.
-- **Do spaces at the ends of a secret count?** They're trimmed, as from any answer, which would
-  change a password that has them. A form could have a way to ask for the exact text.
 - **Does a secret need a limit at a terminal?** It has the same 4,094 bytes as other answers, though
   only those would be cut short.
 
@@ -33,6 +31,8 @@
 7. My receipt matches what I submitted, and a later change to the sealed folder shows.
 8. Opening my draft with a lower edition never changes it.
 9. `submit` never gives me a receipt for a form other than the one that I named.
+10. The bank reads my text secret exactly as I typed it, and no file or message of `submit` holds it
+    readably.
 
 ## Other rules that a user would notice
 - A question has changed if its wording or its set of options has, or if it no longer accepts the
@@ -52,6 +52,8 @@
 - A line that ends without Enter isn't an answer. Nor is one of 4,095 bytes or more at a terminal,
   even a secret. A longer answer can be piped in.
 - Text with a tab, another control character or a direction mark isn't accepted as an answer.
+- Answers are trimmed, except for a secret of type `text`. That loses only one carriage return before
+  the newline, so a tab at either end is refused. A line of only spaces is blank for any question.
 - Choices are picked by name, in any case, or by position unless one of them begins with a number.
 - An attachment is copied when it's given, and has to be a regular file that isn't empty. `~/` means
   the home folder. If the copy is lost or damaged, it's asked for again. If it can't be read, the

@@ -45,7 +45,7 @@ that undoes another.
 | `choices` | The options of a `choice` |
 | `min`, `max` | Limits on a number, on the characters of text or digits, or on a file's bytes |
 | `optional` | If true, Enter skips it |
-| `secret` | If true, its answer is never in the draft. It can't be a file, or be named in a `when` |
+| `secret` | If true, its answer is never in the draft. It can't be a file, or be named in a `when`. A secret `text` keeps the spaces at its ends, and they count toward `min` and `max` |
 | `valid_days` | How many days its answer lasts |
 | `when` | Conditions on earlier questions, which must all hold: `{"question": "work", "is": ["employed"]}`, or for a number `at_least` and `at_most` |
 
@@ -71,7 +71,7 @@ only tested. The cipher is Stet's own, which no cryptographer has reviewed.
   decrypted, core dumps have been turned off and a lock on memory has been requested. The system may
   refuse that lock.
 - Only tested: that no write, and nothing else that `submit` prints, contains a secret; that a
-  terminal doesn't echo one; that the key reveals what was typed, less any spaces at its ends; and
+  terminal doesn't echo one; that the key reveals what was typed; and
   that the lock takes effect, if the tests' user may have one.
 
 **Only what's needed is asked.**

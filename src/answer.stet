@@ -77,8 +77,15 @@ pub fn parse(question: Question, typed: [u8]) -> Value? {
     typed == secret.bytes or typed == secret.bytes + ['\r']
   }
 
-  text = unicode.trim(try typed.utf8())
-  value = if text.is_empty() { Value.skipped } else { try parse_by_kind(question, text) }
+  line = try typed.utf8()
+  trimmed = unicode.trim(line)
+  text = if question.is_secret and question.kind is :text {
+    line.trim_suffix("\r")
+  } else {
+    trimmed
+  }
+
+  value = if trimmed.is_empty() { Value.skipped } else { try parse_by_kind(question, text) }
   if accepts(question, value) { value } else { none }
 }
 
