@@ -7,6 +7,7 @@ import server/scenarios {
   count_files_containing, remove_file, move_clock, power_loss, read_file, run_command,
   start_command, write_file, main_host,
 }
+import unix { FakeProcess, ProcessControl }
 import ./submission { Application }
 
 const account: [u8] = embed "../forms/account.json"
@@ -493,6 +494,30 @@ test "a change to any sealed file, even the secrets, is reported by every comman
       expect run.exit_code == 1 and run.stdout == ""
       expect run.stderr.ends_with("the seal is broken: {file} isn't as it was submitted\n")
     }
+  })
+}
+
+fn main_as_ordinary_user(may_lock_memory: Bool) -> u8 {
+  var process = FakeProcess { own_user: 1000 }
+  if not may_lock_memory { process.limits[:locked] = (65_536, 65_536) }
+  with ProcessControl = take process { main() }
+}
+
+fn with_memory_lock(is_granted: Bool, scene: fn()) {
+  scenarios.run(
+    () => main_as_ordinary_user(is_granted),
+    autostart: false,
+    settings: ["PICKUP_KEY=0123456789abcdef"],
+    files: [("form", account)],
+    scene,
+  )
+}
+
+test "an ordinary user is told that a secret could reach swap" with scenarios {
+  with_memory_lock(false, () => {
+    expect fill(retired).exit_code == 0
+    run = submit()
+    expect run.exit_code == 0 and run.stderr.contains("swap")
   })
 }
 
