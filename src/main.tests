@@ -521,6 +521,38 @@ test "an ordinary user is told that a secret could reach swap" with scenarios {
   })
 }
 
+fn count_swap_warnings(stderr: Str) -> Int { stderr.lines().count(line => line.contains("swap")) }
+
+test "there's one warning, ahead of any secret, just when there are secrets and no lock"
+    with scenarios {
+  (is_granted, secret_count) = (each(true, false), each(0..=2))
+  expected = if secret_count > 0 and not is_granted { 1 } else { 0 }
+  with_memory_lock(is_granted, () => {
+    write_file(
+      "form",
+      `{"id": "f", "title": "F", "questions": [`
+        + `{"id": "count", "ask": "How many?", "type": "number"},`
+        + `{"id": "a", "ask": "A?", "secret": true, "when": [{"question": "count", "at_least": 1}]},`
+        + `{"id": "b", "ask": "B?", "secret": true, "when": [{"question": "count", "at_least": 2}]}]}`,
+    )
+    expect count_swap_warnings(fill("{secret_count}\n").stderr) == 0
+
+    submitted = submit("sesame\n".repeat(secret_count) + "yes\n")
+    (before_prompt, _) = submitted.stderr.cut_text("> ")
+    expect submitted.exit_code == 0 and submitted.stdout == read_file("app/submitted/receipt.txt")
+    expect count_swap_warnings(before_prompt) == expected
+    expect count_swap_warnings(submitted.stderr) == expected
+
+    revealed = run_command("reveal-secrets app/submitted")
+    expect revealed.exit_code == 0 and revealed.stdout.lines().size == secret_count
+    expect count_swap_warnings(revealed.stderr) == expected
+    expect revealed.stderr.lines().size == expected
+
+    // No secret is in memory when the receipt is only printed again.
+    expect count_swap_warnings(submit("").stderr) == 0
+  })
+}
+
 test "a form without secrets needs no key" with scenarios {
   source = `{"id": "f", "title": "F", "questions": [{"id": "name", "ask": "Name?"}]}`
   scenarios.run(main, autostart: false, files: [("form", source)], () => {

@@ -29,10 +29,11 @@ pub table Problem | message: Str {
 const padding_bytes = 1024
 
 const mismatch = "Those didn't match, so please start again."
+const swap_warning = "Warning: memory couldn't be locked, so secret answers could reach swap."
 
 pub fn ask(questions: [Question], reference: Uuid) -> Encrypted {
   claim never uses files
-  claim before read_hidden(_) { is_memory_kept_off_disk() }
+  claim before read_hidden(_) { is_memory_kept_off_disk() and is_locked_or_warned() }
   claim never uses Stdin except [read_hidden]
   claim if succeeds {
     last Keys.seal returned :ok(sealed) and result.ciphertext == sealed
@@ -63,7 +64,7 @@ pub fn ask(questions: [Question], reference: Uuid) -> Encrypted {
 pub fn reveal_all(ciphertext: Str, reference: Uuid) -> Text {
   claim never uses files
   claim never uses Log
-  claim before keys.unseal(_, _, _) { is_memory_kept_off_disk() }
+  claim before keys.unseal(_, _, _) { is_memory_kept_off_disk() and is_locked_or_warned() }
 
   key = load_key()
   keep_memory_off_disk()
@@ -101,6 +102,10 @@ spec fn is_memory_kept_off_disk() -> Bool {
     and resource is :core
     and 0 <= soft <= hard <= 1
     and ProcessControl.lock_memory called
+}
+
+spec fn is_locked_or_warned() -> Bool {
+  last ProcessControl.lock_memory returned :done or say(swap_warning) called
 }
 
 fn ask_one(question: Question) -> Value {

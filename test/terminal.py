@@ -1,5 +1,6 @@
 #!/usr/bin/env python3
 """Answers the built program at a real terminal, which echoes what's typed unless it's told not to."""
+import ctypes
 import json
 import os
 import pty
@@ -47,6 +48,13 @@ def may_lock_memory():
     return is_unlimited or int(process_status("self", "CapEff"), 16) & cap_ipc_lock
 
 
+def forgo_memory_lock():
+    """Gives up the right to lock memory. Only root has the capability to drop."""
+    pr_capbset_drop, cap_ipc_lock = 24, 14
+    ctypes.CDLL(None).prctl(pr_capbset_drop, cap_ipc_lock, 0, 0, 0)
+    resource.setrlimit(resource.RLIMIT_MEMLOCK, (0, 0))
+
+
 signal.alarm(60)
 os.environ["PICKUP_KEY"] = "0123456789abcdef"
 Path("form.json").write_text(json.dumps({"id": "f", "title": "Form", "questions": [
@@ -81,6 +89,7 @@ session.answer(b"secret> ", b"open sesame\r")
 assert resource.prlimit(session.pid, resource.RLIMIT_CORE) in [(1, 1), (0, 0)]
 if may_lock_memory():
     assert int(process_status(session.pid, "VmLck")) >= int(process_status(session.pid, "VmData"))
+assert session.screen.count(b"swap") == (process_status(session.pid, "VmLck") == "0")
 session.answer(b"again> ", b"open sesame\r")
 session.answer(b"> ", b"yes\r")
 session.wait_for(b"Seal:")
@@ -92,4 +101,10 @@ reveal = subprocess.Popen([PROGRAM, "reveal-secrets", "app/submitted"], stdout=s
 os.waitid(os.P_PID, reveal.pid, os.WEXITED | os.WNOWAIT)
 assert resource.prlimit(reveal.pid, resource.RLIMIT_CORE) in [(1, 1), (0, 0)]
 assert reveal.communicate()[0] == b"pin: open sesame\n" and reveal.returncode == 0
+
+# When the system refuses to lock memory, the run says so and goes on.
+unlocked = subprocess.run([PROGRAM, "reveal-secrets", "app/submitted"], capture_output=True,
+                          check=True, preexec_fn=forgo_memory_lock)
+assert unlocked.stdout == b"pin: open sesame\n"
+assert unlocked.stderr.count(b"\n") == 1 and b"swap" in unlocked.stderr
 subprocess.run(["chmod", "-R", "u+w", "app"], check=True)
