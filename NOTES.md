@@ -14,8 +14,6 @@
 - **May a customer have the bank's key?** The key that encrypts also decrypts, so anyone who can run
   `submit` can read the secrets in any sealed folder that they get hold of. That suits a terminal
   that the bank controls. On customers' own machines, it would need a public key.
-- **Should `submit` refuse if it can't lock memory?** Most users may not lock it. It goes on without
-  a word, so a secret could reach swap. Refusing would turn those users away.
 - **Does a secret need a limit at a terminal?** It has the same 4,094 bytes as other answers, though
   only those would be cut short.
 

@@ -28,6 +28,8 @@ The sealed folder is read-only. It has `application.json`, `attachments/`, `secr
 Secret answers are asked only by `submit`, without echo, and are encrypted in memory with
 AES-256-GCM. Keep the key, since they can't be read without it. Core dumps are turned off first.
 Memory is also locked against swap, but only if the user may do that (`ulimit -l unlimited`).
+If the lock is refused, `submit` and `reveal-secrets` print a warning on standard error before they
+ask for or decrypt a secret, and go on.
 
 ## Writing a form
 A form is JSON with an `id`, a `title` and `questions`, as in [forms/account.json](forms/account.json).

@@ -497,15 +497,14 @@ test "a change to any sealed file, even the secrets, is reported by every comman
   })
 }
 
-fn main_as_ordinary_user(may_lock_memory: Bool) -> u8 {
-  var process = FakeProcess { own_user: 1000 }
-  if not may_lock_memory { process.limits[:locked] = (65_536, 65_536) }
-  with ProcessControl = take process { main() }
+fn main_as(own_user: Int) -> u8 {
+  with ProcessControl = FakeProcess { own_user } { main() }
 }
 
+// The simulated machine lets only root lock memory.
 fn with_memory_lock(is_granted: Bool, scene: fn()) {
   scenarios.run(
-    () => main_as_ordinary_user(is_granted),
+    () => main_as(if is_granted { 0 } else { 1000 }),
     autostart: false,
     settings: ["PICKUP_KEY=0123456789abcdef"],
     files: [("form", account)],

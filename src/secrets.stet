@@ -44,9 +44,13 @@ pub fn ask(questions: [Question], reference: Uuid) -> Encrypted {
   claim never uses Log except [say, dialog.show_prompt, terminal.read_secret]
   claim before terminal.read_secret(prompt, _) { prompt == "secret> " or prompt == "again> " }
   claim before say(text) {
-    text == "" or text == mismatch or text == dialog.too_long or any question in questions {
-      text == dialog.heading(question) or text == dialog.correction(question)
-    }
+    text == ""
+      or text == mismatch
+      or text == swap_warning
+      or text == dialog.too_long
+      or any question in questions {
+        text == dialog.heading(question) or text == dialog.correction(question)
+      }
   }
 
   key = load_key()
@@ -63,7 +67,8 @@ pub fn ask(questions: [Question], reference: Uuid) -> Encrypted {
 // Returns a line for each answer.
 pub fn reveal_all(ciphertext: Str, reference: Uuid) -> Text {
   claim never uses files
-  claim never uses Log
+  claim never uses Log except [say]
+  claim before say(text) { text == swap_warning }
   claim before keys.unseal(_, _, _) { is_memory_kept_off_disk() and is_locked_or_warned() }
 
   key = load_key()
@@ -86,6 +91,8 @@ fn load_key() -> Key {
 
 // A core dump or swap would put this process's memory on the disk.
 fn keep_memory_off_disk() {
+  claim before say(_) { last ProcessControl.lock_memory returned :failed(_) }
+
   // Linux ignores a limit of 0 when it pipes dumps to a collector, but a limit of 1 stops both
   // kinds. Only a process whose hard limit is already 0 can't have that.
   is_limited = ProcessControl.set_resource_limit(:core, 1, 1) is :done
@@ -93,7 +100,7 @@ fn keep_memory_off_disk() {
   if not is_limited { fail Problem.may_dump_core }
 
   // Most users aren't allowed to lock memory, and they still have to be able to apply.
-  _ = ProcessControl.lock_memory()
+  if ProcessControl.lock_memory() is not :done { say(swap_warning) }
 }
 
 // The latest limit that was set stops core dumps, and a lock on memory has been asked for.
