@@ -40,6 +40,9 @@ claim before secrets.ask(_, _) { has_read_draft() }
 
 spec fn has_read_draft() -> Bool { workspace.Workspace.read_draft returned _ }
 
+// A run never waits for another, and never shares its lock.
+claim before io.lock(_, wait, is_shared) { wait == 0s and not is_shared }
+
 // Fills in a branching application form, over as many visits as it takes.
 data Options { command: Command }
 

@@ -124,6 +124,20 @@ test "a second run is turned away while the first has the application open" with
   })
 }
 
+test "a second run is turned away at once, and doesn't wait for the first" with scenarios {
+  with_tool(() => {
+    first = start_command("fill form app")
+    expect becomes_true(1s, () => first.stderr().contains("> "))
+    second = start_command(
+      each("status form app", "fill form app", "change form app name", "submit form app")
+    )
+    expect second.wait_for_exit(100ms) == 1
+    expect second.stderr() == "pickup: the application is open in another run\n"
+    first.close_input()
+    expect first.wait_for_exit(1s) == 3
+  })
+}
+
 test "two runs that start an application at once take turns" with scenarios {
   with_tool(
     () => check_concurrent(
