@@ -1,21 +1,7 @@
 # Notes
 
 ## Open questions about the spec
-- **Where do secret answers go?** The spec keeps them "off the disk", but the bank presumably needs
-  them. So they're asked only at submission, and go into the sealed folder encrypted, under a key
-  that comes from the environment and is never saved. No file ever holds one readably. If even
-  ciphertext on the disk is too much, they need another route to the bank.
-- **What does "sealed" mean?** Here it's read-only, with a checksum for every file, and a receipt
-  that carries one digest of them all. It isn't a signature: someone who can rewrite the whole folder
-  is only found out by comparing its seal with the customer's copy of the receipt.
-  It leaves out permissions, owners and times, so that an ordinary copy still verifies.
-- **Should the draft forget an abandoned branch at once?** It doesn't. A customer who changes an
-  answer by mistake can change it back and lose nothing. Those answers go when the draft does.
-- **May a customer have the bank's key?** The key that encrypts also decrypts, so anyone who can run
-  `submit` can read the secrets in any sealed folder that they get hold of. That suits a terminal
-  that the bank controls. On customers' own machines, it would need a public key.
-- **Does a secret need a limit at a terminal?** It has the same 4,094 bytes as other answers, though
-  only those would be cut short.
+None.
 
 ## Rules that must always hold
 1. An answer that I've given is still there when I come back, whatever stopped the program.
@@ -38,6 +24,7 @@
 - An answer expires `valid_days` times 24 hours after it was given. One that can expire and is dated
   in the future counts as expired.
 - While an answer that decides a branch is being asked again, the answers below it are kept.
+- An abandoned branch stays in the draft until submission, so changing an answer back loses nothing.
 - A skipped answer meets no condition.
 - `fill`, `change` and `submit` drop the answer to a question that has become secret or has left the
   form. `status` changes no answer. A draft can't be resumed with a form that has another `id`.
@@ -61,7 +48,7 @@
 - An application's folder has to start out new or empty, and what's in it is private to its user. A
   second run on it is refused, and doesn't wait.
 - The seal covers the names, kinds and contents of all that's in the folder, even an empty
-  `attachments/`, so a copy has to keep that too.
+  `attachments/`, so a copy has to keep that too. It leaves out permissions, owners and times.
 - A damaged draft is reported, and never overwritten.
 - Once `submitted/` exists, `fill` and `change` refuse. For any edition of its own form, `submit`
   prints the same receipt again, and `status` the reference. For another form, both exit with 1,

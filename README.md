@@ -23,13 +23,17 @@ done, 1 for a failure, 2 for a mistake in the form or the command line, and 3 if
 answers are needed. After a kill, run the same command again.
 
 The sealed folder is read-only. It has `application.json`, `attachments/`, `secrets.enc`,
-`SHA256SUMS` and `receipt.txt`, whose seal is the SHA-256 of `SHA256SUMS`.
+`SHA256SUMS` and `receipt.txt`, whose seal is the SHA-256 of `SHA256SUMS`. The seal isn't a
+signature, so a folder that's been rewritten whole shows only against the customer's own receipt.
 
 Secret answers are asked only by `submit`, without echo, and are encrypted in memory with
 AES-256-GCM. Keep the key, since they can't be read without it. Core dumps are turned off first.
 Memory is also locked against swap, but only if the user may do that (`ulimit -l unlimited`).
 If the lock is refused, `submit` and `reveal-secrets` print a warning on standard error before they
 ask for or decrypt a secret, and go on.
+
+**The program is for terminals that the bank controls.** One key encrypts and decrypts, so anyone who
+can run `submit` can read the secrets in any sealed folder that they get hold of.
 
 ## Writing a form
 A form is JSON with an `id`, a `title` and `questions`, as in [forms/account.json](forms/account.json).
@@ -62,19 +66,25 @@ only tested. The cipher is Stet's own, which no cryptographer has reviewed.
   Resuming starts afresh only if there's no draft file. It keeps every answer whose question is
   still in the form and isn't secret, except an attachment whose own copy is found damaged. A copy
   is stored durably, and a save removes none that an answer names.
-- Only tested: that a copy has the whole file, with the right size and digest, and telling a damaged
-  copy from a good one.
+- Proved: a draft's text opens with the edition that saved it or a higher one, and never with a lower
+  one or another form. Nothing is asked, saved, attached or submitted until the draft has opened, or
+  been found missing. `status` never saves it.
+- Only tested: that a copy has the whole file, with the right size and digest; telling a damaged
+  copy from a good one; and that a run with a lower edition leaves every file as it was.
 
 **Secrets stay off the disk.**
 - Proved: a draft never holds an answer to a question that the form's file marks secret, and
   `submit` records no answer. Resuming saves that draft at once, and clears its temporaries.
 - Proved: asking for secrets writes no file, prints only fixed messages and the form's own
   questions, and returns the text that the cipher gave it. Before a secret is asked for or
-  decrypted, core dumps have been turned off and a lock on memory has been requested. The system may
-  refuse that lock.
+  decrypted, core dumps have been turned off, and either memory has been locked or the warning about
+  swap has been given.
+- Proved: the answer taken for a text secret, unless it's skipped, is the line that was read, less at
+  most a carriage return at its end.
 - Only tested: that no write, and nothing else that `submit` prints, contains a secret; that a
-  terminal doesn't echo one; that the key reveals what was typed; and
-  that the lock takes effect, if the tests' user may have one.
+  terminal doesn't echo one; that the key reveals exactly what was typed; that there's one warning
+  if the lock is refused, and none otherwise; and that the lock takes effect, if the tests' user may
+  have one.
 
 **Only what's needed is asked.**
 - Proved: `fill` asks only questions that aren't secret, are on the branch and have no current
@@ -97,9 +107,16 @@ only tested. The cipher is Stet's own, which no cryptographer has reviewed.
   after that durable rename, or in a later run that has synced the application's folder and, if the
   draft still has its answers, has verified `submitted/` and found the draft's reference in it.
   That step doesn't fail, even if the draft can't be removed.
-- Only tested: locking, and recovery as a whole. The tests simulate kills, power cuts and disk
-  failures at the file operations of starting, answering, attaching and submitting.
-  `slow/kill.py tmp/pickup` kills the real program at each system call that changes a file.
+- Proved: a run asks for its lock without waiting.
+- Only tested: that the lock keeps a second run out, and recovery as a whole. The tests simulate
+  kills, power cuts and disk failures at the file operations of starting, answering, attaching and
+  submitting. `slow/kill.py tmp/pickup` kills the real program at each system call that changes a
+  file.
+
+**A receipt is for the form that was named.**
+- Proved: `submit` prints a receipt only from a folder that has passed `verify` and has that form's
+  id. `status` prints only after it has read that form's draft or submission.
+- Only tested: that any edition of its own form gets the same receipt or reference.
 
 **A change to the sealed folder shows.**
 - Only tested: the receipt and `verify`. The tests change each file, remove or swap entries, and add
