@@ -17,6 +17,11 @@ None.
 9. `submit` never gives me a receipt for a form other than the one that I named.
 10. The bank reads my text secret exactly as I typed it, and no file or message of `submit` holds it
     readably.
+11. Removing an entry removes all of it or none of it, even after a kill, and never loses or mixes up
+    the answers of my other entries.
+12. My submission has exactly the entries that apply, numbered from 1 without gaps, each complete and
+    current.
+13. A secret in any entry never reaches the draft, and the bank reads it under that entry's name.
 
 ## Other rules that a user would notice
 - A question has changed if its wording or its set of options has, or if it no longer accepts the
@@ -26,10 +31,22 @@ None.
 - While an answer that decides a branch is being asked again, the answers below it are kept.
 - An abandoned branch stays in the draft until submission, so changing an answer back loses nothing.
 - A skipped answer meets no condition.
-- `fill`, `change` and `submit` drop the answer to a question that has become secret or has left the
-  form. `status` changes no answer. A draft can't be resumed with a form that has another `id`.
-- A `change` or `submit` that's refused for another reason, such as a mistyped question id, has still
-  opened the draft, and so raises its edition. A draft that was saved without one is edition 1.
+- `fill`, `change`, `remove` and `submit` drop the answer to a question that has become secret or has
+  left the form. `status` changes no answer. A draft can't be resumed with a form that has another
+  `id`.
+- An entry above a lowered `max` has left the form, and so has a yes or no within a raised `min`. A
+  question that's moved into or out of a group has a new name, so it's asked again.
+- Entries that are cut off by a no or by a larger total are an abandoned branch. A total ends its list
+  the first time that it's reached, even if a later number is negative.
+- In an entry that doesn't apply, `status` lists only the saved answers, and the yes or no if that
+  applies.
+- A submission's answers include each yes or no that applies, even the no that ends a list.
+- A group with `until` has no `min`, so its only entry can be removed. `fill` then asks for another.
+- A kill during `remove` can leave the draft's copy of a removed attachment. No answer names it, and
+  the next `fill`, `change`, `remove` or `submit` deletes it.
+- A `change`, `remove` or `submit` that's refused for another reason, such as a mistyped question id,
+  has still opened the draft, and so raises its edition. A draft that was saved without one is
+  edition 1.
 - An `edition` is written in plain digits, so `2.0` is a mistake, and has to be below 2^63.
 - `submit` asks only the secrets and the confirmation, and asks them afresh each time. If any other
   answer is needed, even one that expires while it waits, it stops and says to run `fill`.
@@ -50,9 +67,9 @@ None.
 - The seal covers the names, kinds and contents of all that's in the folder, even an empty
   `attachments/`, so a copy has to keep that too. It leaves out permissions, owners and times.
 - A damaged draft is reported, and never overwritten.
-- Once `submitted/` exists, `fill` and `change` refuse. For any edition of its own form, `submit`
-  prints the same receipt again, and `status` the reference. For another form, both exit with 1,
-  print nothing on standard output, and name the form that it belongs to.
+- Once `submitted/` exists, `fill`, `change` and `remove` refuse. For any edition of its own form,
+  `submit` prints the same receipt again, and `status` the reference. For another form, both exit
+  with 1, print nothing on standard output, and name the form that it belongs to.
 - A kill can leave the old draft beside `submitted/` until the next run removes it, whichever form or
   edition that run is given. So to collect an application, copy `submitted/` and then remove the
   application's whole folder.
