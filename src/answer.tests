@@ -1,4 +1,4 @@
-import ./form { Form }
+import ./samples { form_of }
 
 const anything = Question { id: "q", wording: "Q?" }
 
@@ -119,7 +119,7 @@ test "an empty line skips only an optional question" (question: Question) {
 
 test "an answer reads back from how it's shown" (question: Question, typed: Text) {
   // No customer is offered both "A" and "a", since the form is refused.
-  _ = Form.new("f", "F", [Question { ..question, conditions: [] }]) catch e {
+  _ = form_of([Question { ..question, conditions: [] }]) catch e {
     if e is :mistake(_, :repeated_choice) { return }
   }
 

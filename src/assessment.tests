@@ -1,5 +1,5 @@
 import uuid
-import ./form { Form }
+import ./samples { form_of }
 
 const start = Moment.from_seconds(1_800_000_000)
 
@@ -28,7 +28,7 @@ const source = Question {
 const pin = Question { id: "pin", wording: "PIN?", is_secret: true }
 
 fn answered() -> Draft {
-  var draft = Draft.new(Form.new("f", "F", [pin, work, pay, source]), uuid.nil)
+  var draft = Draft.new(form_of([pin, work, pay, source]), uuid.nil)
   draft.record(work, :choice("employed"), start)
   draft.record(pay, :number(100), start)
   draft.record(source, :text("wages"), start)
@@ -41,7 +41,7 @@ fn next(draft: Draft, now: Moment = start) -> (Text, Need)? {
 }
 
 fn after_edit(questions: [Question]) -> (Text, Need)? {
-  next(Draft.resume(Form.new("f", "F", questions), uuid.nil, answered().answers))
+  next(Draft.resume(form_of(questions), uuid.nil, answered().answers))
 }
 
 test "a secret isn't asked for the draft" {

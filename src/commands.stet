@@ -14,7 +14,7 @@ import ./workspace { Refusal, Workspace }
 pub data Incomplete {}
 
 pub fn check(form: Form) {
-  io.write_stdout("{form.title}: {form.questions.size.with_noun("question", "questions")}\n")
+  io.write_stdout("{form.title}: {form.items.size.with_noun("question", "questions")}\n")
 }
 
 pub fn fill(form: Form, folder: Path) {

@@ -14,7 +14,11 @@ pub const too_long = "That's more than a terminal can take on one line."
 
 pub fn say(text: Str) { io.print_error(text) }
 
-pub fn heading(question: Question) -> Text { "\n{question.wording} ({answer.hint(question)})" }
+// A repeated question has the same wording in each entry, so it's shown with its name.
+pub fn heading(question: Question) -> Text {
+  label = if question.place is none { "" } else { "{question.id}: " }
+  "\n{label}{question.wording} ({answer.hint(question)})"
+}
 
 // What to say after an answer that the question doesn't accept.
 pub fn correction(question: Question) -> Text { "Please give {answer.hint(question)}." }

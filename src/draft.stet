@@ -37,7 +37,7 @@ pub fn Unusable.message(self) -> Text {
 pub fn may_save(form: Form, id: Str) -> Bool {
   claim result == any question in form.questions { question.id == id and not question.is_secret }
 
-  form.questions.any(question => question.id == id and not question.is_secret)
+  form.find(id) is some(question) and not question.is_secret
 }
 
 pub proof fn has_no_secrets(draft: Draft) {

@@ -1,8 +1,10 @@
+import ./samples { form_of }
+
 const name = Question { id: "name", wording: "Name?" }
 const town = Question { id: "town", wording: "Town?" }
 
 fn answered() -> Draft {
-  var draft = Draft.new(Form.new("f", "F", [name, town]), uuid.nil)
+  var draft = Draft.new(form_of([name, town]), uuid.nil)
   draft.record(name, :text("Ann"), Moment.epoch())
   draft.record(town, :text("Leeds"), Moment.epoch())
   draft
@@ -16,11 +18,7 @@ test "any answer reads back as it was saved" (value: Value, given: Moment) {
 
 test "an answer is dropped once its question is secret, or gone" {
   secret_town = Question { ..town, is_secret: true }
-  changed = if each(true, false) {
-    Form.new("f", "F", [name, secret_town])
-  } else {
-    Form.new("f", "F", [name])
-  }
+  changed = if each(true, false) { form_of([name, secret_town]) } else { form_of([name]) }
 
   resumed = decode(changed, answered().encode())
   expect resumed.answers.keys() == ["name"]
@@ -28,7 +26,7 @@ test "an answer is dropped once its question is secret, or gone" {
 }
 
 test "a draft isn't resumed with another form" {
-  expect decode(Form.new("loan", "F", [name]), answered().encode()) fails Unusable.other_form("f")
+  expect decode(form_of([name], "loan"), answered().encode()) fails Unusable.other_form("f")
 }
 
 test "a draft that's cut short isn't taken for a shorter one" {
@@ -40,7 +38,7 @@ test "a draft that's cut short isn't taken for a shorter one" {
 }
 
 test "a draft is saved with its form's edition" (edition: Edition) {
-  draft = Draft.new(Form.new("f", "F", [name], edition), uuid.nil)
+  draft = Draft.new(form_of([name], edition: edition), uuid.nil)
   expect decode_saved(draft.encode()).edition == edition
 }
 

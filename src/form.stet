@@ -1,17 +1,28 @@
 // A form's definition, and the checks that it has to pass before anyone is asked anything.
 import json { Json }
 import unicode
-import ./question { Condition, Id, Line, Question }
+import ./group { Group }
+import ./question { Condition, Id, Line, Name, Question }
 
 // The bank numbers each edit of a form higher than the last.
 pub type Edition = Int where it >= 1
+
+// One of a form's "questions", as its author writes it.
+pub type Item = question(Question) | group(Group)
 
 pub type Form {
   pub readonly id: Id,
   pub readonly edition: Edition,
   pub readonly title: Line,
-  pub readonly questions: List<Question>,
+  pub readonly items: List<Item>,
+  // All that could be asked, in order, with each group laid out in its place.
+  pub readonly questions: List<Question> = [],
+  // Groups can make thousands of questions, so they're looked up by name.
+  positions: Map<Text, Size> = Map(),
 }
+  claim every i, question in @questions { @positions.get(question.id) == i }
+  claim every id, i in @positions { i < @questions.size and @questions[i].id == id }
+
   // An id names just one question.
   claim every i in 0..@questions.size {
     every j in 0..i { @questions[j].id != @questions[i].id }
@@ -26,10 +37,11 @@ pub type Form {
     }
   }
 
-data Definition is Json { id: Id, edition: Edition = 1, title: Line, questions: List<Question> }
+data Definition is Json { id: Id, edition: Edition = 1, title: Line, questions: List<json.RawJson> }
 
 pub table Mistake      | message: Str {
   repeated_id          | "another question has this id"
+  dotted_id            | "an id can't have a dot"
   too_few_choices      | "a choice needs at least two \"choices\""
   stray_choices        | "only a choice can have \"choices\""
   repeated_choice      | "two choices differ only by case or spacing"
@@ -40,6 +52,10 @@ pub table Mistake      | message: Str {
   depends_on_secret    | "\"when\" can't name a secret question, as the draft would give it away"
   unsuitable_condition | "\"when\" needs \"is\" for a choice or a yes_no, or a range for a number"
   unknown_option       | "\"when\" names an answer that isn't offered"
+  names_group          | "\"when\" can't name a group, or reach into one"
+  empty_group          | "a group needs at least one question"
+  no_ending            | "a group needs \"ask\""
+  impossible_min       | "a group's \"min\" has to be from 0 to its \"max\""
 }
 
 pub type Invalid = unreadable(Text) | mistake(question: Text, Mistake)
@@ -57,41 +73,120 @@ pub fn parse(source: [u8]) -> Form {
     last json.decode_strict<Definition> returned written
       and result.id == written.id
       and result.edition == written.edition
-      and result.questions == written.questions
+      and last read_items returned items
+      and result.items == items
   }
 
+  items = read_items(source) catch e { fail Invalid.unreadable(explain(e)) }
   definition = json.decode_strict<Definition>(source) catch e { fail Invalid.unreadable("{e}") }
-  Form.new(definition.id, definition.title, definition.questions, definition.edition)
+  Form.new(definition.id, definition.title, items, definition.edition)
 }
 
-pub fn Form.new(id: Id, title: Line, questions: [Question], edition: Edition = 1) -> Form {
+// A question's "type" may be left out, so it can't be declared as the tag of an Item. This leaves
+// the rest of the form to Definition, and a repeated field to the reader that can say where it is.
+fn read_items(source: [u8]) -> List<Item> {
+  document = json.parse_with(source, json.Options { allow_duplicates: true })
+  var items = List<Item>()
+  for node in document.at("questions").as_list() else json.no_items { items.push(read_item(node)) }
+  items
+}
+
+fn read_item(node: json.Node) -> Item {
+  if node.at("type").as_text() == "group" {
+    :group(node.decode_strict<Group>())
+  } else {
+    :question(node.decode_strict<Question>())
+  }
+}
+
+// A Node's error hides the name of an unknown field when it's shown, but the author needs it.
+fn explain(error: json.Error) -> Text {
+  if error.path.is_empty() { "{error}" } else { "\"{error.path}\": {error.reason}" }
+}
+
+pub fn Form.new(id: Id, title: Line, items: [Item], edition: Edition = 1) -> Form {
   claim if succeeds {
-    result.id == id and result.edition == edition and result.questions == questions
+    result.id == id and result.edition == edition and result.items == items
   }
 
-  for at, question in questions {
-    if mistake_in(question, questions[..at]) is some(mistake) {
-      fail Invalid.mistake(question.id, mistake)
+  var form = Form { id, edition, title, items }, ids = Set<Text>()
+  for item in items {
+    match item {
+      :question(question) => {
+        check_names(question.id, question.conditions, edit ids)
+        form.add(question)
+      }
+      :group(group) => {
+        check_names(group.id, group.conditions, edit ids)
+        if mistake_in_group(group, form) is some(mistake) {
+          fail Invalid.mistake(group.id, mistake)
+        }
+
+        for member in group.members { check_names(member.id, member.conditions, edit ids) }
+        for question in group.lay_out() { form.add(question) }
+      }
     }
   }
 
-  Form { id, edition, title, questions }
+  form
 }
 
-pub fn Form.find(self, id: Str) -> read Question? {
-  @questions.first_where(question => question.id == id)
+// Only an entry's names have dots, so no author's id can be mistaken for one.
+fn check_names(id: Name, conditions: [Condition], edit ids: Set<Text>) {
+  if id.has('.') { fail Invalid.mistake(id, :dotted_id) }
+  if not ids.add(id) { fail Invalid.mistake(id, :repeated_id) }
+  if conditions.any(condition => condition.question.has('.')) {
+    fail Invalid.mistake(id, :names_group)
+  }
 }
 
-fn mistake_in(question: Question, earlier: [Question]) -> Mistake? {
-  if earlier.any(other => other.id == question.id) { return :repeated_id }
+fn Form.add(edit self, question: Question) {
+  if mistake_in(question, self) is some(mistake) {
+    fail Invalid.mistake(question.place?.member else question.id, mistake)
+  }
+
+  @positions[question.id] = @questions.size
+  @questions.push(question)
+}
+
+pub fn Form.find(self, id: Str) -> read Question? { @questions[try @positions.get(id)] }
+
+fn Form.is_group_or_member(self, id: Str) -> Bool {
+  @items.any(item => {
+    item is :group(group) and (group.id == id or group.members.any(member => member.id == id))
+  })
+}
+
+fn mistake_in_group(group: Group, earlier: Form) -> Mistake? {
+  if group.members.is_empty() { return :empty_group }
+  if group.wording is none { return :no_ending }
+  if not (0 <= group.min_entries() <= group.max) { return :impossible_min }
+  mistake_in_conditions(group.conditions, earlier)
+}
+
+fn mistake_in(question: Question, earlier: Form) -> Mistake? {
+  if earlier.find(question.id) is not none { return :repeated_id }
   if question.is_secret and question.kind is :file { return :secret_file }
 
-  for condition in question.conditions {
-    tested = earlier.first_where(other => other.id == condition.question) else return :not_earlier
+  mistake_in_conditions(question.conditions, earlier)
+    else mistake_in_choices(question)
+    else mistake_in_limits(question)
+}
+
+fn mistake_in_conditions(conditions: [Condition], earlier: Form) -> Mistake? {
+  for condition in conditions {
+    tested = earlier.find(condition.question) else {
+      return if earlier.is_group_or_member(condition.question) {
+        :names_group
+      } else {
+        :not_earlier
+      }
+    }
+
     if mistake_in_condition(condition, tested) is some(mistake) { return mistake }
   }
 
-  mistake_in_choices(question) else mistake_in_limits(question)
+  none
 }
 
 fn mistake_in_condition(condition: Condition, tested: Question) -> Mistake? {

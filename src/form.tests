@@ -58,6 +58,15 @@ test "a misspelled or repeated field doesn't turn a secret into an ordinary answ
   expect with_last(`"secret": true, "secret": false`) fails Invalid.unreadable(_)
 }
 
+test "a misspelled or repeated field is named" {
+  expect with_last(`"secert": true`) fails Invalid.unreadable(
+    `"questions[4].secert": isn't allowed here. Did you mean secret?`
+  )
+  expect with_last(`"secret": true, "secret": false`) fails Invalid.unreadable(
+    `"questions[4].secret": appears twice`
+  )
+}
+
 test "an id can't name another folder, and wording can't drive the terminal" {
   expect with_questions(`{"id": "../a", "ask": "A?"}`) fails Invalid.unreadable(_)
   expect with_questions(`{"id": "a", "ask": "\u001b[2J"}`) fails Invalid.unreadable(_)
@@ -72,5 +81,131 @@ test "an edition is a whole number of 1 or more, and is 1 if it's left out" {
   expect with_edition("1").edition == 1 and with_edition("20270108").edition == 20270108
   expect with_edition(
     each("0", "-1", "1.5", `"2"`, "null", "true", "[2]")
+  ) fails Invalid.unreadable(_)
+}
+
+const can_add = `"ask": "Another?", "max": 2`
+const one_member = `{"id": "a", "ask": "A?"}`
+
+// Reads a form in which the group g has these fields and members, and stands between two questions.
+fn with_group(fields: Str, members: Str = one_member, last: Str = `"id": "last"`) -> Form {
+  with_questions(
+    `{"id": "paid", "ask": "Paid?", "type": "yes_no"},`
+      + `{"id": "g", "type": "group", `
+      + fields
+      + `, "questions": [`
+      + members
+      + "]},"
+      + `{"ask": "Last?", `
+      + last
+      + "}"
+  )
+}
+
+fn when(id: Str) -> Text { `"when": [{"question": "` + id + `", "is": ["yes"]}]` }
+
+fn yes_no(id: Str, fields: Str = `"optional": false`) -> Text {
+  `{"id": "` + id + `", "ask": "Q?", "type": "yes_no", ` + fields + "}"
+}
+
+// Lists each question, with those that its conditions name.
+fn outline(form: Form) -> List<Text> {
+  form.questions.map(question => {
+    "{question.id}({question.conditions.map(condition => Text(condition.question)).join(" ")})"
+  })
+}
+
+test "a group is laid out in its place, and each entry's conditions name its own questions" {
+  members = "{yes_no("a", when("paid"))}, {yes_no("b", when("a"))}"
+  form = with_group(`"ask": "Another?", "min": 1, "max": 3`, members)
+  expect form.items.size == 3
+  expect outline(form) == [
+    "paid()",
+    "g.1.a(paid)", "g.1.b(g.1.a)",
+    "g.2()", "g.2.a(g.2 paid)", "g.2.b(g.2 g.2.a)",
+    "g.3(g.2)", "g.3.a(g.3 paid)", "g.3.b(g.3 g.3.a)",
+    "last()",
+  ]
+}
+
+test "a group's own conditions cover its yes or no too" {
+  expect outline(with_group(`"ask": "Another?", "max": 1, ` + when("paid")))
+    == ["paid()", "g.1(paid)", "g.1.a(paid g.1)", "last()"]
+}
+
+test "a group may have from 1 to 50 entries, and require none or all of them" {
+  (min, max) = each((0, 1), (1, 1), (0, 50), (50, 50))
+  form = with_group("\"ask\": \"Another?\", \"min\": {min}, \"max\": {max}")
+  expect form.questions.size == 2 + max + (max - min)
+}
+
+fn mistake_with_group(
+  fields: Str,
+  members: Str = one_member,
+  last: Str = `"id": "last"`,
+) -> (Text, Mistake)? {
+  _ = with_group(fields, members, last) catch e {
+    :mistake(id, mistake) = e else panic("{e.message()}")
+    return (id, mistake)
+  }
+
+  none
+}
+
+test "each mistake in a group is named" {
+  expect mistake_with_group(can_add, "") == ("g", :empty_group)
+  expect mistake_with_group(`"max": 2`) == ("g", :no_ending)
+  expect mistake_with_group(can_add + `, "min": ` + each("-1", "3")) == ("g", :impossible_min)
+  expect mistake_with_group(can_add, yes_no("a", `"min": 1`)) == ("a", :stray_limits)
+  expect mistake_with_group(can_add, `{"id": "a", "ask": "A?", "type": "file", "secret": true}`)
+    == ("a", :secret_file)
+}
+
+test "an id is unique across the whole form, and can't look like an entry's name" {
+  id = each("paid", "g", "a")
+  expect mistake_with_group(can_add, "{one_member}, {yes_no(id)}") == (id, :repeated_id)
+  expect mistake_with_group(can_add, last: "\"id\": \"{id}\"") == (id, :repeated_id)
+  expect mistake_with_group(can_add, last: `"id": "g.3"`) == ("g.3", :dotted_id)
+  expect mistake_with_group(can_add, yes_no("a.b")) == ("a.b", :dotted_id)
+}
+
+test "no condition names a group, or reaches into one from outside" {
+  condition = when(each("g", "a", "g.1", "g.1.a"))
+  expect mistake_with_group(can_add, yes_no("a"), `"id": "last", ` + condition)
+    == ("last", :names_group)
+  expect mistake_with_group("{can_add}, {condition}", yes_no("a")) == ("g", :names_group)
+
+  other = `{"id": "h", "type": "group", ` + can_add + `, "questions": [` + yes_no("b", condition)
+  expect with_questions(
+    `{"id": "g", "type": "group", ` + can_add + `, "questions": [` + yes_no("a") + "]}, {other}]\}"
+  ) fails Invalid.mistake("b", :names_group)
+}
+
+test "a condition in a group names only what's earlier, and isn't secret" {
+  expect mistake_with_group(can_add, "{yes_no("a", when(each("a", "b", "last")))}, {yes_no("b")}")
+    == ("a", :not_earlier)
+  expect mistake_with_group(can_add, "{yes_no("a")}, {yes_no("b", when(each("g", "g.1.a")))}")
+    == ("b", :names_group)
+  expect mistake_with_group(can_add, "{yes_no("a", `"secret": true`)}, {yes_no("b", when("a"))}")
+    == ("b", :depends_on_secret)
+  expect mistake_with_group("{can_add}, {when("last")}") == ("g", :not_earlier)
+}
+
+test "a group has only its own fields, and no group inside it" {
+  expect with_group(
+    `"ask": "Another?"` + each("", `, "max": 0`, `, "max": 51`)
+  ) fails Invalid.unreadable(_)
+  expect with_group(
+    can_add + each(`, "secret": true`, `, "optional": true`, `, "valid_days": 1`)
+  ) fails Invalid.unreadable(_)
+  expect with_group(
+    can_add,
+    `{"id": "h", "type": "group", ` + can_add + `, "questions": [` + one_member + "]}",
+  ) fails Invalid.unreadable(_)
+}
+
+test "an ordinary question can't have a group's fields, or claim a place in one" {
+  expect with_last(
+    each(`"questions": []`, `"place": {"group": "g", "number": 1}`)
   ) fails Invalid.unreadable(_)
 }

@@ -738,6 +738,127 @@ test "a submission is reported for any edition of its own form, and for no other
   })
 }
 
+const jobs = `{"id": "paid", "ask": "Are you in paid work?", "type": "yes_no"},`
+  + `{"id": "jobs", "type": "group", "ask": "Add another job?", "min": 1, "max": 3,`
+  + ` "when": [{"question": "paid", "is": ["yes"]}], "questions": [`
+  + `{"id": "employer", "ask": "Employer?"},`
+  + `{"id": "has_slip", "ask": "Do you have a payslip?", "type": "yes_no"},`
+  + `{"id": "slip", "ask": "Attach it.", "type": "file",`
+  + ` "when": [{"question": "has_slip", "is": ["yes"]}]},`
+  + `{"id": "staff_no", "ask": "Staff number?", "secret": true}]}`
+
+const three_jobs = "yes\nAcme\nyes\nacme.pdf\nyes\nBolt\nno\nyes\nCog\nyes\ncog.pdf\n"
+
+// Begins with a draft that has these answers to these questions.
+fn with_draft(questions: Str, answers: Str, scene: fn()) {
+  with_tool(() => {
+    write_file("form", `{"id": "account", "title": "Account", "questions": [` + questions + "]}")
+    write_file("acme.pdf", "SLIP-ACME")
+    write_file("cog.pdf", "SLIP-COG")
+    expect fill(answers).exit_code is 0 | 3
+    scene()
+  })
+}
+
+// Returns the names of the entries' questions that a run asked.
+fn prompted(run: CommandResult) -> List<Text> {
+  run.stderr.lines()
+    .map(line => Text(line.cut_text(": ").0))
+    .filter(name => { name.contains(".") and not name.contains(" ") })
+}
+
+test "entries are asked in order under their names, until a no or the max" with scenarios {
+  with_draft(jobs, "yes\n", () => {
+    expect run_command("check form").stdout == "Account: 2 questions\n"
+    first = fill("Acme\nno\nno\n")
+    expect first.exit_code == 0
+      and first.stderr.contains("\njobs.2: Add another job? (yes or no)\n")
+    expect prompted(first) == ["jobs.1.employer", "jobs.1.has_slip", "jobs.2"]
+
+    more = change("jobs.2", "yes\nBolt\nyes\ncog.pdf\nyes\nCog\nno\n")
+    expect more.exit_code == 0
+      and prompted(more) == [
+        "jobs.2", "jobs.2.employer", "jobs.2.has_slip", "jobs.2.slip",
+        "jobs.3", "jobs.3.employer", "jobs.3.has_slip",
+      ]
+  })
+}
+
+test "each entry is submitted under its own names, with its own secret" with scenarios {
+  with_draft(jobs, three_jobs, () => {
+    run = submit("STAFF-1\nSTAFF-2\nSTAFF-3\nyes\n")
+    expect run.exit_code == 0
+    expect prompted(run) == ["jobs.1.staff_no", "jobs.2.staff_no", "jobs.3.staff_no"]
+    expect submitted_answers().map((name, value) => "{name}={value}") == [
+      "paid=yes",
+      "jobs.1.employer=Acme", "jobs.1.has_slip=yes", "jobs.1.slip=SLIP-ACME",
+      "jobs.2=yes", "jobs.2.employer=Bolt", "jobs.2.has_slip=no",
+      "jobs.3=yes", "jobs.3.employer=Cog", "jobs.3.has_slip=yes", "jobs.3.slip=SLIP-COG",
+    ]
+
+    expect run_command("reveal-secrets app/submitted").stdout
+      == "jobs.1.staff_no: STAFF-1\njobs.2.staff_no: STAFF-2\njobs.3.staff_no: STAFF-3\n"
+    expect count_writes_containing("STAFF-") == 0
+  })
+}
+
+test "entries that a no cuts off come back with a yes, and are otherwise left out" with scenarios {
+  with_draft(jobs, three_jobs, () => {
+    for answer in ["no", "yes", "no"] {
+      expect prompted(change("jobs.2", "{answer}\n")) == ["jobs.2"]
+    }
+
+    expect change(each("jobs.3", "jobs.2.employer", "jobs.1", "jobs", "employer"), "no\n").exit_code
+      == 1
+    expect submit("STAFF-1\nyes\n").exit_code == 0
+    expect submitted_answers().keys()
+      == ["paid", "jobs.1.employer", "jobs.1.has_slip", "jobs.1.slip", "jobs.2"]
+    remove_file("cog.pdf")
+    expect count_files_containing("Bolt") == 0 and count_files_containing("SLIP-COG") == 0
+  })
+}
+
+test "each entry's answer expires on its own" with scenarios {
+  with_draft(jobs.replace(`"Employer?"`, `"Employer?", "valid_days": 2`), three_jobs, () => {
+    move_clock(24h)
+    expect change("jobs.2.employer", "Bolt\n").exit_code == 0
+    move_clock(24h)
+    expect submit().exit_code == 3
+    expect prompted(fill("Acme\nCog\n")) == ["jobs.1.employer", "jobs.3.employer"]
+  })
+}
+
+test "entries above a lowered max leave the draft, and so does a question that becomes secret"
+    with scenarios {
+  with_draft(jobs, three_jobs, () => {
+    remove_file("cog.pdf")
+    edit_form(`"max": 3`, `"max": 2`)
+    expect fill("").exit_code == 0
+    expect count_files_containing("Cog") == 0 and count_files_containing("SLIP-COG") == 0
+
+    edit_form(`"Employer?"`, `"Employer?", "secret": true`)
+    expect fill("").exit_code == 0
+    expect count_files_containing("Acme") == 0 and count_files_containing("Bolt") == 0
+  })
+}
+
+test "a condition that reaches into a group is a mistake in the form" with scenarios {
+  with_tool(() => {
+    write_file(
+      "form",
+      `{"id": "bad", "title": "Bad", "questions": [`
+        + `{"id": "cards", "type": "group", "ask": "Add a card?", "max": 3, "questions": [`
+        + `{"id": "owed", "ask": "How much is owed?", "type": "number"}]},`
+        + `{"id": "why", "ask": "Why?", "when": [{"question": "owed", "at_least": 1000}]}]}`,
+    )
+    expect run_command("check form") == CommandResult {
+      exit_code: 2,
+      stderr: "pickup: the form is invalid: question why: "
+        + "\"when\" can't name a group, or reach into one\n",
+    }
+  })
+}
+
 // The rest compares whole visits with a plain model of one small form.
 const mortgage = `{"id": "m", "title": "Mortgage", "questions": [`
   + `{"id": "home", "ask": "Own?", "type": "yes_no", "valid_days": 2},`

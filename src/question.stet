@@ -1,10 +1,23 @@
-// One question of a form, as its author writes it.
+// One question of a form, as its author writes it or as a group repeats it.
 import json { Json }
 
 // An id also names an attachment in a submission, so it has to be safe as a file name.
 pub type Id = Text
   where 1 <= it.size <= 64 and it.bytes.all(byte => byte is 'a'..='z' | '0'..='9' | '_' | '-'),
     "must be 1 to 64 lower-case letters, digits, _ or -"
+
+// What a question is called: its id, or in an entry of a group a name such as jobs.2.slip. Only
+// authors see this message, and they write only ids.
+pub type Name = Text
+  where it.split('.').all(part => Id.of(part) is not none),
+    "must be 1 to 64 lower-case letters, digits, _ or -"
+
+// Where a repeated question stands. The yes or no that begins an entry has no member.
+pub data Place { group: Id, number: Int, member: Name? = none }
+
+pub fn Place.name(self) -> Name {
+  if @member is some(id) { "{@group}.{@number}.{id}" } else { "{@group}.{@number}" }
+}
 
 // Text that can be shown on one line of a terminal.
 pub type Line = Text where is_line(it), "must be one line of printable text"
@@ -20,14 +33,14 @@ pub type Days = Int where 1 <= it <= 365_000
 
 // A test of an earlier question's answer.
 pub data Condition {
-  question: Id,
+  question: Name,
   one_of: List<Text> = [],
   at_least: Int? = none,
   at_most: Int? = none,
 }
 
 pub data Question {
-  id: Id,
+  id: Name,
   wording: Line,
   kind: Kind = :text,
   choices: List<Line> = [],
@@ -39,6 +52,7 @@ pub data Question {
   valid_days: Days? = none,
   // The question is asked only if all of these hold.
   conditions: List<Condition> = [],
+  place: Place? = none,
 }
 
 pub Condition is Json { one_of as "is" }
@@ -49,6 +63,7 @@ pub Question is Json {
   is_optional as "optional"
   is_secret as "secret"
   conditions as "when"
+  skip place
 }
 
 // Returns the answers that a condition can name, which are none unless they can be listed.

@@ -2,8 +2,8 @@ import system { FakeDisk }
 import uuid
 import ./answer { Attachment }
 import ./draft { Draft }
-import ./form { Form }
 import ./question { Question }
+import ./samples { form_of }
 
 with Fs, Disk, FileInfo, FileControl = FakeDisk.new()
 
@@ -11,7 +11,7 @@ with Fs, Disk, FileInfo, FileControl = FakeDisk.new()
 fn seal(contents: Str = "scan") {
   question = Question { id: "id", wording: "ID?", kind: :file }
   attachment = Attachment { name: "me.png", size: 4, sha256: digest.of("scan") }
-  var draft = Draft.new(Form.new("f", "Form", [question]), uuid.nil)
+  var draft = Draft.new(form_of([question]), uuid.nil)
   draft.record(question, :file(attachment), Moment.epoch())
   io.make_folders("stored")
   io.save("stored/{attachment.sha256}", contents)
@@ -100,7 +100,7 @@ test "an entry that's removed, or swapped for a pipe or a link to the same bytes
 }
 
 test "removing an empty folder of attachments breaks the seal" {
-  draft = Draft.new(Form.new("f", "Form", []), uuid.nil)
+  draft = Draft.new(form_of([]), uuid.nil)
   write("out", Submission.of(draft, Moment.epoch()) else panic("it's complete"), none, "stored")
   expect verify("out") succeeds
   unlock()

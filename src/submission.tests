@@ -1,5 +1,6 @@
 import ./answer { Value }
 import ./question { Condition }
+import ./samples { form_of }
 
 // A tree of questions: home leads to lease or loan, and loan leads to deed or code.
 const home = Question { id: "home", wording: "Own?", kind: :yes_no, valid_days: 2 }
@@ -34,7 +35,7 @@ fn scan(name: Str) -> Attachment { Attachment { name, size: 1, sha256: "0".repea
 type Step = own(Bool) | borrow(Bool) | attach_lease | attach_deed | wait_a_day
 
 test "any history submits what a walk down the tree would" (steps: List<Step>) {
-  var draft = Draft.new(Form.new("f", "F", [home, lease, loan, deed, code]), uuid.nil)
+  var draft = Draft.new(form_of([home, lease, loan, deed, code]), uuid.nil)
   var now = Moment.epoch(), age = 0
   var owns: Bool? = none, borrows: Bool? = none, has_lease = false, has_deed = false
   for step in steps {

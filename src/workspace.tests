@@ -1,13 +1,14 @@
 import file_details
 import system { FakeDisk }
 import ./question { Question }
+import ./samples { form_of }
 
 with Fs, Disk, FileInfo, FileControl = FakeDisk.new()
 
 // Leaves the folder as a run does if it's killed between its rename and the sync that follows.
 fn kill_just_after_rename() {
   opened = open_or_create("app")
-  draft = opened.resume(Form.new("f", "F", []))
+  draft = opened.resume(form_of([]))
   submission = Submission.of(draft, Moment.epoch()) else panic("it has no questions")
   sealed.write(opened.sealing_folder(), submission, none, opened.attachments_folder())
   io.rename_new(opened.sealing_folder(), opened.submitted_folder(), durable: false)
@@ -34,7 +35,7 @@ test "nothing but its own intact submission takes a draft's place" {
       io.rename("app/own", "app/submitted")
     }
     else => {
-      io.save("app/draft/answers.json", Draft.new(Form.new("f", "F", []), uuid.nil).encode())
+      io.save("app/draft/answers.json", Draft.new(form_of([]), uuid.nil).encode())
       io.rename("app/own", "app/submitted")
     }
   }
@@ -54,7 +55,7 @@ test "a submission that can't be read just now isn't said to be in the way" {
 }
 
 test "each draft has a reference of its own, and keeps it" {
-  form = Form.new("f", "F", [])
+  form = form_of([])
   reference = open_or_create("ann").resume(form).reference
   expect open_or_create("bob").resume(form).reference != reference
   expect open("ann").resume(form).reference == reference
@@ -64,7 +65,7 @@ test "each draft has a reference of its own, and keeps it" {
 fn attach_three(opened: Workspace) -> Draft {
   ids: List<question.Id> = ["a", "b", "c"]
   questions = ids.map(id => Question { id, wording: "File?", kind: :file })
-  var saved = opened.resume(Form.new("f", "F", questions))
+  var saved = opened.resume(form_of(questions))
   for asked in questions {
     attachment = Attachment { name: "scan", size: 1, sha256: digest.of(asked.id) }
     io.save(opened.attachment_file(attachment.sha256), asked.id)

@@ -1,0 +1,83 @@
+// Questions that repeat. A group is laid out as ordinary questions, with a copy of its own for each
+// entry that it could have, so that every rule about a question holds for an entry's too.
+import json { Json }
+import ./question { Condition, Id, Line, Name, Place, Question }
+
+pub type EntryCount = Int where 1 <= it <= 50
+
+pub type Tag = group
+
+// A group as its author writes it.
+pub data Group {
+  id: Id,
+  tag: Tag = :group,
+  max: EntryCount,
+  // Each entry after the first `min` begins with this, as a yes-or-no question.
+  wording: Line? = none,
+  min: Int? = none,
+  conditions: List<Condition> = [],
+  members: List<Question>,
+}
+
+pub Group is Json {
+  tag as "type"
+  wording as "ask"
+  conditions as "when"
+  members as "questions"
+}
+
+pub fn Group.min_entries(self) -> Int { @min else 0 }
+
+// Returns the questions of all of its entries, in the order that they're asked.
+pub fn Group.lay_out(self) -> List<Question> {
+  var questions = List<Question>()
+  for number in 1..=@max {
+    if @opening(number) is some(opening) { questions.push(opening) }
+    for member in @members { questions.push(@copy_of(member, number)) }
+  }
+
+  questions
+}
+
+// Returns the conditions under which an entry applies. They look back only as far as they have to,
+// since an answer counts only while its own question applies.
+pub fn Group.conditions_of(self, number: Int) -> List<Condition> {
+  if @wording is not none and number > @min_entries() {
+    return @conditions + [Condition { question: @place(number).name(), one_of: ["yes"] }]
+  }
+
+  @conditions
+}
+
+fn Group.place(self, number: Int, member: Name? = none) -> Place {
+  Place { group: @id, number, member }
+}
+
+// Returns the yes or no that an entry begins with, if it has one.
+fn Group.opening(self, number: Int) -> Question? {
+  wording = try @wording
+  if number <= @min_entries() { return none }
+
+  place = @place(number)
+  Question {
+    id: place.name(),
+    wording,
+    kind: :yes_no,
+    conditions: @conditions_of(number - 1),
+    place,
+  }
+}
+
+fn Group.copy_of(self, member: Question, number: Int) -> Question {
+  place = @place(number, member.id)
+  own = member.conditions.map(condition => {
+    Condition { ..condition, question: @resolve(condition.question, number) }
+  })
+
+  Question { ..member, id: place.name(), conditions: @conditions_of(number) + own, place }
+}
+
+// Inside an entry, a member's id means that entry's copy of it.
+fn Group.resolve(self, id: Name, number: Int) -> Name {
+  if @members.any(member => member.id == id) { @place(number, id).name() } else { id }
+}
