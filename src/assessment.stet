@@ -72,17 +72,25 @@ pub fn applies(question: Question, in_force: Map<Text, Answer>) -> Bool {
   claim result == is_on_branch(question, in_force)
 
   question.conditions.all(condition => {
-    in_force.get(condition.question) is some(answer) and holds(condition, answer.value)
+    in_force.get(condition.question) is some(answer) and holds(condition, answer.value, in_force)
   })
 }
 
-pub fn holds(condition: Condition, value: Value) -> Bool {
-  claim result == meets(value, condition)
+pub fn holds(condition: Condition, value: Value, in_force: Map<Text, Answer>) -> Bool {
+  claim result == meets(value, condition, in_force)
 
   match value {
     :choice(choice) => condition.one_of.has(choice)
     :yes_no(is_yes) => condition.one_of.has(if is_yes { "yes" } else { "no" })
-    :number(number) => (condition.at_least else number) <= number <= (condition.at_most else number)
+    :number(number) => {
+      // Fifty answers can total more than an Int holds.
+      total = i128(number) + condition.added.sum(name => {
+        if in_force.get(name)?.value is some(:number(added)) { i128(added) } else { i128(0) }
+      })
+
+      (condition.at_least is not some(least) or total >= least)
+        and (condition.at_most is not some(most) or total <= most)
+    }
     :text(_) | :date(_) | :file(_) | :skipped => false
   }
 }
@@ -119,21 +127,26 @@ fn has_expired(question: Question, answer: Answer, now: Moment) -> Bool {
 
 pub spec fn is_on_branch(question: Question, answers: Map<Text, Answer>) -> Bool {
   every condition in question.conditions {
-    answers.get(condition.question) is some(answer) and meets(answer.value, condition)
+    answers.get(condition.question) is some(answer) and meets(answer.value, condition, answers)
   }
 }
 
-spec fn meets(value: Value, condition: Condition) -> Bool {
+spec fn meets(value: Value, condition: Condition, answers: Map<Text, Answer>) -> Bool {
   match value {
     :choice(choice) => condition.one_of.has(choice)
     :yes_no(true) => condition.one_of.has("yes")
     :yes_no(false) => condition.one_of.has("no")
     :number(number) => {
-      (if condition.at_least is some(least) { number >= least })
-        and (if condition.at_most is some(most) { number <= most })
+      total = number + condition.added.sum(name => amount(answers, name))
+      (if condition.at_least is some(least) { total >= least })
+        and (if condition.at_most is some(most) { total <= most })
     }
     else => false
   }
+}
+
+spec fn amount(answers: Map<Text, Answer>, name: Str) -> Int {
+  if answers.get(name) is some(answer) and answer.value is :number(number) { number } else { 0 }
 }
 
 pub spec fn is_current(question: Question, answer: Answer, now: Moment) -> Bool {

@@ -1,4 +1,6 @@
 import uuid
+import ./form { Form }
+import ./group { Group, Target, Until }
 import ./samples { form_of }
 
 const start = Moment.from_seconds(1_800_000_000)
@@ -96,4 +98,29 @@ test "an edit that leaves an answer good asks nothing" {
   expect after_edit([Question { ..work, choices: ["retired", "employed"] }]) is none
   expect after_edit([work, Question { ..pay, max: 100, is_optional: false }]) is none
   expect after_edit([Question { ..source, conditions: [] }, work]) is none
+}
+
+// Returns how many of these entries apply, in a list that goes on until they total the target.
+fn count_entries(amounts: [Int], target: Target) -> Int {
+  months = Question { id: "months", wording: "Months?", kind: :number }
+  until = Until { question: "months", at_least: target }
+  form = Form.new("f", "F", [:group(Group { id: "homes", max: 5, until, members: [months] })])
+  var draft = Draft.new(form, uuid.nil)
+  for at, amount in amounts { draft.record(form.questions[at], :number(amount), start) }
+  in_force = answers_in_force(draft, start)
+  form.questions.count(question => applies(question, in_force))
+}
+
+test "entries go on until the total is first reached, or to the max" {
+  expect count_entries([], 36) == 1
+  expect count_entries([12, 23], 36) == 3
+  expect count_entries([12, 24], 36) == 2
+  expect count_entries([36, -10, 1], 36) == 1
+  expect count_entries([0, 0, 0, 0, 0], 1) == 5
+}
+
+test "a total may be beyond what an Int holds" {
+  (lowest, highest) = (Int.min_value(), Int.max_value())
+  expect count_entries([highest - 1, highest, 1], highest) == 2
+  expect count_entries([lowest, lowest, highest, highest], 1) == 5
 }

@@ -31,11 +31,15 @@ pub type Form {
   // A branch depends only on earlier answers, and never on a secret one.
   claim every i in 0..@questions.size {
     every condition in @questions[i].conditions {
-      any j in 0..i {
-        @questions[j].id == condition.question and not @questions[j].is_secret
-      }
+      is_public(@questions, i, condition.question)
+        and every name in condition.added { is_public(@questions, i, name) }
     }
   }
+
+// One of the first `count` questions has this name, and isn't secret.
+spec fn is_public(questions: [Question], count: Int, name: Str) -> Bool {
+  any j in 0..min(count, questions.size) { questions[j].id == name and not questions[j].is_secret }
+}
 
 data Definition is Json { id: Id, edition: Edition = 1, title: Line, questions: List<json.RawJson> }
 
@@ -54,7 +58,9 @@ pub table Mistake      | message: Str {
   unknown_option       | "\"when\" names an answer that isn't offered"
   names_group          | "\"when\" can't name a group, or reach into one"
   empty_group          | "a group needs at least one question"
-  no_ending            | "a group needs \"ask\""
+  unclear_ending       | "a group needs either \"ask\" or \"until\", and not both"
+  stray_min            | "a group with \"until\" can't have \"min\""
+  unsuitable_until     | "\"until\" needs a required number of its group, not secret, with no \"when\""
   impossible_min       | "a group's \"min\" has to be from 0 to its \"max\""
 }
 
@@ -159,9 +165,23 @@ fn Form.is_group_or_member(self, id: Str) -> Bool {
 
 fn mistake_in_group(group: Group, earlier: Form) -> Mistake? {
   if group.members.is_empty() { return :empty_group }
-  if group.wording is none { return :no_ending }
+  if (group.wording is none) == (group.until is none) { return :unclear_ending }
+  if group.until is some(until) {
+    if group.min is not none { return :stray_min }
+    if not group.members.any(member => member.id == until.question and can_be_totaled(member)) {
+      return :unsuitable_until
+    }
+  }
+
   if not (0 <= group.min_entries() <= group.max) { return :impossible_min }
   mistake_in_conditions(group.conditions, earlier)
+}
+
+fn can_be_totaled(member: Question) -> Bool {
+  member.kind is :number
+    and member.conditions.is_empty()
+    and not member.is_secret
+    and not member.is_optional
 }
 
 fn mistake_in(question: Question, earlier: Form) -> Mistake? {
@@ -184,6 +204,9 @@ fn mistake_in_conditions(conditions: [Condition], earlier: Form) -> Mistake? {
     }
 
     if mistake_in_condition(condition, tested) is some(mistake) { return mistake }
+    if not condition.added.all(name => earlier.find(name)?.is_secret == false) {
+      return :not_earlier
+    }
   }
 
   none

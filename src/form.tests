@@ -154,7 +154,7 @@ fn mistake_with_group(
 
 test "each mistake in a group is named" {
   expect mistake_with_group(can_add, "") == ("g", :empty_group)
-  expect mistake_with_group(`"max": 2`) == ("g", :no_ending)
+  expect mistake_with_group(`"max": 2`) == ("g", :unclear_ending)
   expect mistake_with_group(can_add + `, "min": ` + each("-1", "3")) == ("g", :impossible_min)
   expect mistake_with_group(can_add, yes_no("a", `"min": 1`)) == ("a", :stray_limits)
   expect mistake_with_group(can_add, `{"id": "a", "ask": "A?", "type": "file", "secret": true}`)
@@ -209,3 +209,35 @@ test "an ordinary question can't have a group's fields, or claim a place in one"
     each(`"questions": []`, `"place": {"group": "g", "number": 1}`)
   ) fails Invalid.unreadable(_)
 }
+
+const until_a = `"max": 2, "until": {"question": "a", "at_least": 1}`
+
+fn number(fields: Str = `"min": 0`) -> Text {
+  `{"id": "a", "ask": "A?", "type": "number", ` + fields + "}"
+}
+
+test "a total is of a number in the group that every entry saves" {
+  expect mistake_with_group(until_a, number()) is none
+  unsuitable = each(
+    one_member,
+    number().replace(`"a"`, `"b"`),
+    number(`"secret": true`),
+    number(`"optional": true`),
+    number(when("paid")),
+  )
+  expect mistake_with_group(until_a.replace("2", each("1", "2")), unsuitable)
+    == ("g", :unsuitable_until)
+}
+
+test "a group with a total has a target of 1 or more, and no yes or no" {
+  expect mistake_with_group(until_a + `, "ask": "Another?"`, number()) == ("g", :unclear_ending)
+  expect mistake_with_group(until_a + `, "min": ` + each("0", "1"), number()) == ("g", :stray_min)
+  expect with_group(
+    until_a.replace("1", each("0", "-1", `1, "at_most": 2`)),
+    number(),
+  ) fails Invalid.unreadable(_)
+}
+
+expect with_last(
+  `"when": [{"question": "pay", "at_least": 1, "added": ["pay"]}]`
+) fails Invalid.unreadable(_)

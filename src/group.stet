@@ -7,6 +7,11 @@ pub type EntryCount = Int where 1 <= it <= 50
 
 pub type Tag = group
 
+pub type Target = Int where it >= 1
+
+// Entries go on until their answers to this question total at least this much.
+pub data Until { question: Id, at_least: Target }
+
 // A group as its author writes it.
 pub data Group {
   id: Id,
@@ -15,6 +20,7 @@ pub data Group {
   // Each entry after the first `min` begins with this, as a yes-or-no question.
   wording: Line? = none,
   min: Int? = none,
+  until: Until? = none,
   conditions: List<Condition> = [],
   members: List<Question>,
 }
@@ -46,7 +52,17 @@ pub fn Group.conditions_of(self, number: Int) -> List<Condition> {
     return @conditions + [Condition { question: @place(number).name(), one_of: ["yes"] }]
   }
 
+  if @until is some(until) and number > 1 { return @conditions + [@shortfall(until, number - 1)] }
   @conditions
+}
+
+// Returns the condition that the entries up to `last` total less than the target.
+fn Group.shortfall(self, until: Until, last: Int) -> Condition {
+  Condition {
+    question: @place(last, until.question).name(),
+    at_most: until.at_least - 1,
+    added: List.filled_by(last - 1, at => @place(at + 1, until.question).name()),
+  }
 }
 
 fn Group.place(self, number: Int, member: Name? = none) -> Place {

@@ -842,6 +842,24 @@ test "entries above a lowered max leave the draft, and so does a question that b
   })
 }
 
+const homes = `{"id": "homes", "type": "group", "max": 5,`
+  + ` "until": {"question": "months", "at_least": 36}, "questions": [`
+  + `{"id": "street", "ask": "Street?"},`
+  + `{"id": "months", "ask": "Months there?", "type": "number", "min": 1}]}`
+
+const three_homes = "Elm Road\n12\nOak Lane\n23\nAsh Close\n1\n"
+
+test "a smaller total asks for another entry, and a larger one leaves the last out" with scenarios {
+  with_draft(homes, three_homes, () => {
+    expect prompted(change("homes.1.months", "11\nFir Way\n1\n"))
+      == ["homes.1.months", "homes.4.street", "homes.4.months"]
+    expect prompted(change("homes.2.months", "25\n")) == ["homes.2.months"]
+    expect submit("yes\n").exit_code == 0
+    expect submitted_answers().keys()
+      == ["homes.1.street", "homes.1.months", "homes.2.street", "homes.2.months"]
+  })
+}
+
 test "a condition that reaches into a group is a mistake in the form" with scenarios {
   with_tool(() => {
     write_file(

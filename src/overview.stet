@@ -27,7 +27,8 @@ pub fn describe(draft: Draft, now: Moment) -> Text {
 fn is_ruled_out(question: Question, in_force: Map<Text, Answer>, abandoned: Set<Text>) -> Bool {
   question.conditions.any(condition => {
     abandoned.has(condition.question)
-      or (in_force.get(condition.question) is some(answer) and not holds(condition, answer.value))
+      or (in_force.get(condition.question) is some(answer)
+        and not holds(condition, answer.value, in_force))
   })
 }
 

@@ -37,6 +37,8 @@ pub data Condition {
   one_of: List<Text> = [],
   at_least: Int? = none,
   at_most: Int? = none,
+  // The answers to these are added to a number before it's tested. Only a group's total has any.
+  added: List<Name> = [],
 }
 
 pub data Question {
@@ -55,7 +57,10 @@ pub data Question {
   place: Place? = none,
 }
 
-pub Condition is Json { one_of as "is" }
+pub Condition is Json {
+  one_of as "is"
+  skip added
+}
 
 pub Question is Json {
   wording as "ask"
