@@ -2,6 +2,7 @@
 // saved: it's worked out afresh from the form, the draft and the time.
 import ./answer { Answer, Value, accepts, is_valid_answer }
 import ./draft { Draft }
+import ./group { Group }
 import ./question { Condition, Question, offers }
 
 pub type Need = unanswered | changed | expired
@@ -71,7 +72,15 @@ pub fn next_question(draft: Draft, now: Moment) -> (Question, Need)? {
 pub fn applies(question: Question, in_force: Map<Text, Answer>) -> Bool {
   claim result == is_on_branch(question, in_force)
 
-  question.conditions.all(condition => {
+  all_hold(question.conditions, in_force)
+}
+
+pub fn entry_applies(group: Group, number: Int, in_force: Map<Text, Answer>) -> Bool {
+  1 <= number <= group.max and all_hold(group.conditions_of(number), in_force)
+}
+
+fn all_hold(conditions: [Condition], in_force: Map<Text, Answer>) -> Bool {
+  conditions.all(condition => {
     in_force.get(condition.question) is some(answer) and holds(condition, answer.value, in_force)
   })
 }

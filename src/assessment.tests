@@ -1,6 +1,6 @@
 import uuid
 import ./form { Form }
-import ./group { Group, Target, Until }
+import ./group { Target, Until }
 import ./samples { form_of }
 
 const start = Moment.from_seconds(1_800_000_000)

@@ -157,6 +157,14 @@ fn Form.add(edit self, question: Question) {
 
 pub fn Form.find(self, id: Str) -> read Question? { @questions[try @positions.get(id)] }
 
+pub fn Form.find_group(self, id: Str) -> read Group? {
+  for item in @items {
+    if item is :group(group) and group.id == id { return group }
+  }
+
+  none
+}
+
 fn Form.is_group_or_member(self, id: Str) -> Bool {
   @items.any(item => {
     item is :group(group) and (group.id == id or group.members.any(member => member.id == id))

@@ -860,6 +860,78 @@ test "a smaller total asks for another entry, and a larger one leaves the last o
   })
 }
 
+test "status lists all of an entry that applies, and no blanks beyond it" with scenarios {
+  with_draft("{homes}, {jobs}", "", () => {
+    expect status() == """
+      Account
+        homes.1.street: (needed)
+        homes.1.months: (needed)
+        paid: (needed)
+
+      """
+
+    expect fill("Elm Road\n36\nyes\n").exit_code == 3
+    expect status() == """
+      Account
+        homes.1.street: Elm Road
+        homes.1.months: 36
+        paid: yes
+        jobs.1.employer: (needed)
+        jobs.1.has_slip: (needed)
+        jobs.1.slip: (depends on an earlier answer)
+        jobs.1.staff_no: (secret, asked when you submit)
+        jobs.2: (needed)
+
+      """
+  })
+}
+
+test "status lists only the saved answers of entries that are cut off or waiting" with scenarios {
+  with_draft(jobs, "yes\nAcme\nno\nyes\nBolt\nno\nyes\nCog\n", () => {
+    (opening, rest) = if each(true, false) {
+      expect change("jobs.2", "no\n").exit_code == 0
+      ("no", "(no longer applies, and won't be submitted)")
+    } else {
+      edit_form("Add another job?", "Any other job?")
+      ("(needed again: the question has changed)", "(depends on an earlier answer)")
+    }
+
+    expect status() == """
+      Account
+        paid: yes
+        jobs.1.employer: Acme
+        jobs.1.has_slip: no
+        jobs.1.staff_no: (secret, asked when you submit)
+        jobs.2: {opening}
+        jobs.2.employer: {rest}
+        jobs.2.has_slip: {rest}
+        jobs.3: {rest}
+        jobs.3.employer: {rest}
+
+      """
+  })
+}
+
+test "while a number in a total is needed, the later entries wait and are kept" with scenarios {
+  with_draft(homes.replace(`"min": 1`, `"valid_days": 2`), three_homes, () => {
+    move_clock(24h)
+    expect change("homes.1.months", "12\n").exit_code == 0
+    expect change("homes.3.months", "40\n").exit_code == 0
+    move_clock(24h)
+    expect status() == """
+      Account
+        homes.1.street: Elm Road
+        homes.1.months: 12
+        homes.2.street: Oak Lane
+        homes.2.months: (needed again: the answer has expired)
+        homes.3.street: (depends on an earlier answer)
+        homes.3.months: (depends on an earlier answer)
+
+      """
+    expect prompted(fill("23\n")) == ["homes.2.months"]
+  })
+}
+
 test "a condition that reaches into a group is a mistake in the form" with scenarios {
   with_tool(() => {
     write_file(

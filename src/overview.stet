@@ -1,7 +1,8 @@
 // Describes a draft for the customer, with a line for each question.
 import ./answer { Answer }
-import ./assessment { Need, answers_in_force, applies, holds, need_for }
+import ./assessment { Need, answers_in_force, applies, entry_applies, holds, need_for }
 import ./draft { Draft }
+import ./form { Form }
 import ./question { Question }
 
 pub fn describe(draft: Draft, now: Moment) -> Text {
@@ -13,6 +14,10 @@ pub fn describe(draft: Draft, now: Moment) -> Text {
       if not draft.answers.has(question.id) { continue }
       "(no longer applies, and won't be submitted)"
     } else {
+      if not draft.answers.has(question.id) and is_unreached(draft.form, question, in_force) {
+        continue
+      }
+
       describe_standing(draft, question, in_force, now)
     }
 
@@ -30,6 +35,14 @@ fn is_ruled_out(question: Question, in_force: Map<Text, Answer>, abandoned: Set<
       or (in_force.get(condition.question) is some(answer)
         and not holds(condition, answer.value, in_force))
   })
+}
+
+// A group has room for many entries, so the blanks of those that don't apply yet aren't listed. An
+// entry's yes or no applies before the entry does.
+fn is_unreached(form: Form, question: Question, in_force: Map<Text, Answer>) -> Bool {
+  place = question.place else return false
+  group = form.find_group(place.group) else panic("a place is in one of the form's groups")
+  not applies(question, in_force) and not entry_applies(group, place.number, in_force)
 }
 
 fn describe_standing(
