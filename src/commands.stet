@@ -6,12 +6,20 @@ import ./draft { Draft }
 import ./form { Form }
 import ./interview
 import ./overview
+import ./removal
 import ./sealed
 import ./secrets
 import ./submission { Submission }
 import ./workspace { Refusal, Workspace }
 
 pub data Incomplete {}
+
+// A save can fail after it has taken effect, and the entry's name is then the next entry's.
+pub data UncertainRemoval { cause: io.Error }
+
+pub fn UncertainRemoval.message(self) -> Text {
+  "{@cause.unquoted()}. The entry may have been removed, so look at status before you try again"
+}
 
 pub fn check(form: Form) {
   io.write_stdout("{form.title}: {form.items.size.with_noun("question", "questions")}\n")
@@ -34,6 +42,17 @@ pub fn change(form: Form, folder: Path, id: Str) {
   interview.ask_again(opened, edit draft, id)
   interview.ask_what_is_needed(opened, edit draft)
   say("\nYour draft is complete, and ready to submit.")
+}
+
+pub fn remove(form: Form, folder: Path, name: Str) {
+  claim never uses Stdin
+  claim never uses Stdout
+
+  opened = workspace.open(folder)
+  var draft = opened.resume(form)
+  draft.remove_entry(removal.choose_entry(draft, name, Clock.now()))
+  opened.save(draft) catch cause { fail UncertainRemoval { cause } }
+  say("Removed {name}. Any later entries have moved down one number.")
 }
 
 pub fn status(form: Form, folder: Path) {

@@ -3,7 +3,7 @@ import json { Json }
 import uuid { Uuid }
 import ./answer { Answer, Value }
 import ./form { Edition, Form }
-import ./question { Id, Question }
+import ./question { Id, Name, Place, Question }
 
 pub type Draft {
   pub readonly form: Form,
@@ -87,6 +87,27 @@ pub fn Draft.forget(edit self, id: Str) {
   }
 
   @answers.retain((other, _) => other != id)
+}
+
+// Removes an entry, and moves each later one down. A yes that would land within the group's `min`
+// has no question there, so it's dropped.
+pub fn Draft.remove_entry(edit self, entry: Place) {
+  var kept = Map<Text, Answer>()
+  for question in @form.questions {
+    if not question.is_secret
+        and @answers.get(name_before_removal(question, entry)) is some(answer) {
+      kept[question.id] = answer
+    }
+  }
+
+  @answers = kept
+}
+
+// Returns the name of the answer that this question has once the entry has gone.
+fn name_before_removal(question: Question, entry: Place) -> Name {
+  place = question.place else return question.id
+  if place.group != entry.group or place.number < entry.number { return question.id }
+  Place { ..place, number: place.number + 1 }.name()
 }
 
 pub fn Draft.encode(self) -> Text {

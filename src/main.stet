@@ -11,6 +11,7 @@ import ./dialog
 import ./draft
 import ./form { Form }
 import ./interview
+import ./removal
 import ./sealed
 import ./secrets
 import ./workspace
@@ -49,6 +50,7 @@ data Options { command: Command }
 type Command =
   | fill(form: cli.File, folder: cli.File)  // start an application, or pick it up again
   | change(form: cli.File, folder: cli.File, question: Text)  // answer one question again
+  | remove(form: cli.File, folder: cli.File, entry: Text)  // remove one entry, such as jobs.2
   | status(form: cli.File, folder: cli.File)  // show the answers, and what's still needed
   | submit(form: cli.File, folder: cli.File)  // ask the secrets, seal it and print the receipt
   | verify(sealed: cli.File)  // check a sealed folder, and print its receipt
@@ -63,6 +65,7 @@ fn run(command: Command) {
   match command {
     :fill(file, folder) => commands.fill(load_form(file), folder.path())
     :change(file, folder, id) => commands.change(load_form(file), folder.path(), id)
+    :remove(file, folder, name) => commands.remove(load_form(file), folder.path(), name)
     :status(file, folder) => commands.status(load_form(file), folder.path())
     :submit(file, folder) => commands.submit(load_form(file), folder.path())
     :verify(folder) => commands.verify(folder.path())
@@ -85,6 +88,8 @@ fn main() -> u8 {
       workspace.Refusal(refusal) => report(1, refusal.message)
       workspace.OtherForm(other) => report(1, other.message())
       interview.Unchangeable(reason) => report(1, reason.message)
+      removal.Unremovable(reason) => report(1, reason.message)
+      commands.UncertainRemoval(uncertain) => report(1, uncertain.message())
       dialog.Stopped(_) => report(3, "stopped. Your draft is saved, so pick it up when you like.")
       commands.Incomplete(_) => report(3, "some answers are needed first, so run fill")
       sealed.Broken(broken) => report(1, broken.message())

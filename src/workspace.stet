@@ -183,6 +183,9 @@ pub fn Workspace.resume(self, form: Form) -> Draft {
   io.make_folders(@attachments_folder())
   _ = file_changes.remove_temps(@draft_folder())
   @save(resumed)
+
+  // A killed run may have deleted a copy without syncing, and a power cut would bring it back.
+  io.sync(@attachments_folder())
   resumed
 }
 
