@@ -1,10 +1,16 @@
 {
   "id": "current-account",
   "title": "Open a current account",
+  "edition": 2,
   "questions": [
     {"id": "name", "ask": "What is your full name?", "max": 200},
     {"id": "born", "ask": "When were you born?", "type": "date"},
     {"id": "address", "ask": "Where do you live?", "valid_days": 90},
+    {"id": "homes", "type": "group", "max": 10,
+     "until": {"question": "months", "at_least": 36}, "questions": [
+      {"id": "street", "ask": "List your homes of the last three years, newest first. What is this one's address?"},
+      {"id": "months", "ask": "How many months have you lived there?", "type": "number", "min": 0}
+    ]},
     {"id": "work", "ask": "What do you do?", "type": "choice",
      "choices": ["employed", "self-employed", "student", "retired"], "valid_days": 30},
     {"id": "employer", "ask": "Who is your employer?",

@@ -11,7 +11,10 @@ import unix { FakeProcess, ProcessControl }
 import ./digest
 import ./submission { Application }
 
-const account: [u8] = embed "../forms/account.json"
+const sample: [u8] = embed "../forms/account.json"
+
+// The sample's first edition, from before forms had groups.
+const account: [u8] = embed "golden/account.json"
 
 fn with_tool(scene: fn()) {
   scenarios.run(
@@ -959,6 +962,22 @@ test "a condition that reaches into a group is a mistake in the form" with scena
       stderr: "pickup: the form is invalid: question why: "
         + "\"when\" can't name a group, or reach into one\n",
     }
+  })
+}
+
+test "the sample form asks for three years of addresses, and keeps an older draft's answers"
+    with scenarios {
+  with_tool(() => {
+    expect fill(employed).exit_code == 0
+    write_file("first", account)
+    write_file("form", sample)
+    expect run_command("check form").stdout == "Open a current account: 14 questions\n"
+    run = fill("1 High St\n35\n2 Low Rd\n1\n")
+    expect run.exit_code == 0 and asked(run) == []
+    expect prompted(run) == ["homes.1.street", "homes.1.months", "homes.2.street", "homes.2.months"]
+
+    expect run_command("fill first app") == edition_refusal(1, 2)
+    expect submit().exit_code == 0 and submitted_answers().get("address") == "1 High St"
   })
 }
 
