@@ -34,7 +34,17 @@ pub fn answers_in_force(draft: Draft, now: Moment) -> Map<Text, Answer> {
       // No question so far depends on this one, so its answer doesn't move them on or off the
       // branch.
       prove every i in 0..=at {
-        every condition in questions[i].conditions { condition.question != question.id }
+        every condition in questions[i].conditions {
+          condition.question != question.id
+            and every name in condition.added { name != question.id }
+        }
+      }
+
+      prove every i in 0..=at {
+        every condition in questions[i].conditions {
+          condition.added.sum(name => amount(in_force, name))
+            == condition.added.sum(name => amount(before, name))
+        }
       }
 
       prove every i in 0..=at {
@@ -135,12 +145,16 @@ fn has_expired(question: Question, answer: Answer, now: Moment) -> Bool {
 // The rest defines the terms that the claims use.
 
 pub spec fn is_on_branch(question: Question, answers: Map<Text, Answer>) -> Bool {
-  every condition in question.conditions {
+  all_met(question.conditions, answers)
+}
+
+pub spec fn all_met(conditions: [Condition], answers: Map<Text, Answer>) -> Bool {
+  every condition in conditions {
     answers.get(condition.question) is some(answer) and meets(answer.value, condition, answers)
   }
 }
 
-spec fn meets(value: Value, condition: Condition, answers: Map<Text, Answer>) -> Bool {
+pub spec fn meets(value: Value, condition: Condition, answers: Map<Text, Answer>) -> Bool {
   match value {
     :choice(choice) => condition.one_of.has(choice)
     :yes_no(true) => condition.one_of.has("yes")
@@ -154,8 +168,17 @@ spec fn meets(value: Value, condition: Condition, answers: Map<Text, Answer>) ->
   }
 }
 
-spec fn amount(answers: Map<Text, Answer>, name: Str) -> Int {
-  if answers.get(name) is some(answer) and answer.value is :number(number) { number } else { 0 }
+pub spec fn amount(answers: Map<Text, Answer>, name: [u8]) -> Int {
+  if answer_to(answers, name) is some(answer) and answer.value is :number(number) {
+    number
+  } else {
+    0
+  }
+}
+
+// A name that a claim puts together is only bytes, of any length.
+pub spec fn answer_to(answers: Map<Text, Answer>, name: [u8]) -> Answer? {
+  if name.size <= Size.max_items() and is_utf8(name) { answers.get(name) } else { none }
 }
 
 pub spec fn is_current(question: Question, answer: Answer, now: Moment) -> Bool {

@@ -1,6 +1,7 @@
 // A form's definition, and the checks that it has to pass before anyone is asked anything.
 import json { Json }
 import unicode
+import ./entries { is_laid_out }
 import ./group { Group }
 import ./question { Condition, Id, Line, Name, Question }
 
@@ -10,11 +11,18 @@ pub type Edition = Int where it >= 1
 // One of a form's "questions", as its author writes it.
 pub type Item = question(Question) | group(Group)
 
+fn Item.lay_out(self) -> List<Question> {
+  match self {
+    :question(question) => [question]
+    :group(group) => group.lay_out()
+  }
+}
+
 pub type Form {
   pub readonly id: Id,
   pub readonly edition: Edition,
   pub readonly title: Line,
-  pub readonly items: List<Item>,
+  pub readonly items: List<Item> = [],
   // All that could be asked, in order, with each group laid out in its place.
   pub readonly questions: List<Question> = [],
   // Groups can make thousands of questions, so they're looked up by name.
@@ -35,6 +43,16 @@ pub type Form {
         and every name in condition.added { is_public(@questions, i, name) }
     }
   }
+
+  // All that the author wrote is there to be asked.
+  claim every item in @items { is_among(item, @questions) }
+
+spec fn is_among(item: Item, questions: [Question]) -> Bool {
+  match item {
+    :question(question) => questions.has(question)
+    :group(group) => is_laid_out(group, questions)
+  }
+}
 
 // One of the first `count` questions has this name, and isn't secret.
 spec fn is_public(questions: [Question], count: Int, name: Str) -> Bool {
@@ -91,6 +109,10 @@ pub fn parse(source: [u8]) -> Form {
 // A question's "type" may be left out, so it can't be declared as the tag of an Item. This leaves
 // the rest of the form to Definition, and a repeated field to the reader that can say where it is.
 fn read_items(source: [u8]) -> List<Item> {
+  claim if succeeds {
+    every read_item returned item { result.has(item) }
+  }
+
   document = json.parse_with(source, json.Options { allow_duplicates: true })
   var items = List<Item>()
   for node in document.at("questions").as_list() else json.no_items { items.push(read_item(node)) }
@@ -98,6 +120,14 @@ fn read_items(source: [u8]) -> List<Item> {
 }
 
 fn read_item(node: json.Node) -> Item {
+  claim if succeeds {
+    match result {
+      :question(question) =>
+        last json.Node.decode_strict<Question> returned written and written == question
+      :group(group) => last json.Node.decode_strict<Group> returned written and written == group
+    }
+  }
+
   if node.at("type").as_text() == "group" {
     :group(node.decode_strict<Group>())
   } else {
@@ -115,38 +145,79 @@ pub fn Form.new(id: Id, title: Line, items: [Item], edition: Edition = 1) -> For
     result.id == id and result.edition == edition and result.items == items
   }
 
-  var form = Form { id, edition, title, items }, ids = Set<Text>()
-  for item in items {
-    match item {
-      :question(question) => {
-        check_names(question.id, question.conditions, edit ids)
-        form.add(question)
-      }
-      :group(group) => {
-        check_names(group.id, group.conditions, edit ids)
-        if mistake_in_group(group, form) is some(mistake) {
-          fail Invalid.mistake(group.id, mistake)
-        }
+  // Nothing else is asked, and each item's questions stand in its place.
+  claim if succeeds { result.questions == items.flat_map(item => item.lay_out()) }
 
-        for member in group.members { check_names(member.id, member.conditions, edit ids) }
-        for question in group.lay_out() { form.add(question) }
-      }
-    }
+  var form = Form { id, edition, title }, ids = Set<Text>()
+  for at, item in items {
+    invariant form.questions == items[..at].flat_map(each => each.lay_out())
+
+    check_names(item, items, edit ids)
+    form.add_item(item)
   }
 
   form
 }
 
-// Only an entry's names have dots, so no author's id can be mistaken for one.
-fn check_names(id: Name, conditions: [Condition], edit ids: Set<Text>) {
-  if id.has('.') { fail Invalid.mistake(id, :dotted_id) }
-  if not ids.add(id) { fail Invalid.mistake(id, :repeated_id) }
-  if conditions.any(condition => condition.question.has('.')) {
-    fail Invalid.mistake(id, :names_group)
+fn check_names(item: Item, items: [Item], edit ids: Set<Text>) {
+  match item {
+    :question(question) => check_name(question.id, question.conditions, [], items, edit ids)
+    :group(group) => {
+      check_name(group.id, group.conditions, [], items, edit ids)
+      for member in group.members {
+        check_name(member.id, member.conditions, group.members, items, edit ids)
+      }
+    }
   }
 }
 
+fn check_name(
+  id: Name,
+  conditions: [Condition],
+  siblings: [Question],
+  items: [Item],
+  edit ids: Set<Text>,
+) {
+  // Only an entry's names have dots, so no author's id can be mistaken for one.
+  if id.has('.') { fail Invalid.mistake(id, :dotted_id) }
+  if not ids.add(id) { fail Invalid.mistake(id, :repeated_id) }
+
+  for condition in conditions {
+    if siblings.any(sibling => sibling.id == condition.question) { continue }
+    if leads_into_group(condition.question, items) { fail Invalid.mistake(id, :names_group) }
+  }
+}
+
+fn leads_into_group(name: Str, items: [Item]) -> Bool {
+  name.has('.') or items.any(item => {
+    item is :group(group) and (group.id == name or group.members.any(member => member.id == name))
+  })
+}
+
+fn Form.add_item(edit self, item: Item) {
+  claim @id == old @id and @edition == old @edition
+  claim if succeeds {
+    @items == old @items + [item] and @questions == old @questions + item.lay_out()
+  }
+
+  if item is :group(group) and mistake_in_group(group, self) is some(mistake) {
+    fail Invalid.mistake(group.id, mistake)
+  }
+
+  laid_out = item.lay_out()
+  for at, question in laid_out {
+    invariant @questions == old @questions + laid_out[..at]
+
+    @add(question)
+  }
+
+  @items.push(item)
+}
+
 fn Form.add(edit self, question: Question) {
+  claim @id == old @id and @edition == old @edition and @items == old @items
+  claim if succeeds { @questions == old @questions + [question] }
+
   if mistake_in(question, self) is some(mistake) {
     fail Invalid.mistake(question.place?.member else question.id, mistake)
   }
@@ -163,12 +234,6 @@ pub fn Form.find_group(self, id: Str) -> read Group? {
   }
 
   none
-}
-
-fn Form.is_group_or_member(self, id: Str) -> Bool {
-  @items.any(item => {
-    item is :group(group) and (group.id == id or group.members.any(member => member.id == id))
-  })
 }
 
 fn mistake_in_group(group: Group, earlier: Form) -> Mistake? {
@@ -203,14 +268,7 @@ fn mistake_in(question: Question, earlier: Form) -> Mistake? {
 
 fn mistake_in_conditions(conditions: [Condition], earlier: Form) -> Mistake? {
   for condition in conditions {
-    tested = earlier.find(condition.question) else {
-      return if earlier.is_group_or_member(condition.question) {
-        :names_group
-      } else {
-        :not_earlier
-      }
-    }
-
+    tested = earlier.find(condition.question) else return :not_earlier
     if mistake_in_condition(condition, tested) is some(mistake) { return mistake }
     if not condition.added.all(name => earlier.find(name)?.is_secret == false) {
       return :not_earlier

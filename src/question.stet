@@ -16,6 +16,8 @@ pub type Name = Text
 pub data Place { group: Id, number: Int, member: Name? = none }
 
 pub fn Place.name(self) -> Name {
+  claim result == name_at(self, @number)
+
   if @member is some(id) { "{@group}.{@number}.{id}" } else { "{@group}.{@number}" }
 }
 
@@ -86,5 +88,22 @@ pub spec fn offers(question: Question, option: Str) -> Bool {
     option == "yes" or option == "no"
   } else {
     any choice in question.choices { choice == option }
+  }
+}
+
+pub spec fn entry_name(group: Str, number: Int) -> [u8] {
+  group.bytes + ['.'] + signed_decimal(number)
+}
+
+pub spec fn member_name(group: Str, number: Int, id: Str) -> [u8] {
+  entry_name(group, number) + ['.'] + id.bytes
+}
+
+// The name of the question that has the same place in the entry with this number.
+pub spec fn name_at(place: Place, number: Int) -> [u8] {
+  if place.member is some(id) {
+    member_name(place.group, number, id)
+  } else {
+    entry_name(place.group, number)
   }
 }
