@@ -48,11 +48,27 @@ pub fn remove(form: Form, folder: Path, name: Str) {
   claim never uses Stdin
   claim never uses Stdout
 
+  // Once the draft is open, all that's saved is that draft without the whole of the named entry.
+  claim before Workspace.save(_, saved) {
+    if Workspace.resume returned _ { is_removal(saved, name) }
+  }
+
+  claim if succeeds {
+    last Workspace.save(_, saved) returned _ and is_removal(saved, name)
+  }
+
   opened = workspace.open(folder)
-  var draft = opened.resume(form)
-  draft.remove_entry(removal.choose_entry(draft, name, Clock.now()))
-  opened.save(draft) catch cause { fail UncertainRemoval { cause } }
+  draft = opened.resume(form)
+  entry = removal.choose_entry(draft, name, Clock.now())
+  opened.save(draft.without_entry(entry)) catch cause { fail UncertainRemoval { cause } }
   say("Removed {name}. Any later entries have moved down one number.")
+}
+
+spec fn is_removal(saved: Draft, name: Str) -> Bool {
+  last Workspace.resume returned draft
+    and last Clock.now returned now
+    and removal.choose_entry(draft, name, now) returns entry
+    and identical(saved, draft.without_entry(entry))
 }
 
 pub fn status(form: Form, folder: Path) {

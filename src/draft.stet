@@ -2,8 +2,10 @@
 import json { Json }
 import uuid { Uuid }
 import ./answer { Answer, Value }
+import ./assessment { answer_to }
 import ./form { Edition, Form }
-import ./question { Id, Name, Place, Question }
+import ./group { Group }
+import ./question { Id, Name, Place, Question, member_name, name_at }
 
 pub type Draft {
   pub readonly form: Form,
@@ -89,18 +91,49 @@ pub fn Draft.forget(edit self, id: Str) {
   @answers.retain((other, _) => other != id)
 }
 
-// Removes an entry, and moves each later one down. A yes that would land within the group's `min`
-// has no question there, so it's dropped.
-pub fn Draft.remove_entry(edit self, entry: Place) {
+// Returns the draft with an entry gone, and each later one moved down. A yes that would land within
+// the group's `min` has no question there, so it's dropped.
+pub fn Draft.without_entry(self, entry: Place) -> Draft {
+  claim identical(result.form, @form) and result.reference == @reference
+
+  // From that entry on, each question has the answer of the next entry's, if there was one. All
+  // other questions keep their own.
+  claim every question in @form.questions {
+    result.answers.get(question.id) == answer_after_removal(self, question, entry)
+  }
+
+  // No answer of the group's other entries is lost, or ends up under another question.
+  claim every item in @form.items {
+    if item is :group(group) and group.id == entry.group and entry.number >= 1 {
+      every number in 1..=group.max {
+        number == entry.number
+          or is_moved(
+            self,
+            result,
+            group,
+            number,
+            if number < entry.number { number } else { number - 1 },
+          )
+      }
+    }
+  }
+
   var kept = Map<Text, Answer>()
-  for question in @form.questions {
+  questions = @form.questions
+  for at, question in questions {
+    invariant every id, _ in kept { may_save(@form, id) }
+    invariant every i in at..questions.size { not kept.has(questions[i].id) }
+    invariant every i in 0..at {
+      kept.get(questions[i].id) == answer_after_removal(self, questions[i], entry)
+    }
+
     if not question.is_secret
         and @answers.get(name_before_removal(question, entry)) is some(answer) {
       kept[question.id] = answer
     }
   }
 
-  @answers = kept
+  Draft { ..self, answers: kept }
 }
 
 // Returns the name of the answer that this question has once the entry has gone.
@@ -108,6 +141,25 @@ fn name_before_removal(question: Question, entry: Place) -> Name {
   place = question.place else return question.id
   if place.group != entry.group or place.number < entry.number { return question.id }
   Place { ..place, number: place.number + 1 }.name()
+}
+
+spec fn answer_after_removal(draft: Draft, question: Question, entry: Place) -> Answer? {
+  if question.place is some(place) and place.group == entry.group and place.number >= entry.number {
+    if question.is_secret {
+      none
+    } else {
+      answer_to(draft.answers, name_at(place, place.number + 1))
+    }
+  } else {
+    draft.answers.get(question.id)
+  }
+}
+
+spec fn is_moved(before: Draft, after: Draft, group: Group, from: Int, to: Int) -> Bool {
+  every member in group.members {
+    answer_to(after.answers, member_name(group.id, to, member.id))
+      == answer_to(before.answers, member_name(group.id, from, member.id))
+  }
 }
 
 pub fn Draft.encode(self) -> Text {

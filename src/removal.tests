@@ -171,7 +171,7 @@ fn Visit.take_step(edit self, step: Step) {
     }
     :remove(at) => {
       if @model.remove(at) {
-        @draft.remove_entry(choose_entry(@draft, "g.{at + 1}", @now))
+        @draft = @draft.without_entry(choose_entry(@draft, "g.{at + 1}", @now))
       } else {
         expect choose_entry(@draft, "g.{at + 1}", @now) fails :off_branch | :too_few
       }
