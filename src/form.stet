@@ -149,9 +149,7 @@ pub fn Form.new(id: Id, title: Line, items: [Item], edition: Edition = 1) -> For
   claim if succeeds { result.questions == items.flat_map(item => item.lay_out()) }
 
   var form = Form { id, edition, title }, ids = Set<Text>()
-  for at, item in items {
-    invariant form.questions == items[..at].flat_map(each => each.lay_out())
-
+  for item in items {
     check_names(item, items, edit ids)
     form.add_item(item)
   }
@@ -172,7 +170,7 @@ fn check_names(item: Item, items: [Item], edit ids: Set<Text>) {
 }
 
 fn check_name(
-  id: Name,
+  id: Str,
   conditions: [Condition],
   siblings: [Question],
   items: [Item],
@@ -204,12 +202,7 @@ fn Form.add_item(edit self, item: Item) {
     fail Invalid.mistake(group.id, mistake)
   }
 
-  laid_out = item.lay_out()
-  for at, question in laid_out {
-    invariant @questions == old @questions + laid_out[..at]
-
-    @add(question)
-  }
+  for question in item.lay_out() { @add(question) }
 
   @items.push(item)
 }

@@ -47,14 +47,7 @@ pub fn Group.lay_out(self) -> List<Question> {
   }
 
   var questions = List<Question>()
-  for at in 0..@max {
-    invariant every number in 1..=at { has_entry(questions, self, number) }
-    invariant every question in questions {
-      any number in 1..=at { is_in_entry(question, self, number) }
-    }
-
-    questions.append(@entry(at + 1))
-  }
+  for number in 1..=@max { questions.append(@entry(number)) }
 
   questions
 }
