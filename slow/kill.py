@@ -1,7 +1,8 @@
 #!/usr/bin/env python3
-"""Kills a real submission at each system call that changes a file, and looks at what's left.
+"""Kills a real submission and a real removal at each system call that changes a file, and looks at
+what's left.
 
-It needs strace, and takes about three minutes: slow/kill.py PROGRAM
+It needs strace, and can take a few minutes: slow/kill.py PROGRAM
 """
 import collections
 import itertools
@@ -23,6 +24,12 @@ FORM = {"id": "f", "title": "Form", "questions": [
     {"id": "deed", "ask": "Deed?", "type": "file", "when": [{"question": "rents", "is": ["no"]}]},
     {"id": "pin", "ask": "PIN?", "secret": True},
 ]}
+JOBS = {"id": "f", "title": "Form", "questions": [
+    {"id": "jobs", "type": "group", "ask": "Another?", "max": 2, "questions": [
+        {"id": "employer", "ask": "Employer?"},
+        {"id": "slip", "ask": "Slip?", "type": "file"},
+    ]},
+]}
 
 
 def run(*arguments, typed=b""):
@@ -32,6 +39,11 @@ def run(*arguments, typed=b""):
 def submit(*wrapper):
     command = [*wrapper, PROGRAM, "submit", "form.json", "app"]
     return subprocess.run(command, input=SECRET + b"\nyes\n", capture_output=True)
+
+
+def remove_entry(*wrapper):
+    command = [*wrapper, PROGRAM, "remove", "jobs.json", "app", "jobs.1"]
+    return subprocess.run(command, capture_output=True)
 
 
 def files_containing(text):
@@ -53,6 +65,34 @@ def check_what_is_left(draft_status):
     return "draft" if earlier is None else "submitted"
 
 
+def check_what_a_removal_left(outcomes_by_status):
+    outcome = outcomes_by_status[run("status", "jobs.json", "app")]
+    run("fill", "jobs.json", "app", typed=b"no\n")
+    assert len(files_containing(b"LEASE")) == len(files_containing(b"Acme")) == (outcome == "kept")
+    assert len(files_containing(b"DEED")) == 1
+    return outcome
+
+
+def kill_at_each_call(ready, command, check):
+    """Runs the command on copies of the folder `ready`, and counts what `check` says of each."""
+    outcomes = collections.Counter()
+    for call in CALLS:
+        for turn in itertools.count(1):
+            shutil.copytree(ready, "app")
+            # The ? lets strace ignore a call that this kernel doesn't have.
+            inject = f"inject=?{call}:signal=KILL:when={turn}"
+            result = command("strace", "-f", "-o", "trace", "-e", inject)
+            if result.returncode == 0:
+                remove_app()
+                break
+            assert result.returncode == -9, result.stderr
+            outcomes[check()] += 1
+            remove_app()
+
+    print(dict(outcomes))
+    return outcomes
+
+
 def remove_app():
     subprocess.run(["chmod", "-R", "u+w", "app"], check=True)
     shutil.rmtree("app")
@@ -67,19 +107,15 @@ Path("deed.pdf").write_text("DEED")
 run("fill", "form.json", "ready", typed=b"yes\nlease.pdf\n")
 run("change", "form.json", "ready", "rents", typed=b"no\ndeed.pdf\n")
 draft_status = run("status", "form.json", "ready")
-
-outcomes = collections.Counter()
-for call in CALLS:
-    for turn in itertools.count(1):
-        shutil.copytree("ready", "app")
-        # The ? lets strace ignore a call that this kernel doesn't have.
-        result = submit("strace", "-f", "-o", "trace", "-e", f"inject=?{call}:signal=KILL:when={turn}")
-        if result.returncode == 0:
-            remove_app()
-            break
-        assert result.returncode == -9, result.stderr
-        outcomes[check_what_is_left(draft_status)] += 1
-        remove_app()
-
-print(dict(outcomes))
+outcomes = kill_at_each_call("ready", submit, lambda: check_what_is_left(draft_status))
 assert outcomes["draft"] > 0 and outcomes["submitted"] > 0
+
+Path("jobs.json").write_text(json.dumps(JOBS))
+run("fill", "jobs.json", "both", typed=b"yes\nAcme\nlease.pdf\nyes\nBolt\ndeed.pdf\n")
+outcomes_by_status = {
+    run("status", "jobs.json", "both"): "kept",
+    b"Form\n  jobs.1: yes\n  jobs.1.employer: Bolt\n  jobs.1.slip: deed.pdf (4 bytes)\n"
+    b"  jobs.2: (needed)\n": "removed",
+}
+outcomes = kill_at_each_call("both", remove_entry, lambda: check_what_a_removal_left(outcomes_by_status))
+assert outcomes["kept"] > 0 and outcomes["removed"] > 0
