@@ -37,7 +37,9 @@ None.
 - An entry above a lowered `max` has left the form, and so has a yes or no within a raised `min`. A
   question that's moved into or out of a group has a new name, so it's asked again.
 - Entries that are cut off by a no or by a larger total are an abandoned branch. A total ends its list
-  the first time that it's reached, even if a later number is negative.
+  the first time that it's reached, even if a later number is negative. While one of its numbers is
+  needed, the later entries wait, and keep their answers.
+- If `remove` fails as it saves, it exits with 1 and says that the entry may have been removed.
 - In an entry that doesn't apply, `status` lists only the saved answers, and the yes or no if that
   applies.
 - A submission's answers include each yes or no that applies, even the no that ends a list.

@@ -13,6 +13,7 @@ Build it with `stet build -o tmp/pickup`. Each application has a folder of its o
     pickup check forms/account.json               # look for mistakes in a form
     pickup fill forms/account.json tmp/ann        # Ctrl-D stops; run it again to pick up
     pickup change forms/account.json tmp/ann work
+    pickup remove forms/account.json tmp/ann homes.2
     pickup status forms/account.json tmp/ann
     pickup submit forms/account.json tmp/ann      # asks the secrets, and prints the receipt
     pickup verify tmp/ann/submitted
@@ -20,7 +21,8 @@ Build it with `stet build -o tmp/pickup`. Each application has a folder of its o
 
 Questions go to standard error, and answers may be piped in, one to a line. The exit code is 0 when
 done, 1 for a failure, 2 for a mistake in the form or the command line, and 3 if you stopped or more
-answers are needed. After a kill, run the same command again.
+answers are needed. After a kill, run the same command again. But **look at `status` before you repeat
+a `remove`,** since it may have finished, and the name is then the next entry's.
 
 The sealed folder is read-only. It has `application.json`, `attachments/`, `secrets.enc`,
 `SHA256SUMS` and `receipt.txt`, whose seal is the SHA-256 of `SHA256SUMS`. The seal isn't a
@@ -39,10 +41,10 @@ can run `submit` can read the secrets in any sealed folder that they get hold of
 A form is JSON with an `id`, a `title` and `questions`, as in [forms/account.json](forms/account.json).
 
 It may have an `edition`, a whole number of 1 or more. Without one, it's edition 1. A draft remembers
-the highest edition that `fill`, `change` or `submit` has opened it with. Given a lower one, those
-commands and `status` change nothing and exit with 1. Editions with the same number can't be told
-apart, and a draft loses the answers that its form lacks. So **number every edit higher,** even one
-that undoes another.
+the highest edition that `fill`, `change`, `remove` or `submit` has opened it with. Given a lower one,
+those commands and `status` change nothing and exit with 1. Editions with the same number can't be
+told apart, and a draft loses the answers that its form lacks. So **number every edit higher,** even
+one that undoes another.
 
 | A question's field | Meaning |
 |-|-|
@@ -55,10 +57,37 @@ that undoes another.
 | `valid_days` | How many days its answer lasts |
 | `when` | Conditions on earlier questions, which must all hold: `{"question": "work", "is": ["employed"]}`, or for a number `at_least` and `at_most` |
 
+### Questions that repeat
+One of a form's `questions` may be a group, which `check` counts as one question:
+
+    {"id": "homes", "type": "group", "max": 10,
+     "until": {"question": "months", "at_least": 36}, "questions": [...]}
+
+| A group's field | Meaning |
+|-|-|
+| `id`, `questions` | Its name, and one or more ordinary questions to ask in each entry. Ids are unique across the whole form |
+| `max` | The most entries that it can have, from 1 to 50 |
+| `when` | Conditions for the whole group, if there are any |
+| `ask`, `min` | The first `min` entries apply outright, which by default is none. Each later one begins with `ask` as a yes-or-no question, and no ends the list |
+| `until` | In place of `ask` and `min`. Entries go on until their answers to `question` total `at_least`, which is 1 or more. That question has to be a number in the group that has no `when`, and isn't secret or optional |
+
+A `when` inside a group may name an earlier question of the same entry, or one before the group. No
+`when` may name a group, or reach into one from outside.
+
+Entries are numbered from 1. In the group `jobs`, the second entry's `slip` is named `jobs.2.slip`,
+and its yes or no is `jobs.2`. Each is a question in its own right, and has that name in prompts,
+`status`, `change`, `reveal-secrets` and the submission, where its file is `jobs.2.slip.pdf`.
+
+`remove FORM DIR jobs.2` removes that entry's answers and attachments for good, and asks nothing.
+Every later entry, abandoned or not, moves down one number with its yes or no, and its answers keep
+their age. A yes that lands within the first `min` is dropped. It exits with 1 if the name isn't an
+entry that applies, or if no more than `min` entries apply.
+
 ## What's proved, and what's tested
 The proofs hold for every form and draft. Where they're about files, they say which calls are made,
 with what and in what order. What those calls do to a disk, and which path names which file, is
-only tested. The cipher is Stet's own, which no cryptographer has reviewed.
+only tested. So is finding the questions and groups in a form's file, and the mistakes in them. The
+cipher is Stet's own, which no cryptographer has reviewed.
 
 **Answers are kept.**
 - Proved: a question isn't finished with until a durable save of the draft with its answer has
@@ -73,8 +102,9 @@ only tested. The cipher is Stet's own, which no cryptographer has reviewed.
   copy from a good one; and that a run with a lower edition leaves every file as it was.
 
 **Secrets stay off the disk.**
-- Proved: a draft never holds an answer to a question that the form's file marks secret, and
-  `submit` records no answer. Resuming saves that draft at once, and clears its temporaries.
+- Proved: a draft never holds an answer to a question that the form marks secret, in any entry or
+  outside one, and `submit` records no answer. Resuming saves that draft at once, and clears its
+  temporaries.
 - Proved: asking for secrets writes no file, prints only fixed messages and the form's own
   questions, and returns the text that the cipher gave it. Before a secret is asked for or
   decrypted, core dumps have been turned off, and either memory has been locked or the warning about
@@ -82,24 +112,38 @@ only tested. The cipher is Stet's own, which no cryptographer has reviewed.
 - Proved: the answer taken for a text secret, unless it's skipped, is the line that was read, less at
   most a carriage return at its end.
 - Only tested: that no write, and nothing else that `submit` prints, contains a secret; that a
-  terminal doesn't echo one; that the key reveals exactly what was typed; that there's one warning
-  if the lock is refused, and none otherwise; and that the lock takes effect, if the tests' user may
-  have one.
+  terminal doesn't echo one; that the key reveals exactly what was typed, under its entry's name;
+  that there's one warning if the lock is refused, and none otherwise; and that the lock takes effect,
+  if the tests' user may have one.
 
 **Only what's needed is asked.**
 - Proved: `fill` asks only questions that aren't secret, are on the branch and have no current
   answer, and finishes only when none is left. An answer is current if it has the question's wording
   and options, fits its type and limits, and hasn't expired. One that's just been given is current.
-- Only tested: that what's typed is read as the right value, and that a good one isn't refused.
+- Only tested: that what's typed is read as the right value, and that a good one isn't refused; the
+  order of an entry's questions; and what `status` lists. Generated histories of a group are compared
+  with a plain model.
 
 **A submission is the branch finally taken.**
 - Proved: it has exactly the non-secret answers that its own answers lead to. Each is the draft's
   own, and is current by the clock after the customer's yes. Its list of attachments matches those
   answers, and the text saved as `application.json` reads back as that submission.
+- Proved: for each number up to a group's `max`, it has that entry's answers, and lists its secrets,
+  just if the entry applies and their own conditions hold. An entry applies only if all those before
+  it do, so there are no gaps. It has an entry's yes or no just if that question applies.
 - Checked on every submission: the secrets are those of the branch taken, and each listed attachment
   has been copied and matches its digest.
 - Only tested: that the sealed folder holds nothing else, and that an abandoned branch leaves no
   trace.
+
+**Removing an entry leaves the others whole.**
+- Proved: once `remove` has opened the draft, all that it saves is that draft without the named entry.
+  That entry applied, and so did more than `min`. Each later entry's answers are one number down, with
+  their ages, and all other answers are as they were. It reads no input, and prints nothing on
+  standard output.
+- Only tested: that an entry that may go isn't refused; that the group's last entry is left blank;
+  that the removed attachments leave the disk; and that a kill, a power cut or a failing disk leaves
+  all of the entry or none.
 
 **A kill leaves a draft or one application.**
 - Proved: submitting needs a yes. The folder that's renamed into place is the one just written from
@@ -111,7 +155,7 @@ only tested. The cipher is Stet's own, which no cryptographer has reviewed.
 - Only tested: that the lock keeps a second run out, and recovery as a whole. The tests simulate
   kills, power cuts and disk failures at the file operations of starting, answering, attaching and
   submitting. `slow/kill.py tmp/pickup` kills the real program at each system call that changes a
-  file.
+  file, as it submits and as it removes an entry.
 
 **A receipt is for the form that was named.**
 - Proved: `submit` prints a receipt only from a folder that has passed `verify` and has that form's
