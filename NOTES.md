@@ -22,12 +22,20 @@ None.
 12. My submission has exactly the entries that apply, numbered from 1 without gaps, each complete and
     current.
 13. A secret in any entry never reaches the draft, and the bank reads it under that entry's name.
+14. Pressing Enter never erases an answer that I gave.
+15. What I keep is exactly the answer that I was shown, and no other answer or its age changes.
 
 ## Other rules that a user would notice
 - A question has changed if its wording or its set of options has, or if it no longer accepts the
   answer. Moving it, reordering its options or editing its `when` asks nothing again.
 - An answer expires `valid_days` times 24 hours after it was given. One that can expire and is dated
   in the future counts as expired.
+- Enter keeps the answer that's shown after "You had said", as if it had just been given. If the
+  question no longer accepts it, as with a choice that's been withdrawn or a skip of what's now
+  required, keeping it would break rule 5. So that isn't offered, and Enter only asks again.
+- Enter doesn't keep an attachment, but it does keep the skip of one.
+- `-` skips an optional question that has an earlier answer, even if that was a skip. There, a choice
+  named `-` can be picked only by position, and a file of that name is `./-`.
 - While an answer that decides a branch is being asked again, the answers below it are kept.
 - An abandoned branch stays in the draft until submission, so changing an answer back loses nothing.
 - A skipped answer meets no condition.
