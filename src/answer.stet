@@ -129,7 +129,7 @@ fn has_numbered_choices(question: Question) -> Bool {
 }
 
 // Says what the question accepts, as in "a whole number, at least 0".
-pub fn hint(question: Question) -> Text {
+pub fn hint(question: Question, earlier: Value? = none) -> Text {
   kind = match question.kind {
     :text => "text{describe_limits(question, " characters")}"
     :digits => "digits{describe_limits(question, " of them")}"
@@ -140,7 +140,8 @@ pub fn hint(question: Question) -> Text {
     :file => "the path of a file that isn't empty{describe_limits(question, " bytes")}"
   }
 
-  if question.is_optional { "{kind}; Enter to skip" } else { kind }
+  if not question.is_optional { return kind }
+  if earlier is none { "{kind}; Enter to skip" } else { "{kind}; - to skip" }
 }
 
 fn describe_limits(question: Question, unit: Str) -> Text {

@@ -1,7 +1,7 @@
 // Talks to the customer. It uses standard error, which leaves standard output for results.
 import io
 import unix { Stderr, Terminal }
-import ./answer { parse_yes_no }
+import ./answer { Value, parse_yes_no }
 import ./question { Question }
 
 // The input ended, or the customer chose to stop.
@@ -15,13 +15,15 @@ pub const too_long = "That's more than a terminal can take on one line."
 pub fn say(text: Str) { io.print_error(text) }
 
 // A repeated question has the same wording in each entry, so it's shown with its name.
-pub fn heading(question: Question) -> Text {
+pub fn heading(question: Question, earlier: Value? = none) -> Text {
   label = if question.place is none { "" } else { "{question.id}: " }
-  "\n{label}{question.wording} ({answer.hint(question)})"
+  "\n{label}{question.wording} ({answer.hint(question, earlier)})"
 }
 
 // What to say after an answer that the question doesn't accept.
-pub fn correction(question: Question) -> Text { "Please give {answer.hint(question)}." }
+pub fn correction(question: Question, earlier: Value? = none) -> Text {
+  "Please give {answer.hint(question, earlier)}."
+}
 
 pub fn read_line() -> List<u8> {
   claim if succeeds {

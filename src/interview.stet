@@ -1,6 +1,7 @@
 // Asks the questions whose answers go in the draft, and saves each answer before going on.
 import file_details
 import system
+import unicode
 import ./answer { Value, is_valid_answer }
 import ./assessment { Need, answers_in_force, is_current, is_needed }
 import ./dialog { say }
@@ -70,25 +71,32 @@ fn ask(workspace: Workspace, edit draft: Draft, question: Question, remark: Str)
     id == question.id or draft.answers.get(id) == (old draft).answers.get(id)
   }
 
-  say(dialog.heading(question))
-  if draft.answers.get(question.id) is some(earlier) {
-    say("{remark} You had said: {earlier.value.describe()}")
-  }
+  earlier = draft.answers.get(question.id)?.value
+  say(dialog.heading(question, earlier))
+  if earlier is some(shown) { say("{remark} You had said: {shown.describe()}") }
 
-  value = read_value(workspace, question)
+  value = read_value(workspace, question, earlier)
   draft.record(question, value, Clock.now())
   workspace.save(draft)
 }
 
-fn read_value(workspace: Workspace, question: Question) -> Value {
+fn read_value(workspace: Workspace, question: Question, earlier: Value?) -> Value {
   claim if succeeds { is_valid_answer(question, result) }
 
   loop {
     typed = dialog.read_line()
-    value = answer.parse(question, typed) else attach(workspace, question, typed)
-    if value is some(accepted) { return accepted }
-    say(dialog.correction(question))
+    if interpret(workspace, question, earlier, typed) is some(accepted) { return accepted }
+    say(dialog.correction(question, earlier))
   }
+}
+
+// Returns the answer that a line stands for, or none if the customer has to try again.
+fn interpret(workspace: Workspace, question: Question, earlier: Value?, typed: [u8]) -> Value? {
+  if earlier is not none and typed.utf8() is some(line) {
+    if unicode.trim(line) == "-" and question.is_optional { return :skipped }
+  }
+
+  answer.parse(question, typed) else attach(workspace, question, typed)
 }
 
 // Copies the named file into the draft, or returns none if the question doesn't accept it.

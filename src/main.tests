@@ -1120,6 +1120,37 @@ test "a removal and a change at the same time take turns" with scenarios {
   })
 }
 
+const extras = `{"id": "name", "ask": "Name?"}, {"id": "phone", "ask": "Phone?", "optional": true},`
+  + `{"id": "slip", "ask": "Slip?", "type": "file", "optional": true}`
+
+const all_extras = "Ann\n555 0100\nacme.pdf\n"
+
+test "a dash clears an optional question's earlier answer, even an attachment" with scenarios {
+  with_draft(extras, all_extras, () => {
+    dash = each("-\n", " - \r\n")
+    remove_file("acme.pdf")
+    for id in ["phone", "slip", "phone"] {
+      run = change(id, dash)
+      expect run.exit_code == 0 and run.stderr.contains("; - to skip)\n")
+      expect not run.stderr.contains("Enter to skip")
+    }
+
+    expect status() == "Account\n  name: Ann\n  phone: (skipped)\n  slip: (skipped)\n"
+    expect count_files_containing("SLIP-ACME") == 0
+  })
+}
+
+test "a dash is an ordinary answer if the question is required, or has no earlier one"
+    with scenarios {
+  with_draft(extras, "Ann\n", () => {
+    write_file("-", "DASH")
+    run = change("name", "-\n-\n-\n")
+    expect run.exit_code == 0 and run.stderr.count("; Enter to skip)\n") == 2
+    expect not run.stderr.contains("- to skip")
+    expect status() == "Account\n  name: -\n  phone: -\n  slip: - (4 bytes)\n"
+  })
+}
+
 // The rest compares whole visits with a plain model of one small form.
 const mortgage = `{"id": "m", "title": "Mortgage", "questions": [`
   + `{"id": "home", "ask": "Own?", "type": "yes_no", "valid_days": 2},`
