@@ -61,6 +61,11 @@ pub fn accepts_file(question: Question, size: Size) -> Bool {
   question.kind is :file and size > 0 and is_within_limits(question, size)
 }
 
+// Returns true if Enter keeps this earlier answer. The bank wants a fresh attachment each time.
+pub fn can_keep(question: Question, earlier: Value) -> Bool {
+  earlier is not :file(_) and accepts(question, earlier)
+}
+
 fn is_digits(text: Str) -> Bool { text.bytes.all(byte => byte.is_digit()) }
 
 fn is_within_limits(question: Question, amount: Int) -> Bool {
@@ -140,8 +145,9 @@ pub fn hint(question: Question, earlier: Value? = none) -> Text {
     :file => "the path of a file that isn't empty{describe_limits(question, " bytes")}"
   }
 
-  if not question.is_optional { return kind }
-  if earlier is none { "{kind}; Enter to skip" } else { "{kind}; - to skip" }
+  keep = if earlier is some(value) and can_keep(question, value) { "; Enter to keep" } else { "" }
+  skip_key = if earlier is none { "Enter" } else { "-" }
+  if question.is_optional { "{kind}{keep}; {skip_key} to skip" } else { "{kind}{keep}" }
 }
 
 fn describe_limits(question: Question, unit: Str) -> Text {

@@ -92,8 +92,13 @@ fn read_value(workspace: Workspace, question: Question, earlier: Value?) -> Valu
 
 // Returns the answer that a line stands for, or none if the customer has to try again.
 fn interpret(workspace: Workspace, question: Question, earlier: Value?, typed: [u8]) -> Value? {
-  if earlier is not none and typed.utf8() is some(line) {
-    if unicode.trim(line) == "-" and question.is_optional { return :skipped }
+  if earlier is some(shown) and typed.utf8() is some(line) {
+    trimmed = unicode.trim(line)
+    if trimmed.is_empty() {
+      return if answer.can_keep(question, shown) { shown } else { none }
+    }
+
+    if trimmed == "-" and question.is_optional { return :skipped }
   }
 
   answer.parse(question, typed) else attach(workspace, question, typed)

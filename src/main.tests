@@ -1151,6 +1151,101 @@ test "a dash is an ordinary answer if the question is required, or has no earlie
   })
 }
 
+fn saved_draft() -> draft.Draft {
+  definition = form.parse(read_file("form") else panic("there's a form"))
+  draft.decode(definition, read_file("app/draft/answers.json") else panic("there's a draft"))
+}
+
+test "Enter keeps an expired answer for its days again, and leaves the others' ages"
+    with scenarios {
+  with_tool(() => {
+    expect fill(retired).exit_code == 0
+    (shown, before) = (status(), saved_draft().answers)
+    move_clock(24h * 31)
+
+    // Neither of these has an Enter.
+    expect fill(each("", "  ")).exit_code == 3 and saved_draft().answers == before
+
+    run = fill(each("\n", "   \n", "\r\n", "\u{a0}\t\n"))
+    expect run.exit_code == 0 and run.stderr.contains("4 retired; Enter to keep)\n")
+    for id, given in before {
+      expect (saved_draft().answers.get(id) == given) == (id != "work")
+    }
+
+    move_clock(24h * 30 - 1m)
+    expect status() == shown
+    move_clock(1m)
+    expect asked(fill("\n")) == ["work"]
+    expect submit().exit_code == 0 and submitted_answers().get("work") == "retired"
+  })
+}
+
+test "what's kept is the answer that was shown, and not what typing it would mean" with scenarios {
+  (fields, typed) = each(
+    (`"optional": true`, "-"),
+    (`"optional": true`, "(skipped)"),
+    (`"type": "digits"`, "007"),
+    (`"type": "date"`, "2024-02-29"),
+    (`"type": "choice", "choices": ["a", "b"]`, "1"),
+    (`"type": "file", "optional": true`, ""),
+  )
+
+  with_draft(`{"id": "q", "ask": "Q?", ` + fields + "}", "{typed}\n", () => {
+    before = saved_draft().answers.get("q")?.value
+    edit_form(`Q?", ` + fields, `Now?", ` + fields.replace(`"a", "b"`, `"c", "b", "a"`))
+    run = fill("\n")
+    expect run.exit_code == 0 and run.stderr.contains("; Enter to keep")
+    expect saved_draft().answers.get("q")?.value == before and asked(fill("")) == []
+  })
+}
+
+test "Enter asks again, and erases nothing, if the answer can't be kept" with scenarios {
+  (id, before, after, hint) = each(
+    ("work", `"student"`, `"retired"`, "1 employed / 2 retired; - to skip"),
+    ("pay", `"min": 0`, `"max": 9`, "a whole number, at most 9"),
+    ("pay", `"number"`, `"file"`, "the path of a file that isn't empty, at least 0 bytes"),
+    ("phone", `"Phone?", "optional": true`, `"Phone?"`, "text"),
+    ("slip", "Slip?", "Payslip?", "the path of a file that isn't empty; - to skip"),
+    ("slip", `"file"`, `"text"`, "text; - to skip"),
+  )
+
+  questions = `{"id": "pay", "ask": "Pay?", "type": "number", "min": 0}, {"id": "work", `
+    + `"ask": "Work?", "type": "choice", "choices": ["employed", "student"], "optional": true},`
+    + extras
+
+  with_draft(questions, "10\nstudent\nAnn\n\nacme.pdf\n", () => {
+    write_file("\u{a0}", "A line of spaces isn't this file's path.")
+    edit_form(before, after)
+    files = application_files()
+    run = fill("\n\u{a0}\n")
+    expect run.exit_code == 3 and asked(run) == [Text(id)] and application_files() == files
+    expect run.stderr.contains("({hint})\n") and run.stderr.count("Please give {hint}.\n") == 2
+  })
+}
+
+test "a correction offers to keep the answer, and Enter then does" with scenarios {
+  with_draft(extras, all_extras, () => {
+    run = change("phone", "a\tb\n\n")
+    expect run.exit_code == 0 and status().contains("phone: 555 0100\n")
+    expect run.stderr.contains("Please give text; Enter to keep; - to skip.\n")
+  })
+}
+
+test "whatever fails while answers are kept, none is lost, and each is saved before the next"
+    with scenarios {
+  with_draft(extras, all_extras, () => {
+    before = saved_draft().answers
+    edit_form("?", "??")
+    run = simulate(() => fill("\n\n\n"))
+    power_loss()
+    after = saved_draft().answers
+    for id, given in before { expect after.get(id)?.value == given.value }
+    for id in asked(run)[..max(asked(run).size - 1, 0)] {
+      expect after.get(id)?.wording.ends_with("??") == true
+    }
+  })
+}
+
 // The rest compares whole visits with a plain model of one small form.
 const mortgage = `{"id": "m", "title": "Mortgage", "questions": [`
   + `{"id": "home", "ask": "Own?", "type": "yes_no", "valid_days": 2},`
