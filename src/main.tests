@@ -1246,6 +1246,66 @@ test "whatever fails while answers are kept, none is lost, and each is saved bef
   })
 }
 
+const renewable = `{"id": "address", "ask": "Where do you live?", "valid_days": 90},`
+  + `{"id": "work", "ask": "What do you do?", "type": "choice",`
+  + ` "choices": ["employed", "student"], "valid_days": 30},`
+  + `{"id": "jobs", "type": "group", "ask": "Add another job?", "min": 1, "max": 3,`
+  + ` "when": [{"question": "work", "is": ["employed"]}], "questions": [`
+  + `{"id": "employer", "ask": "Employer?"},`
+  + `{"id": "pay", "ask": "Monthly pay?", "type": "number", "min": 0, "valid_days": 30}]},`
+  + `{"id": "slip", "ask": "Attach a payslip.", "type": "file", "optional": true, "valid_days": 60},`
+  + `{"id": "phone", "ask": "Phone?", "optional": true, "valid_days": 90},`
+  + `{"id": "email", "ask": "Email?", "optional": true, "valid_days": 90},`
+  + `{"id": "note", "ask": "Anything else?", "optional": true}`
+
+test "a customer who comes back types only what's new, in a group or outside one" with scenarios {
+  answers = "1 High St\nemployed\nAcme\n1200\nyes\nBolt\n300\nno\nacme.pdf\n555 0100\n\n"
+  with_draft(renewable, answers + "Ring after six\n", () => {
+    move_clock(24h * 91)
+    write_file("new.txt", "1250 and 350\n")
+    back = fill("\n\n  \n350\n\nnew.txt\n\n\n")
+    expect back.exit_code == 0 and back.stdout == "" and back.stderr.contains("Enter to keep")
+    expect not back.stderr.contains("Enter to skip")
+
+    note = change("note", "\n")
+    expect note.exit_code == 0 and note.stderr.contains("- to skip")
+    slip = change("slip", "\n")
+    expect slip.exit_code == 3 and not slip.stderr.contains("Enter to")
+    expect change("jobs.2", "\n").exit_code == 0 and change("jobs.3", "\n").exit_code == 0
+    kept = """
+      Account
+        address: 1 High St
+        work: employed
+        jobs.1.employer: Acme
+        jobs.1.pay: 1200
+        jobs.2: yes
+        jobs.2.employer: Bolt
+        jobs.2.pay: 350
+        jobs.3: no
+        slip: new.txt (13 bytes)
+        phone: 555 0100
+        email: (skipped)
+        note: Ring after six
+
+      """
+    expect status() == kept
+
+    expect change("note", "-\n").exit_code == 0 and change("slip", "-\n").exit_code == 0
+    cleared = kept.replace("new.txt (13 bytes)", "(skipped)").replace("Ring after six", "(skipped)")
+    edit_form(`"title": "Account"`, `"title": "Account", "edition": 2`)
+    edit_form("Where do you live?", "What is your home address?")
+    edit_form(`"student"`, `"student", "retired"`)
+    edit_form(
+      `true}]}`,
+      `true}, {"id": "town", "ask": "Town of birth?"},`
+        + `{"id": "middle", "ask": "Middle name?", "optional": true},`
+        + `{"id": "title", "ask": "Title?", "optional": true}]}`,
+    )
+    expect fill("\n\n\nLeeds\n-\n\n").exit_code == 0
+    expect status() == cleared + "  town: Leeds\n  middle: -\n  title: (skipped)\n"
+  })
+}
+
 // The rest compares whole visits with a plain model of one small form.
 const mortgage = `{"id": "m", "title": "Mortgage", "questions": [`
   + `{"id": "home", "ask": "Own?", "type": "yes_no", "valid_days": 2},`
@@ -1258,11 +1318,19 @@ const mortgage = `{"id": "m", "title": "Mortgage", "questions": [`
   + `{"id": "code", "ask": "Code?", "secret": true,`
   + ` "when": [{"question": "loan", "is": ["yes"]}]}]}`
 
-type Step = answer_next(Bool) | change_home(Bool) | change_loan(Bool) | wait_a_day | reword_loan
+type Step = answer_next(Reply) | change_home(Reply) | change_loan(Reply) | wait_a_day | reword_loan
+
+type Reply = yes | no | enter
 type Steps = List<Step> where it.size <= 12
 
-// The answers that are still good, with a file's contents standing for the file.
-data Model { answers: Map<Text, Text> = Map(), days_since_home: Int = 0, uploads: Int = 0 }
+data Model {
+  // The answers that are still good, with a file's contents standing for the file.
+  answers: Map<Text, Text> = Map(),
+  // The latest yes or no to each question, even if it's no longer good.
+  said: Map<Text, Text> = Map(),
+  days_since_home: Int = 0,
+  uploads: Int = 0,
+}
 
 fn Model.branch(self) -> List<Text> {
   if @answers.get("home") == "no" { return ["home", "lease"] }
@@ -1273,7 +1341,8 @@ fn Model.branch(self) -> List<Text> {
 fn Model.needed(self) -> List<Text> { @branch().filter(id => not @answers.has(id)) }
 
 // Notes an answer, and returns the line to type for it.
-fn Model.answer(edit self, id: Str, is_yes: Bool) -> Text {
+fn Model.answer(edit self, id: Str, reply: Reply) -> Text {
+  if reply is :enter and not @said.has(id) { return "\n" }
   if id is "lease" | "deed" {
     @uploads += 1
     @answers[id] = "UPLOAD-{@uploads}."
@@ -1282,21 +1351,23 @@ fn Model.answer(edit self, id: Str, is_yes: Bool) -> Text {
   }
 
   if id == "home" { @days_since_home = 0 }
-  @answers[id] = if is_yes { "yes" } else { "no" }
-  if is_yes { "yes\n" } else { "no\n" }
+  if reply is not :enter { @said[id] = reply.name }
+  @answers[id] = @said[id]
+  if reply is :enter { "\n" } else { "{reply.name}\n" }
 }
 
-fn Model.answer_next(edit self, is_yes: Bool) {
+fn Model.answer_next(edit self, reply: Reply) {
   needed = @needed()
-  run = fill(if needed is [id] { @answer(id, is_yes) } else { "" })
-  expect asked(run) == needed + @needed()
+  run = fill(if needed is [id] { @answer(id, reply) } else { "" })
+  expect asked(run) == needed + @needed().filter(id => not needed.has(id))
+  expect run.stderr.contains("Please give") == (not needed.is_empty() and needed == @needed())
   expect run.exit_code == if @needed().is_empty() { 0 } else { 3 }
 }
 
-fn Model.change(edit self, id: Str, is_yes: Bool) {
+fn Model.change(edit self, id: Str, reply: Reply) {
   if @branch().has(id) {
-    run = change(id, @answer(id, is_yes))
-    expect asked(run) == [Text(id)] + @needed()
+    run = change(id, @answer(id, reply))
+    expect asked(run) == [Text(id)] + @needed().filter(other => other != id)
   } else {
     expect change(id, "yes\n").exit_code == 1
   }
@@ -1304,9 +1375,9 @@ fn Model.change(edit self, id: Str, is_yes: Bool) {
 
 fn Model.take_step(edit self, step: Step) {
   match step {
-    :answer_next(is_yes) => @answer_next(is_yes)
-    :change_home(is_yes) => @change("home", is_yes)
-    :change_loan(is_yes) => @change("loan", is_yes)
+    :answer_next(reply) => @answer_next(reply)
+    :change_home(reply) => @change("home", reply)
+    :change_loan(reply) => @change("loan", reply)
     :wait_a_day => {
       move_clock(24h)
       @days_since_home += 1
@@ -1338,7 +1409,7 @@ test "any series of visits asks and submits what a plain model does" (steps: Ste
     for step in steps { model.take_step(step) }
     while not model.needed().is_empty() {
       expect submit("yes\nyes\n").exit_code == 3
-      model.answer_next(is_yes)
+      model.answer_next(if is_yes { :yes } else { :no })
     }
 
     branch = model.branch()

@@ -29,6 +29,14 @@ test "$("$PROGRAM" status form.json app | wc -l)" = 2051
 test -z "$("$PROGRAM" remove form.json app homes.1 2> log)"
 "$PROGRAM" remove form.json app jobs.10 2> log
 printf '2\nno\n' | "$PROGRAM" change form.json app homes.49.months 2> log
+
+# Once they've all been reworded, Enter keeps each note.
+"$PROGRAM" status form.json app > before
+sed -i 's/Note?/Any note?/' form.json
+yes '' | head -n $((2 * 49 * 18)) | "$PROGRAM" fill form.json app 2> log
+test "$(grep -c 'Enter to keep' log)" = $((2 * 49 * 18))
+"$PROGRAM" status form.json app | cmp - before
+
 { seq 49; echo yes; } | "$PROGRAM" submit form.json app > receipt 2> log
 
 test "$(grep -c '"wording"' app/submitted/application.json)" = $((49 * 20 + 49 * 20 + 1))

@@ -75,6 +75,15 @@ session = Session("fill")
 session.answer(b"> ", b"Leeds\r")
 assert session.exit_code() == 0 and b"Name?" not in session.screen
 
+# Enter keeps an answer that's asked again, and Ctrl-D stops at the next one.
+Path("form.json").write_text(Path("form.json").read_text().replace("?", ", please?"))
+for keys, exit_code in [([b"\r", b"\x04"], 3), ([b" \r"], 0)]:
+    session = Session("fill")
+    for key in keys:
+        session.wait_for(b"Enter to keep")
+        session.answer(b"> ", key)
+    assert session.exit_code() == exit_code
+
 # Stopping at a secret gives the terminal its echo back.
 session = Session("submit")
 session.answer(b"secret> ", b"open ses\x03")
