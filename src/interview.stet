@@ -66,6 +66,28 @@ fn ask(workspace: Workspace, edit draft: Draft, question: Question, remark: Str)
       and is_current(question, given, now)
   }
 
+  // Enter never erases the earlier answer.
+  claim if succeeds and (old draft).answers.get(question.id) is some(had) {
+    last dialog.read_line returned typed
+      and draft.answers.get(question.id) is some(given)
+      and may_replace(had.value, given.value, typed)
+  }
+
+  // The answer that Enter would keep is the one that's been described.
+  claim before dialog.read_line() {
+    if (old draft).answers.get(question.id) is some(had) {
+      last Value.describe(had.value) returned _
+    }
+  }
+
+  // The answer's days start when it's given or kept, and nothing is saved before then.
+  claim if succeeds {
+    last Clock.now returned now and draft.answers.get(question.id)?.given == now
+  }
+
+  claim before Clock.now() { read_value returned _ }
+  claim before Workspace.save(_, _) { read_value returned _ }
+
   // No other answer is lost or changed, even if this fails.
   claim every id: Text {
     id == question.id or draft.answers.get(id) == (old draft).answers.get(id)
@@ -82,6 +104,17 @@ fn ask(workspace: Workspace, edit draft: Draft, question: Question, remark: Str)
 
 fn read_value(workspace: Workspace, question: Question, earlier: Value?) -> Value {
   claim if succeeds { is_valid_answer(question, result) }
+
+  claim if succeeds and earlier is some(had) {
+    last dialog.read_line returned typed and may_replace(had, result, typed)
+  }
+
+  // Enter is never refused if the question still accepts the earlier answer, unless that's a file.
+  claim before dialog.read_line() {
+    if earlier is some(had) and had is not :file(_) and is_valid_answer(question, had) {
+      every dialog.read_line() returned typed { not is_enter(typed) }
+    }
+  }
 
   loop {
     typed = dialog.read_line()
@@ -129,3 +162,17 @@ fn customers_path(typed: Str) -> Path {
 
   system.any_path(typed)
 }
+
+// The rest defines the terms that the claims use.
+
+// Enter gives only the earlier answer, and never an attachment. Only a dash clears an answer.
+spec fn may_replace(earlier: Value, given: Value, typed: [u8]) -> Bool {
+  if is_enter(typed) {
+    given == earlier and earlier is not :file(_)
+  } else {
+    given is not :skipped or is_dash(typed)
+  }
+}
+
+spec fn is_enter(typed: [u8]) -> Bool { typed.utf8() is some(line) and unicode.trim(line) == "" }
+spec fn is_dash(typed: [u8]) -> Bool { typed.utf8() is some(line) and unicode.trim(line) == "-" }
