@@ -24,6 +24,10 @@ done, 1 for a failure, 2 for a mistake in the form or the command line, and 3 if
 answers are needed. After a kill, run the same command again. But **look at `status` before you repeat
 a `remove`,** since it may have finished, and the name is then the next entry's.
 
+A question that's asked again shows "You had said", and **Enter keeps that answer**, whose
+`valid_days` then start again. An attachment can't be kept, and nor can an answer that the question no
+longer accepts, so there Enter only asks again. To clear an optional question's answer, type `-`.
+
 The sealed folder is read-only. It has `application.json`, `attachments/`, `secrets.enc`,
 `SHA256SUMS` and `receipt.txt`, whose seal is the SHA-256 of `SHA256SUMS`. The seal isn't a
 signature, so a folder that's been rewritten whole shows only against the customer's own receipt.
@@ -52,7 +56,7 @@ one that undoes another.
 | `type` | `text` (the default), `digits`, `number`, `date`, `yes_no`, `choice` or `file` |
 | `choices` | The options of a `choice` |
 | `min`, `max` | Limits on a number, on the characters of text or digits, or on a file's bytes |
-| `optional` | If true, Enter skips it |
+| `optional` | If true, Enter skips it, or `-` once it has an earlier answer |
 | `secret` | If true, its answer is never in the draft. It can't be a file, or be named in a `when`. A secret `text` keeps the spaces at its ends, and they count toward `min` and `max` |
 | `valid_days` | How many days its answer lasts |
 | `when` | Conditions on earlier questions, which must all hold: `{"question": "work", "is": ["employed"]}`, or for a number `at_least` and `at_most` |
@@ -100,6 +104,14 @@ cipher is Stet's own, which no cryptographer has reviewed.
   been found missing. `status` never saves it.
 - Only tested: that a copy has the whole file, with the right size and digest; telling a damaged
   copy from a good one; and that a run with a lower edition leaves every file as it was.
+
+**Enter never erases an answer.**
+- Proved: where there's an earlier answer, a line of only spaces can give no answer but that one, and
+  never an attachment. It isn't refused if the question still accepts that answer and it isn't an
+  attachment. The answer is saved with the time after the line was read, and no other answer or age
+  changes. Only `-` turns an answer into a skip, and no answer is saved until a line is accepted.
+- Only tested: what the prompts and corrections say, including the words after "You had said"; that
+  `-` does clear an optional answer; and that it's an ordinary answer elsewhere.
 
 **Secrets stay off the disk.**
 - Proved: a draft never holds an answer to a question that the form marks secret, in any entry or
