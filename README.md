@@ -88,28 +88,36 @@ their age. A yes that lands within the first `min` is dropped. It exits with 1 i
 entry that applies, or if no more than `min` entries apply.
 
 ## What's proved, and what's tested
-The proofs hold for every form and draft. Where they're about files, they say which calls are made,
-with what and in what order. What those calls do to a disk, and which path names which file, is
-only tested. So is finding the questions and groups in a form's file, and the mistakes in them. The
-cipher is Stet's own, which no cryptographer has reviewed.
+The proofs hold for every form and draft. They share these gaps:
+- Most are about one step, such as opening a draft or asking one question. That a command passes the
+  draft unharmed from step to step is only tested.
+- For files, they say which calls are made, with what and in what order. What those calls do to a
+  disk, and which path names which file, is only tested.
+- Reading a line from the customer is only tested. So is finding the questions, groups and mistakes
+  in a form's file.
+- The cipher is Stet's own, which no cryptographer has reviewed.
+
+**Don't move or replace an application's folder while a run has it open.** No proof covers that, and
+the run can destroy the draft that's put in its place. See [REVIEWS.md](REVIEWS.md).
 
 **Answers are kept.**
-- Proved: a question isn't finished with until a durable save of the draft with its answer has
-  succeeded, and the other answers are left alone. A draft's text reads back with the same answers.
-  Resuming starts afresh only if there's no draft file. It keeps every answer whose question is
-  still in the form and isn't secret, except an attachment whose own copy is found damaged. A copy
-  is stored durably, and a save removes none that an answer names.
-- Proved: a draft's text opens with the edition that saved it or a higher one, and never with a lower
-  one or another form. Nothing is asked, saved, attached or submitted until the draft has opened, or
-  been found missing. `status` never saves it.
+- Proved: each answer is saved and synced to disk before the run goes on, and the other answers are
+  left alone. An attachment's copy is synced too, and no save removes a copy that an answer needs.
+- Proved: if the form hasn't changed, resuming brings back every answer, except an attachment whose
+  copy is found damaged. It starts afresh only if there's no draft file.
+- Proved: a draft opens with the edition that saved it or a higher one, and never with a lower one or
+  another form. Nothing is asked, saved, attached or submitted until the draft has opened, or been
+  found missing. `status` never saves it.
+- Only tested: that after the form is edited, resuming keeps every answer whose question is still
+  there and isn't secret.
 - Only tested: that a copy has the whole file, with the right size and digest; telling a damaged
   copy from a good one; and that a run with a lower edition leaves every file as it was.
 
 **Enter never erases an answer.**
-- Proved: where there's an earlier answer, a line of only spaces can give no answer but that one, and
-  never an attachment. It isn't refused if the question still accepts that answer and it isn't an
-  attachment. The answer is saved with the time after the line was read, and no other answer or age
-  changes. Only `-` turns an answer into a skip, and no answer is saved until a line is accepted.
+- Proved: Enter, or a line of only spaces, keeps an earlier answer that the question still accepts,
+  unless it's an attachment. Otherwise it leaves that answer as it was.
+- Proved: a kept answer counts as given at that moment, and no other answer or age changes. Only `-`
+  turns an answer into a skip.
 - Only tested: what the prompts and corrections say, including the words after "You had said"; that
   `-` does clear an optional answer; and that it's an ordinary answer elsewhere.
 
@@ -118,11 +126,11 @@ cipher is Stet's own, which no cryptographer has reviewed.
   outside one, and `submit` records no answer. Resuming saves that draft at once, and clears its
   temporaries.
 - Proved: asking for secrets writes no file, prints only fixed messages and the form's own
-  questions, and returns the text that the cipher gave it. Before a secret is asked for or
+  questions, and passes the answers on only in encrypted form. Before a secret is asked for or
   decrypted, core dumps have been turned off, and either memory has been locked or the warning about
   swap has been given.
-- Proved: the answer taken for a text secret, unless it's skipped, is the line that was read, less at
-  most a carriage return at its end.
+- Proved: a text secret that isn't skipped is taken exactly as it was read, apart from a carriage
+  return at its end.
 - Only tested: that no write, and nothing else that `submit` prints, contains a secret; that a
   terminal doesn't echo one; that the key reveals exactly what was typed, under its entry's name;
   that there's one warning if the lock is refused, and none otherwise; and that the lock takes effect,
@@ -137,12 +145,11 @@ cipher is Stet's own, which no cryptographer has reviewed.
   with a plain model.
 
 **A submission is the branch finally taken.**
-- Proved: it has exactly the non-secret answers that its own answers lead to. Each is the draft's
-  own, and is current by the clock after the customer's yes. Its list of attachments matches those
-  answers, and the text saved as `application.json` reads back as that submission.
-- Proved: for each number up to a group's `max`, it has that entry's answers, and lists its secrets,
-  just if the entry applies and their own conditions hold. An entry applies only if all those before
-  it do, so there are no gaps. It has an entry's yes or no just if that question applies.
+- Proved: apart from secrets, it answers every question on that branch, and no other. Each answer is
+  the draft's own, and is still current after the customer's yes. Its list of attachments matches
+  those answers, and the text saved as `application.json` reads back as that submission.
+- Proved: it has exactly the entries that apply, with no gaps, and each yes or no that applies. In an
+  entry, it has the answers and lists the secrets of just those questions whose conditions hold.
 - Checked on every submission: the secrets are those of the branch taken, and each listed attachment
   has been copied and matches its digest.
 - Only tested: that the sealed folder holds nothing else, and that an abandoned branch leaves no
@@ -158,16 +165,17 @@ cipher is Stet's own, which no cryptographer has reviewed.
   all of the entry or none.
 
 **A kill leaves a draft or one application.**
-- Proved: submitting needs a yes. The folder that's renamed into place is the one just written from
-  that submission, and made read-only and synced first. The step that removes the draft runs only
-  after that durable rename, or in a later run that has synced the application's folder and, if the
-  draft still has its answers, has verified `submitted/` and found the draft's reference in it.
-  That step doesn't fail, even if the draft can't be removed.
-- Proved: a run asks for its lock without waiting.
-- Only tested: that the lock keeps a second run out, and recovery as a whole. The tests simulate
-  kills, power cuts and disk failures at the file operations of starting, answering, attaching and
-  submitting. `slow/kill.py tmp/pickup` kills the real program at each system call that changes a
-  file, as it submits and as it removes an entry.
+- Proved: nothing is submitted until the confirmation has been read as a yes. The sealed folder is
+  written, made read-only and synced before it's renamed to `submitted/`.
+- Proved: the draft is removed only once that rename has been synced. A later run removes a leftover
+  draft's answers only if `submitted/` passes `verify` and has that draft's reference. A draft that
+  can't be removed doesn't make the command fail.
+- Proved: a run never waits for another's lock.
+- Only tested: that nothing but the customer's own yes is read as one; that a run takes the lock, and
+  so keeps a second one out; and recovery as a whole. The tests simulate kills, power cuts and disk
+  failures at the file operations of starting, answering, attaching and submitting.
+  `slow/kill.py tmp/pickup` kills the real program at each system call that changes a file, as it
+  submits and as it removes an entry.
 
 **A receipt is for the form that was named.**
 - Proved: `submit` prints a receipt only from a folder that has passed `verify` and has that form's
