@@ -126,7 +126,7 @@ the run can destroy the draft that's put in its place. See [REVIEWS.md](REVIEWS.
   outside one, and `submit` records no answer. Resuming saves that draft at once, and clears its
   temporaries.
 - Proved: asking for secrets writes no file, prints only fixed messages and the form's own
-  questions, and passes the answers on only in encrypted form. Before a secret is asked for or
+  questions, and hands on the cipher's output for `secrets.enc`. Before a secret is asked for or
   decrypted, core dumps have been turned off, and either memory has been locked or the warning about
   swap has been given.
 - Proved: a text secret that isn't skipped is taken exactly as it was read, apart from a carriage
