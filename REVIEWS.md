@@ -81,3 +81,84 @@ README.md or NOTES.md, or could fairly be wanted.
 
 README.md also names two gaps that the owner has already settled: the key that submits also decrypts,
 and secrets may reach swap after a warning.
+
+## 2027-01-08, a second review, of adb8d79
+
+### What was tried
+All of it was on the built program, where the review above didn't look. Both of its bugs remain.
+- A kill, an I/O error, a full disk and a denial at each system call on a file, 12,400 faults in all,
+  injected by strace. They covered starting, attaching, keeping, removing, `status`, a question that
+  becomes secret, submitting, and the run that recovers from a killed `submit`. No saved answer was
+  lost, no secret reached a file, and nothing was submitted twice. A file that couldn't be opened did
+  shift the piped answers after it, as in question 3.
+- File permissions, by running those without root's capabilities. So too unreadable parent folders,
+  umasks, closed or full streams, and odd paths, ids and keys.
+- 150 rounds of six `fill`s at once, and then six `change`s and two `submit`s at once. Each change was
+  submitted or refused, and both receipts always matched.
+- At a terminal: editing a long line, control characters in a secret, job control and hanging up.
+- A question whose type changes, a 17 MiB secret, and a group of 5,000 answers. No run took 15 seconds.
+- Power cuts, other users and other kinds of disk weren't tried.
+
+### Bugs
+The numbers go on from the review above.
+
+**3. A long answer at a terminal is silently cut short if the customer presses Backspace before
+Enter.** It could happen to someone who pastes a long statement and deletes a stray character.
+
+    echo '{"id":"f","title":"T","questions":[{"id":"why","ask":"Why?"},
+      {"id":"pin","ask":"PIN?","secret":true}]}' > f.json
+    seq -s ' ' 1000 2199       # copy these 5,999 characters, without the newline
+    pickup fill f.json app     # paste them, press Backspace once, and then Enter
+    pickup status f.json app
+
+The right answer: it refuses the line, as it does without the Backspace, or saves all 5,998 characters
+that are on the screen. NOTES.md says that a line of 4,095 bytes or more at a terminal isn't an answer,
+and by its rule 1, an answer that's been given is still there.
+
+What it did: it said "Your draft is complete" and exited with 0, but saved only the first 4,094
+characters, which end at `1818`. `submit` then sealed that. Ctrl-W and a shorter word does the same,
+and the new word is joined on where the text was cut.
+
+**4. Minor: a secret is shown on the screen if `submit` is suspended and resumed at its prompt.** With
+that draft and a key, run `pickup submit f.json app` in bash. At `secret>`, send it `kill -TSTP` or
+`kill -STOP` from another terminal. Type `fg`, and then `sesame`.
+
+The right answer: nothing is shown, since README.md says that secrets are asked without echo. Or the
+run ends, as it does for the Ctrl-Z key.
+
+What it did: `sesame` appeared on the screen, and was accepted. The `again>` prompt hid it as usual.
+
+**5. Minor: Enter doesn't keep an answer after its question's type changes, though the question still
+accepts it.**
+
+    echo '{"id":"f","title":"T","questions":[{"id":"work","ask":"Work?"}]}' > 1.json
+    echo '{"id":"f","title":"T","edition":2,"questions":[{"id":"work","ask":"Work?",
+      "type":"choice","choices":["employed","retired"]}]}' > 2.json
+    echo employed | pickup fill 1.json job
+    echo | pickup fill 2.json job
+
+The right answer: `employed` is kept. TICKET.md has Enter keep an answer whose question has changed,
+and README.md excepts only an attachment, or an answer that the question no longer accepts.
+
+What it did: it showed "You had said: employed", refused Enter with "Please give 1 employed /
+2 retired", and exited with 3. Typing `employed` there works, so nothing is lost. The same goes for a
+`choice` that becomes `text`, `digits` that become a `number`, and a choice respelled as `Employed`.
+
+### For the owner to decide
+As above, each of these was seen, and isn't counted as a bug.
+
+12. **Should README.md's "After a kill, run the same command again" except piped answers?** A `fill`
+    that was piped `Ann` and `Leeds` was killed after the first. Piping both again saved `Ann` as the
+    town, and exited with 0.
+13. **Should a customer be able to attach another customer's files?** If applications share a Unix
+    user, as they may at a bank's terminal, typing the path of another's `draft/answers.json` seals it
+    into this application. Its contents aren't shown on the screen.
+14. **Should a submission record its edition?** While `submit` waited at its confirmation, the form
+    was replaced by a higher edition with one more required question. The yes sealed the old one, and
+    `application.json` doesn't say which edition it answers.
+15. **Should `check` report a `when` that can never hold?** An author who means "a or b", and writes
+    `"is": ["a"]` and `"is": ["b"]` as two conditions on one question, passes `check`. No customer
+    could ever meet both.
+16. **Does it have to work on a disk that refuses `chmod`?** With every `chmod` made to fail, `submit`
+    failed, and from then on so did `status` and `fill`, with "sealing: access is denied". The draft
+    opened again once `sealing/` was removed by hand.
