@@ -3,9 +3,9 @@ import json
 import sim
 import tasks
 import server/scenarios {
-  CommandResult, becomes_true, check_all_or_nothing, check_concurrent, count_writes_containing,
-  count_files_containing, remove_file, move_clock, power_loss, read_file, run_command,
-  start_command, write_file, main_host,
+  CommandResult, HostProcess, becomes_true, check_all_or_nothing, check_concurrent,
+  count_writes_containing, count_files_containing, remove_file, move_clock, power_loss, read_file,
+  run_command, start_command, write_file, main_host,
 }
 import unix { FakeProcess, ProcessControl }
 import ./digest
@@ -1303,6 +1303,30 @@ test "a customer who comes back types only what's new, in a group or outside one
     )
     expect fill("\n\n\nLeeds\n-\n\n").exit_code == 0
     expect status() == cleared + "  town: Leeds\n  middle: -\n  title: (skipped)\n"
+  })
+}
+
+// Starts a run, and returns once it's waiting for a line.
+fn start_and_wait(arguments: Str) -> HostProcess {
+  run = start_command(arguments)
+  expect becomes_true(1s, () => run.stderr().contains("> "))
+  run
+}
+
+test "a waiting submission doesn't destroy the application that takes its folder's name"
+    with scenarios {
+  with_draft(`{"id": "name", "ask": "Name?"}`, "Ann\n", () => {
+    waiting = start_and_wait("submit form app")
+    main_host().run_function(() => io.rename("app", "old"))
+    expect fill("Bob\n").exit_code == 0
+    waiting.type_text("yes\n")
+    expect waiting.wait_for_exit(1s) == 0
+    expect status() == "Account\n  name: Bob\n"
+
+    expect run_command("submit form old").stdout == waiting.stdout()
+    bobs = submit("yes\n")
+    expect bobs.exit_code == 0 and bobs.stdout != waiting.stdout()
+    expect submitted_answers().get("name") == "Bob"
   })
 }
 
