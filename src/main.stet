@@ -1,6 +1,7 @@
 // The command line, and how each failure is reported.
 import cli
 import file_changes
+import file_details
 import io
 import keys
 import system
@@ -28,6 +29,26 @@ claim never uses workspace.Workspace.submit except [commands.review_and_submit]
 claim never uses workspace.Workspace.remove_draft except [
   workspace.claim_and_lock,
   workspace.Workspace.submit,
+]
+
+// A name can come to mean another folder at any moment. So a run opens one folder to change, and
+// changes nothing except through that.
+claim before io.Folder.open_to_edit(_) { not io.Folder.open_to_edit called }
+claim before io.make_folders(_, _) { not io.Folder.open_to_edit called }
+claim never uses files except [
+  files.read,
+  io.make_folders,
+  io.Folder.open_to_edit,
+  io.Folder.lock,
+  io.Folder.make_folders,
+  io.Folder.save,
+  io.Folder.save_with,
+  io.Folder.rename,
+  io.Folder.rename_new,
+  io.Folder.remove_tree,
+  io.Folder.sync,
+  io.Folder.sync_tree,
+  file_details.set_metadata,
 ]
 
 // Nothing is asked, and the draft isn't touched, until it's known to open with the form that's

@@ -1,4 +1,5 @@
 // These tests run the real main on a simulated machine.
+import file_details
 import json
 import sim
 import tasks
@@ -1327,6 +1328,74 @@ test "a waiting submission doesn't destroy the application that takes its folder
     bobs = submit("yes\n")
     expect bobs.exit_code == 0 and bobs.stdout != waiting.stdout()
     expect submitted_answers().get("name") == "Bob"
+  })
+}
+
+// Returns all that's in a folder, with each file's contents, or none if it isn't there.
+fn look_at(folder: Path) -> List<(Text, List<u8>)>? {
+  main_host().run_function(() => {
+    if not io.exists(folder) { return none }
+    io.walk(folder, _ => true).map(entry => {
+      (Text(entry.name), if entry.stat.kind is :file { io.read(entry.path) } else { [] })
+    })
+  })
+}
+
+table Waiting | arguments: Str       | rest: Str         | outcome: Str {
+  answering   | "change form @ name" | "Anne\n"          | "name: Anne"
+  keeping     | "change form @ name" | "\n"              | "name: Ann"
+  attaching   | "change form @ slip" | "docs/slip.pdf\n" | "slip: slip.pdf"
+  filling     | "fill longer @"      | "Leeds\n"         | "town: Leeds"
+  submitting  | "submit form @"      | "918273\nyes\n"   | "Submitted"
+}
+
+type Loss = moved | parent_moved | unlinked | deleted
+type Successor = nothing | empty_folder | draft | submission
+
+test "whatever becomes of its folder's name, a run keeps to its own folder" with scenarios {
+  set_time_limit(120s)
+  (waiting, loss, successor) = (each(Waiting.all), each(Loss.all), each(Successor.all))
+  pin = `{"id": "pin", "ask": "PIN?", "secret": true}`
+  with_draft("{extras}, {pin}", all_extras, () => {
+    write_file("longer", read_file("form")?.replace(pin, `{"id": "town", "ask": "Town?"}`) else "")
+    main_host().run_function(() => {
+      io.make_folders("desk")
+      io.rename("app", if loss is :unlinked { "own" } else { "desk/app" })
+      if loss is :unlinked { file_details.make_symlink("/here/own", "desk/app") }
+    })
+
+    run = start_and_wait(waiting.arguments.replace("@", "desk/app"))
+    main_host().run_function(() => {
+      match loss {
+        :moved => io.rename("desk/app", "own")
+        :parent_moved => io.rename("desk", "shelf")
+        :unlinked => io.remove("desk/app")
+        :deleted => io.remove_tree("desk/app")
+      }
+
+      if successor is :empty_folder { io.make_folders("desk/app") }
+    })
+
+    if successor is :draft | :submission {
+      expect run_command("fill form desk/app", input: "Bob\n\ncog.pdf\n").exit_code == 0
+    }
+
+    if successor is :submission {
+      expect run_command("submit form desk/app", input: last_answers).exit_code == 0
+    }
+
+    before = look_at("desk/app")
+    run.type_text(waiting.rest)
+    exit_code = run.wait_for_exit(1s)
+    expect look_at("desk/app") == before
+    if loss is :deleted {
+      expect exit_code == 1 and run.stdout() == ""
+      return
+    }
+
+    own = if loss is :parent_moved { "shelf/app" } else { "own" }
+    expect exit_code == 0 and run.stdout() == (read_file("{own}/submitted/receipt.txt") else "")
+    expect run_command("status longer {own}").stdout.contains(waiting.outcome)
   })
 }
 
