@@ -24,6 +24,7 @@ None.
 13. A secret in any entry never reaches the draft, and the bank reads it under that entry's name.
 14. Pressing Enter never erases an answer that I gave.
 15. What I keep is exactly the answer that I was shown, and no other answer or its age changes.
+16. My run never changes another application, and my receipt is for my own.
 
 ## Other rules that a user would notice
 - A question has changed if its wording or its set of options has, or if it no longer accepts the
@@ -74,6 +75,8 @@ None.
   digits.
 - An application's folder has to start out new or empty, and what's in it is private to its user. A
   second run on it is refused, and doesn't wait.
+- The folder may be named by a link. A link inside it isn't followed, since that could lead to another
+  application.
 - The seal covers the names, kinds and contents of all that's in the folder, even an empty
   `attachments/`, so a copy has to keep that too. It leaves out permissions, owners and times.
 - A damaged draft is reported, and never overwritten.

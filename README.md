@@ -24,6 +24,11 @@ done, 1 for a failure, 2 for a mistake in the form or the command line, and 3 if
 answers are needed. After a kill, run the same command again. But **look at `status` before you repeat
 a `remove`,** since it may have finished, and the name is then the next entry's.
 
+**If a folder is moved while a run has it open, the run carries on in that folder,** under its new
+name. It also keeps to that folder if a link to it is repointed. If the folder is deleted, or moved to
+another disk, the run's next save or submission exits with 1 and prints no receipt. Either way, it
+leaves alone whatever now has the old name.
+
 A question that's asked again shows "You had said", and **Enter keeps that answer**, whose
 `valid_days` then start again. An attachment can't be kept, and nor can an answer that the question no
 longer accepts, so there Enter only asks again. To clear an optional question's answer, type `-`.
@@ -97,8 +102,11 @@ The proofs hold for every form and draft. They share these gaps:
   in a form's file.
 - The cipher is Stet's own, which no cryptographer has reviewed.
 
-**Don't move or replace an application's folder while a run has it open.** No proof covers that, and
-the run can destroy the draft that's put in its place. See [REVIEWS.md](REVIEWS.md).
+**A run keeps to its own folder.**
+- Proved: a run opens at most one folder to change. It makes that folder by name if it has to, and
+  from then on changes files only through the open folder.
+- Only tested: that it reads its draft and receipt from there too, and what happens when the folder
+  is moved, deleted or replaced.
 
 **Answers are kept.**
 - Proved: each answer is saved and synced to disk before the run goes on, and the other answers are

@@ -142,9 +142,12 @@ fn review_and_submit(opened: Workspace, draft: Draft) {
   opened.submit(confirmed, encrypted)
 }
 
-pub fn verify(sealed_folder: Path) { io.write_stdout(sealed.verify(sealed_folder).receipt) }
+pub fn verify(path: Path) {
+  io.write_stdout(sealed.verify(io.Folder.open_to_read(path)).receipt)
+}
 
-pub fn reveal_secrets(sealed_folder: Path) {
+pub fn reveal_secrets(path: Path) {
+  sealed_folder = io.Folder.open_to_read(path)
   application = sealed.verify(sealed_folder).application
   if application.secret_questions.is_empty() { return }
   io.write_stdout(secrets.reveal_all(sealed.read_ciphertext(sealed_folder), application.reference))

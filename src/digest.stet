@@ -1,6 +1,5 @@
 // SHA-256 digests, written as sha256sum writes them.
 import codec
-import file_details
 import io
 import sha256
 
@@ -8,14 +7,14 @@ pub type Digest = Text where it.size == 64 and it.bytes.all(byte => byte is '0'.
 
 pub fn of(bytes: [u8]) -> Digest { codec.hex(sha256.sha256(bytes)) }
 
-pub fn of_file(path: Path) -> Digest {
-  pass_on(file_details.open_regular_file(path), _ => {})
+pub fn of_file(file: io.File) -> Digest {
+  pass_on(file, _ => {})
 }
 
 // Copies a file a piece at a time, and returns the digest of what was copied.
-pub fn copy_file(source: io.File, target: Path) -> Digest {
+pub fn copy_file(source: io.File, folder: io.Folder, target: Str) -> Digest {
   var copied: Digest? = none
-  io.save_with(target, add => copied = pass_on(source, add))
+  folder.save_with(target, add => copied = pass_on(source, add))
   copied else panic("a save that succeeds has run its function")
 }
 

@@ -9,5 +9,5 @@ test "a file that's still being written isn't taken for a whole one" {
     ..,
   }
 
-  expect of_file("scan") == of("page 1page 2")
+  expect of_file(io.open("scan")) == of("page 1page 2")
 }

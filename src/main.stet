@@ -1,6 +1,5 @@
 // The command line, and how each failure is reported.
 import cli
-import file_changes
 import file_details
 import io
 import keys
@@ -35,6 +34,7 @@ claim never uses workspace.Workspace.remove_draft except [
 // changes nothing except through that.
 claim before io.Folder.open_to_edit(_) { not io.Folder.open_to_edit called }
 claim before io.make_folders(_, _) { not io.Folder.open_to_edit called }
+
 claim never uses files except [
   files.read,
   io.make_folders,
@@ -56,14 +56,14 @@ claim never uses files except [
 claim before workspace.Workspace.save(_, _) { has_read_draft() }
 claim before workspace.Workspace.store_attachment(_, _, _) { has_read_draft() }
 claim before workspace.Workspace.submit(_, _, _) { has_read_draft() }
-claim before file_changes.remove_temps(_) { has_read_draft() }
+claim before workspace.Workspace.remove_temporaries(_) { has_read_draft() }
 claim before dialog.read_line() { has_read_draft() }
 claim before secrets.ask(_, _) { has_read_draft() }
 
 spec fn has_read_draft() -> Bool { workspace.Workspace.read_draft returned _ }
 
 // A run never waits for another, and never shares its lock.
-claim before io.lock(_, wait, is_shared) { wait == 0s and not is_shared }
+claim before io.Folder.lock(_, wait, is_shared) { wait == 0s and not is_shared }
 
 // Fills in a branching application form, over as many visits as it takes.
 data Options { command: Command }

@@ -25,58 +25,58 @@ pub fn DamagedAttachment.message(self) -> Text {
 
 pub data Contents { application: Application, receipt: Text }
 
-// Writes a new folder, and makes it durable. `stored` has the draft's attachments.
-pub fn write(folder: Path, submission: Submission, secrets: Encrypted?, stored: Path) {
+// Fills an empty folder, and makes it durable. `stored` has the draft's attachments.
+pub fn write(folder: io.Folder, submission: Submission, secrets: Encrypted?, stored: io.Folder) {
   // The files are written, then made read-only, and then synced.
   claim if succeeds {
-    io.sync_tree(folder) returned _ and make_read_only(folder) returned _
+    io.Folder.sync_tree(folder, "") returned _ and make_read_only(folder) returned _
   }
 
-  claim before io.save(_, _, _) { not make_read_only called }
-  claim before digest.copy_file(_, _) { not make_read_only called }
-  claim before make_read_only(_) { not io.sync_tree called }
+  claim before io.Folder.save(_, _, _) { not make_read_only called }
+  claim before digest.copy_file(_, _, _) { not make_read_only called }
+  claim before make_read_only(_) { not io.Folder.sync_tree called }
 
   // Only the submission's own attachments are copied, and each copy has the digest that it lists.
-  claim before digest.copy_file(_, target) {
-    any enclosure in submission.enclosures() { target == attachment_path(folder, enclosure) }
+  claim before digest.copy_file(_, into, target) {
+    identical(into, folder)
+      and any enclosure in submission.enclosures() { target == attachment_path(enclosure) }
   }
 
   claim if succeeds {
     every enclosure in submission.enclosures() {
-      any digest.copy_file(_, target) returned copied {
-        target == attachment_path(folder, enclosure) and copied == enclosure.sha256
+      any digest.copy_file(_, _, target) returned copied {
+        target == attachment_path(enclosure) and copied == enclosure.sha256
       }
     }
   }
 
   claim if succeeds {
-    any io.save(path, contents, _) returned _ {
-      path == application_path(folder) and contents == encode(submission.application()).bytes
+    any io.Folder.save(into, path, contents) returned _ {
+      identical(into, folder)
+        and path == application_file
+        and contents == encode(submission.application()).bytes
     }
   }
 
   application = submission.application()
-  io.make_folders("{folder}/attachments")
+  folder.make_folders("attachments")
   for enclosure in application.attachments {
-    source = file_details.open_regular_file("{stored}/{enclosure.sha256}")
-    copied = digest.copy_file(source, attachment_path(folder, enclosure))
+    copied = digest.copy_file(stored.open(enclosure.sha256), folder, attachment_path(enclosure))
     if copied != enclosure.sha256 { fail DamagedAttachment { question: enclosure.question } }
   }
 
-  io.save(application_path(folder), encode(application))
-  if secrets is some(encrypted) { io.save("{folder}/secrets.enc", encrypted.ciphertext + "\n") }
+  folder.save(application_file, encode(application))
+  if secrets is some(encrypted) { folder.save("secrets.enc", encrypted.ciphertext + "\n") }
   sums = checksums(folder).map(sum => sum.line()).join("")
-  io.save("{folder}/SHA256SUMS", sums)
-  io.save("{folder}/receipt.txt", receipt(application, digest.of(sums)))
+  folder.save("SHA256SUMS", sums)
+  folder.save("receipt.txt", receipt(application, digest.of(sums)))
   make_read_only(folder)
-  io.sync_tree(folder)
+  folder.sync_tree()
 }
 
-fn application_path(folder: Path) -> Path { "{folder}/application.json" }
+const application_file = "application.json"
 
-fn attachment_path(folder: Path, enclosure: Enclosure) -> Path {
-  "{folder}/attachments/{enclosure.file}"
-}
+fn attachment_path(enclosure: Enclosure) -> Text { "attachments/{enclosure.file}" }
 
 fn encode(application: Application) -> Text {
   claim json.means_as_saved(result, application)
@@ -99,45 +99,51 @@ data Checksum { file: Text, sha256: Digest }
 
 fn Checksum.line(self) -> Text { "{@sha256}  {@file}\n" }
 
-fn checksums(folder: Path) -> List<Checksum> {
+fn checksums(folder: io.Folder) -> List<Checksum> {
   var sums = List<Checksum>()
-  for entry in io.walk(folder, _ => true) {
+  for entry in folder.walk("", _ => true) {
     if entry.name == "attachments" and entry.stat.kind is :folder { continue }
     if entry.stat.kind is not :file { fail Broken { file: entry.name } }
     if entry.name is "SHA256SUMS" | "receipt.txt" { continue }
-    sums.push(Checksum { file: entry.name, sha256: digest.of_file(entry.path) })
+    sums.push(Checksum { file: entry.name, sha256: digest.of_file(folder.open(entry.name)) })
   }
 
   sums
 }
 
-fn make_read_only(folder: Path) {
-  claim before file_details.chmod(_, mode) { (mode & 0o222) == 0 }
-  claim if succeeds { file_details.chmod(folder) returned _ }
+fn make_read_only(folder: io.Folder) {
+  claim before set_mode(within, _, mode) { identical(within, folder) and (mode & 0o222) == 0 }
+  claim if succeeds { set_mode(_, "") returned _ }
   claim if succeeds {
-    last io.walk(folder) returned entries
-      and every entry in entries { file_details.chmod(entry.path) returned _ }
+    last io.Folder.walk(folder, "") returned entries
+      and every entry in entries { set_mode(_, entry.name) returned _ }
   }
 
-  for entry in io.walk(folder, _ => true) {
-    file_details.chmod(entry.path, if entry.stat.kind is :folder { 0o500 } else { 0o400 })
+  for entry in folder.walk("", _ => true) {
+    set_mode(folder, entry.name, if entry.stat.kind is :folder { 0o500 } else { 0o400 })
   }
 
-  file_details.chmod(folder, 0o500)
+  set_mode(folder, "", 0o500)
+}
+
+fn set_mode(folder: io.Folder, path: Str, mode: Int) {
+  file_details.set_metadata(folder, path, mode: mode)
 }
 
 // Removes what a `write` left, however far it got.
-pub fn remove_unfinished(folder: Path) {
-  if not io.exists(folder) { return }
-  file_details.chmod(folder, 0o700)
-  if io.exists("{folder}/attachments") { file_details.chmod("{folder}/attachments", 0o700) }
-  io.remove_tree(folder)
+pub fn remove_unfinished(parent: io.Folder, name: Str) {
+  if not parent.exists(name) { return }
+  set_mode(parent, name, 0o700)
+  if parent.exists("{name}/attachments") { set_mode(parent, "{name}/attachments", 0o700) }
+  parent.remove_tree(name)
 }
 
 // Checks that no file has been changed, added or removed since the folder was written.
-pub fn verify(folder: Path) -> Contents {
-  // A plain read would wait forever on a pipe that had taken its place.
-  sums = file_details.open_regular_file("{folder}/SHA256SUMS").read_all()
+pub fn verify(folder: io.Folder) -> Contents {
+  sums = folder.read("SHA256SUMS") catch io.Error { reason: :link, .. } {
+    fail Broken { file: "SHA256SUMS" }
+  }
+
   listed = sums.utf8_lossy().lines()
   found = checksums(folder)
   for sum in found {
@@ -151,10 +157,10 @@ pub fn verify(folder: Path) -> Contents {
 
   // The checksums don't list these two.
   for name in ["attachments", "receipt.txt"] {
-    if not io.exists("{folder}/{name}") { fail Broken { file: name } }
+    if not folder.exists(name) { fail Broken { file: name } }
   }
 
-  saved = io.read(application_path(folder))
+  saved = folder.read(application_file)
   application = json.decode_saved<Application>(saved) catch _ {
     fail Broken { file: "application.json" }
   }
@@ -163,11 +169,11 @@ pub fn verify(folder: Path) -> Contents {
   if not is_line(application.title) { fail Broken { file: "application.json" } }
 
   expected = receipt(application, digest.of(sums))
-  if io.read("{folder}/receipt.txt") != expected.bytes {
+  if folder.read("receipt.txt") != expected.bytes {
     fail Broken { file: "receipt.txt or SHA256SUMS" }
   }
 
   Contents { application, receipt: expected }
 }
 
-pub fn read_ciphertext(folder: Path) -> Text { io.read_text("{folder}/secrets.enc").trim() }
+pub fn read_ciphertext(folder: io.Folder) -> Text { folder.read_text("secrets.enc").trim() }

@@ -8,8 +8,10 @@
 //
 // The application is submitted at the instant that sealing/ is renamed to submitted/. Each run
 // begins by removing the side that lost, in case the last run was killed before it could.
-import file_changes
-import file_details
+//
+// The folder is opened once, and isn't looked up by its name again. So a run follows its own folder
+// if that's moved, and never reaches another that takes the name.
+import file_trees
 import io
 import uuid
 import ./answer { Attachment }
@@ -20,7 +22,7 @@ import ./sealed
 import ./secrets { Encrypted }
 import ./submission { Submission }
 
-pub type Workspace { path: Path, lock: io.Lock }
+pub type Workspace { folder: io.Folder, lock: io.Lock }
 
 pub table Refusal | message: Str {
   no_application  | "no application has been started in that folder"
@@ -36,80 +38,101 @@ pub fn OtherForm.message(self) -> Text { "this application belongs to another fo
 
 const marker = "This folder holds one application, and is managed by pickup."
 
+const marker_file = ".pickup"
+const draft_folder = "draft"
+const answers_file = "draft/answers.json"
+const attachments_folder = "draft/attachments"
+const sealing_folder = "sealing"
+const submitted_folder = "submitted"
+
+fn attachment_file(name: Str) -> Text { "{attachments_folder}/{name}" }
+
 pub fn open_or_create(path: Path) -> Workspace {
   io.make_folders(path)
-  claim_and_lock(path)
+  claim_and_lock(io.Folder.open_to_edit(path))
 }
 
 pub fn open(path: Path) -> Workspace {
-  if not io.exists("{path}/.pickup") { fail Refusal.no_application }
-  claim_and_lock(path)
+  folder = io.Folder.open_to_edit(path) catch io.Error { reason: :missing | :not_folder, .. } {
+    fail Refusal.no_application
+  }
+
+  if not folder.exists(marker_file) { fail Refusal.no_application }
+  claim_and_lock(folder)
 }
 
-// The program removes files in its folder, so it mustn't adopt one that holds someone else's.
-fn claim_and_lock(path: Path) -> Workspace {
+fn claim_and_lock(take folder: io.Folder) -> Workspace {
   // Only the side that lost is removed.
   claim before Workspace.remove_draft(opened) {
-    io.exists(opened.submitted_folder()) returned true and io.sync(path) returned _
+    io.Folder.exists(opened.folder, submitted_folder) returned true
+      and io.Folder.sync(opened.folder, "") returned _
   }
 
   // A draft's answers go only if an intact sealed folder has that draft's reference.
   claim before Workspace.remove_draft(opened) {
-    io.read(opened.answers_file()) failed io.Error { reason: :missing, .. }
+    io.Folder.read(opened.folder, answers_file) failed io.Error { reason: :missing, .. }
       or (last draft.decode_reference returned reference
-        and last sealed.verify(folder) returned contents
-        and folder == opened.submitted_folder()
+        and last sealed.verify(verified) returned contents
+        and opened.is_subfolder(verified, submitted_folder)
         and contents.application.reference == reference)
   }
 
   // No receipt is given for a submission that a power cut could still undo.
   claim if succeeds {
-    io.sync(path) returned _ or sealed.remove_unfinished returned _
+    io.Folder.sync(result.folder, "") returned _ or sealed.remove_unfinished returned _
   }
 
-  lock = io.lock("{path}/", wait: 0s) catch io.Error { reason: :busy, .. } { fail Refusal.in_use }
-  file_changes.claim_folder(path, ".pickup", marker) catch io.Error { reason: :not_empty, .. } {
-    fail Refusal.not_ours
-  }
+  lock = folder.lock(wait: 0s) catch io.Error { reason: :busy, .. } { fail Refusal.in_use }
+  mark_as_ours(folder)
 
-  opened = Workspace { path, lock }
+  opened = Workspace { folder, lock }
   if opened.is_submitted() {
     if opened.has_unsubmitted_draft() { fail Refusal.in_the_way }
 
     // A killed run may have renamed the folder without syncing.
-    io.sync(path)
+    opened.folder.sync()
     opened.remove_draft()
   } else {
-    sealed.remove_unfinished(opened.sealing_folder())
+    sealed.remove_unfinished(opened.folder, sealing_folder)
   }
 
   opened
 }
 
-fn Workspace.draft_folder(self) -> Path { "{@path}/draft" }
-fn Workspace.answers_file(self) -> Path { "{@draft_folder()}/answers.json" }
-fn Workspace.attachments_folder(self) -> Path { "{@draft_folder()}/attachments" }
-fn Workspace.attachment_file(self, sha256: Digest) -> Path { "{@attachments_folder()}/{sha256}" }
-fn Workspace.sealing_folder(self) -> Path { "{@path}/sealing" }
-fn Workspace.submitted_folder(self) -> Path { "{@path}/submitted" }
+// The program removes files in its folder, so it mustn't adopt one that holds someone else's.
+fn mark_as_ours(folder: io.Folder) {
+  if folder.stat(marker_file) is some(found) {
+    is_marker = found.kind is :file and found.size == marker.size
+    if is_marker and folder.read(marker_file) == marker.bytes { return }
+    fail Refusal.not_ours
+  }
 
-pub fn Workspace.is_submitted(self) -> Bool { io.exists(@submitted_folder()) }
+  // A new disk has lost+found, and a killed run may have left the marker's temporary.
+  is_empty = folder.list_names().all(name => {
+    name == "lost+found" or (name.starts_with(".{marker_file}.") and file_trees.is_unfinished(name))
+  })
+
+  if not is_empty { fail Refusal.not_ours }
+  folder.save(marker_file, marker)
+}
+
+pub fn Workspace.is_submitted(self) -> Bool { @folder.exists(submitted_folder) }
 
 pub fn Workspace.read_submission(self, form: Form) -> sealed.Contents {
-  contents = sealed.verify(@submitted_folder())
+  contents = sealed.verify(@folder.subfolder(submitted_folder))
   if contents.application.form != form.id { fail OtherForm { id: contents.application.form } }
   contents
 }
 
 // The name alone shows nothing, since a shell's > or a copy can make something called submitted.
 fn Workspace.has_unsubmitted_draft(self) -> Bool {
-  saved = io.read(@answers_file()) catch io.Error { reason: :missing, .. } { return false }
+  saved = @folder.read(answers_file) catch io.Error { reason: :missing, .. } { return false }
   reference = draft.decode_reference(saved)
-  contents = sealed.verify(@submitted_folder()) catch e {
+  contents = sealed.verify(@folder.subfolder(submitted_folder)) catch e {
     match e {
       sealed.Broken(_) => return true
       io.Error(error) => {
-        if error.reason is :missing | :not_folder | :is_folder | :not_file { return true }
+        if error.reason is :missing | :not_folder | :is_folder | :not_file | :link { return true }
         fail error
       }
     }
@@ -124,13 +147,12 @@ pub fn Workspace.read_draft(self, form: Form) -> Draft? {
 
   // Only a file that isn't there counts as no draft.
   claim if succeeds and result is none {
-    io.read(@answers_file()) failed io.Error { reason: :missing, .. }
+    io.Folder.read(@folder, answers_file) failed io.Error { reason: :missing, .. }
   }
 
   claim before draft.decode(current, source) {
     identical(current, form)
-      and last io.read(path, _) returned contents
-      and path == @answers_file()
+      and last io.Folder.read(@folder, answers_file) returned contents
       and source == contents
   }
 
@@ -144,7 +166,7 @@ pub fn Workspace.read_draft(self, form: Form) -> Draft? {
     }
   }
 
-  saved = io.read(@answers_file()) catch io.Error { reason: :missing, .. } { return none }
+  saved = @folder.read(answers_file) catch io.Error { reason: :missing, .. } { return none }
   var found = draft.decode(form, saved)
   for id, answer in copy found.answers {
     if answer.value is :file(attachment) and not @is_intact(attachment.sha256) {
@@ -157,8 +179,8 @@ pub fn Workspace.read_draft(self, form: Form) -> Draft? {
 }
 
 fn Workspace.is_intact(self, sha256: Digest) -> Bool {
-  file = @attachment_file(sha256)
-  file_details.metadata(file, follow: false)?.kind == :file and digest.of_file(file) == sha256
+  file = attachment_file(sha256)
+  @folder.stat(file)?.kind == :file and digest.of_file(@folder.open(file)) == sha256
 }
 
 // Resumes the draft, or begins one. It's saved at once, so that an answer that has become secret
@@ -176,28 +198,46 @@ pub fn Workspace.resume(self, form: Form) -> Draft {
   }
 
   // A killed save may have left a temporary that holds such an answer.
-  claim if succeeds { file_changes.remove_temps(@draft_folder()) returned _ }
+  claim if succeeds { Workspace.remove_temporaries returned _ }
 
   if @is_submitted() { fail Refusal.submitted }
   resumed = @read_draft(form) else Draft.new(form, uuid.v4(Random.bytes(16)))
-  io.make_folders(@attachments_folder())
-  _ = file_changes.remove_temps(@draft_folder())
+  @folder.make_folders(attachments_folder)
+  @remove_temporaries()
   @save(resumed)
 
   // A killed run may have deleted a copy without syncing, and a power cut would bring it back.
-  io.sync(@attachments_folder())
+  @folder.sync(attachments_folder)
   resumed
 }
 
-// A file is stored before the answer that names it, and removed only after that answer has gone.
-pub fn Workspace.save(self, changed: Draft) {
-  claim never uses files except [files.read, io.save, Workspace.remove_copy]
-  claim before io.save(path, contents, durable) {
-    path == @answers_file() and contents == changed.encode().bytes and durable
+fn Workspace.remove_temporaries(self) {
+  claim if succeeds {
+    last io.Folder.list_names(@folder, draft_folder) returned names and every name in names {
+      not file_trees.is_unfinished(name)
+        or io.Folder.remove_tree(@folder, in_draft(name)) returned _
+    }
   }
 
-  claim if succeeds { io.save returned _ }
-  claim before io.remove_tree(_, _) { io.save returned _ }
+  for name in @folder.list_names(draft_folder) {
+    if file_trees.is_unfinished(name) { @folder.remove_tree(in_draft(name)) }
+  }
+}
+
+fn in_draft(name: Str) -> Text { "{draft_folder}/{name}" }
+
+// A file is stored before the answer that names it, and removed only after that answer has gone.
+pub fn Workspace.save(self, changed: Draft) {
+  claim never uses files except [files.read, io.Folder.save, Workspace.remove_copy]
+  claim before io.Folder.save(folder, path, contents, _, durable) {
+    identical(folder, @folder)
+      and path == answers_file
+      and contents == changed.encode().bytes
+      and durable
+  }
+
+  claim if succeeds { io.Folder.save returned _ }
+  claim before io.Folder.remove_tree(_, _) { io.Folder.save returned _ }
 
   // A copy stays for as long as an answer names it.
   claim before Workspace.remove_copy(_, name) {
@@ -206,32 +246,32 @@ pub fn Workspace.save(self, changed: Draft) {
     }
   }
 
-  io.save(@answers_file(), changed.encode())
+  @folder.save(answers_file, changed.encode())
 
-  for name in io.list_names(@attachments_folder()) {
+  for name in @folder.list_names(attachments_folder) {
     is_attached =
       changed.answers.any((_, answer) => answer.value is :file(file) and file.sha256 == name)
     if not is_attached { @remove_copy(name) }
   }
 }
 
-fn Workspace.remove_copy(self, name: Str) { io.remove_tree("{@attachments_folder()}/{name}") }
+fn Workspace.remove_copy(self, name: Str) { @folder.remove_tree(attachment_file(name)) }
 
 pub fn Workspace.store_attachment(self, source: io.File, name: Str) -> Attachment {
   // The copy is on the disk for good, under its digest, before an answer can name it.
   claim if succeeds {
-    last digest.copy_file(_, copied) returned sha256
+    last digest.copy_file(_, @folder, copied) returned sha256
       and result.sha256 == sha256
-      and last io.rename(from, to, durable) returned _
+      and last io.Folder.rename(@folder, from, to, durable) returned _
       and from == copied
-      and to == @attachment_file(sha256)
+      and to == attachment_file(sha256)
       and durable
   }
 
-  incoming: Path = "{@attachments_folder()}/incoming"
-  sha256 = digest.copy_file(source, incoming)
-  size = io.open(incoming).size()
-  io.rename(incoming, @attachment_file(sha256))
+  incoming = attachment_file("incoming")
+  sha256 = digest.copy_file(source, @folder, incoming)
+  size = @folder.open(incoming).size()
+  @folder.rename(incoming, attachment_file(sha256))
   Attachment { name, size, sha256 }
 }
 
@@ -239,37 +279,63 @@ pub fn Workspace.submit(self, submission: Submission, secrets: Encrypted?) {
   require (secrets?.questions else []) == submission.application().secret_questions
 
   // The folder takes its name only when it's whole, and the draft goes only after that.
-  claim before io.rename_new(from, to, durable) {
-    sealed.write(from) returned _ and to == @submitted_folder() and durable
+  claim before io.Folder.rename_new(folder, from, to, durable) {
+    sealed.write returned _
+      and identical(folder, @folder)
+      and from == sealing_folder
+      and to == submitted_folder
+      and durable
   }
 
-  claim before Workspace.remove_draft(_) { io.rename_new returned _ }
-  claim if succeeds { io.rename_new returned _ }
+  claim before Workspace.remove_draft(_) { io.Folder.rename_new returned _ }
+  claim if succeeds { io.Folder.rename_new returned _ }
 
   // That folder is written once, from this submission, and nothing else touches it.
-  claim never uses files except [sealed.write, io.rename_new, Workspace.remove_draft]
+  claim never uses files except [
+    files.read,
+    Workspace.make_sealing_folder,
+    sealed.write,
+    io.Folder.rename_new,
+    Workspace.remove_draft,
+  ]
   claim sealed.write.calls.size <= 1
   claim before sealed.write(folder, written, encrypted, stored) {
-    folder == @sealing_folder()
+    @is_subfolder(folder, sealing_folder)
       and identical(written, submission)
       and identical(encrypted, secrets)
-      and stored == @attachments_folder()
+      and @is_subfolder(stored, attachments_folder)
   }
 
-  sealed.write(@sealing_folder(), submission, secrets, @attachments_folder())
-  io.rename_new(@sealing_folder(), @submitted_folder())
+  attachments = @folder.subfolder(attachments_folder)
+  sealed.write(@make_sealing_folder(), submission, secrets, attachments)
+  @folder.rename_new(sealing_folder, submitted_folder)
   @remove_draft()
+}
+
+fn Workspace.make_sealing_folder(self) -> io.Folder {
+  @folder.make_folders(sealing_folder)
+  @folder.subfolder(sealing_folder)
 }
 
 fn Workspace.remove_draft(self) {
   // The customer is owed a receipt by now, and the next run tries this again.
   claim succeeds
 
-  claim before io.remove_tree(folder, _) { folder == @draft_folder() }
-  claim never uses files except [io.remove_tree]
-  claim io.remove_tree called
+  claim before io.Folder.remove_tree(folder, path) {
+    identical(folder, @folder) and path == draft_folder
+  }
 
-  io.remove_tree(@draft_folder()) catch e {
+  claim never uses files except [io.Folder.remove_tree]
+  claim io.Folder.remove_tree called
+
+  @folder.remove_tree(draft_folder) catch e {
     Log.line("submitted, but the draft couldn't be removed yet: {e}")
+  }
+}
+
+// It was opened by this name, from the application's own folder.
+spec fn Workspace.is_subfolder(self, found: io.Folder, name: Str) -> Bool {
+  any io.Folder.subfolder(parent, path) returned opened {
+    identical(parent, @folder) and path == name and identical(opened, found)
   }
 }

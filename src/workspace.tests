@@ -10,8 +10,9 @@ fn kill_just_after_rename() {
   opened = open_or_create("app")
   draft = opened.resume(form_of([]))
   submission = Submission.of(draft, Moment.epoch()) else panic("it has no questions")
-  sealed.write(opened.sealing_folder(), submission, none, opened.attachments_folder())
-  io.rename_new(opened.sealing_folder(), opened.submitted_folder(), durable: false)
+  attachments = opened.folder.subfolder(attachments_folder)
+  sealed.write(opened.make_sealing_folder(), submission, none, attachments)
+  opened.folder.rename_new(sealing_folder, submitted_folder, durable: false)
 }
 
 test "a power cut in the run after a kill leaves the draft or the application" {
@@ -68,7 +69,7 @@ fn attach_three(opened: Workspace) -> Draft {
   var saved = opened.resume(form_of(questions))
   for asked in questions {
     attachment = Attachment { name: "scan", size: 1, sha256: digest.of(asked.id) }
-    io.save(opened.attachment_file(attachment.sha256), asked.id)
+    opened.folder.save(attachment_file(attachment.sha256), asked.id)
     saved.record(asked, :file(attachment), Moment.epoch())
     opened.save(saved)
   }
@@ -80,7 +81,7 @@ test "whatever takes the place of one copy, resuming drops that attachment and n
   opened = open_or_create("app")
   before = attach_three(opened)
   lost = each("a", "b", "c", "a stray entry")
-  path = opened.attachment_file(digest.of(lost))
+  path: Path = "app/draft/attachments/{digest.of(lost)}"
   io.remove(path)
   match each("nothing", "other bytes", "empty file", "tree", "pipe", "dangling link", "loop") {
     "other bytes" => io.save(path, "z")
@@ -97,7 +98,8 @@ test "whatever takes the place of one copy, resuming drops that attachment and n
 
   kept = before.answers.keys().filter(id => id != lost)
   expect opened.resume(before.form).answers.keys() == kept
-  expect io.list_names(opened.attachments_folder()) == kept.map(id => Text(digest.of(id))).sorted()
+  expect opened.folder.list_names(attachments_folder)
+    == kept.map(id => Text(digest.of(id))).sorted()
 }
 
 test "a copy that can't be read just now isn't taken for a damaged one" {
@@ -107,4 +109,23 @@ test "a copy that can't be read just now isn't taken for a damaged one" {
   expect opened.resume(before.form) fails io.Error { reason: :denied, .. }
   Fs.denied = []
   expect opened.resume(before.form) == before
+}
+
+test "a folder is adopted only if it has nothing of anyone else's" {
+  (name, is_adopted) = each(
+    ("lost+found/file", true),
+    ("..pickup.0123456789abcdef.saving~", true),
+    (".letter.0123456789abcdef.saving~", false),
+    (each("letter", ".pickup", ".pickup/letter", "..pickup.letter"), false),
+  )
+
+  Fs.files["app/{name}"] = concat(["x".repeat(marker.size)])
+  before = copy Fs.files
+  if is_adopted {
+    _ = open_or_create("app")
+    expect open("app") succeeds
+  } else {
+    expect open_or_create("app") fails Refusal.not_ours
+    expect Fs.files == before
+  }
 }

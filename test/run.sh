@@ -58,3 +58,25 @@ for source in form.json sparse link /sys/devices/system/cpu/online; do
   echo "$source" | "$PROGRAM" fill any.json sized 2> log
   grep -q "\"size\": $(cat sized/draft/attachments/* | wc -c)," sized/draft/answers.json
 done
+
+# A waiting run follows its folder, or fails if that's deleted. It leaves the next one alone.
+echo '{"id": "f", "title": "F", "questions": [{"id": "name", "ask": "Name?"}]}' > name.json
+submit_ann_after() {
+  echo Ann | "$PROGRAM" fill name.json desk 2> log
+  code=0
+  {
+    until grep -q 'Submit this' log; do sleep 0.05; done
+    "$@"
+    echo Bob | "$PROGRAM" fill name.json desk 2> /dev/null
+    echo yes
+  } | "$PROGRAM" submit name.json desk > receipt 2> log || code=$?
+  "$PROGRAM" status name.json desk | grep -q 'name: Bob'
+  rm -r desk
+}
+
+submit_ann_after mv desk moved
+test "$code" = 0
+cmp receipt moved/submitted/receipt.txt
+submit_ann_after rm -r desk
+test "$code" = 1
+test ! -s receipt
