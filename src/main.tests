@@ -1399,6 +1399,39 @@ test "whatever becomes of its folder's name, a run keeps to its own folder" with
   })
 }
 
+const savings = `{"id": "saving", "ask": "How much will you save each week?", "type": "choice",`
+  + ` "choices": ["£5", "£10", "£20", "£50", "£100"]}`
+
+test "typing 5 doesn't save £100, and other lists keep their positions" with scenarios {
+  questions = savings
+    + `, {"id": "stay", "ask": "How long have you lived here?", "type": "choice",`
+    + ` "choices": ["Under 2 years", "Up to 5 years", "Longer"]},`
+    + `{"id": "work", "ask": "What do you do?", "type": "choice",`
+    + ` "choices": ["employed", "self-employed", "retired"]}`
+
+  with_draft(questions, "", () => {
+    refused = fill("5\n")
+    expect refused.exit_code == 3 and status().contains("saving: (needed)")
+    expect refused.stderr.contains("week? (£5 / £10 / £20 / £50 / £100)\n")
+    expect refused.stderr.contains("Please give £5 / £10 / £20 / £50 / £100.\n")
+    expect fill("£5\n2\n3\nunder 2 years\n3\n").exit_code == 0
+    expect status() == "Account\n  saving: £5\n  stay: Under 2 years\n  work: retired\n"
+  })
+}
+
+test "an amount that was once picked by its position is still current" with scenarios {
+  with_draft(savings, "", () => {
+    write_file(
+      "app/draft/answers.json",
+      `{"form": "account", "edition": 1, "reference": "7448eea8-3371-47b4-ae2e-ee760f804561",`
+        + ` "answers": {"saving": {"wording": "How much will you save each week?",`
+        + ` "options": ["£5", "£10", "£20", "£50", "£100"], "value": {"choice": "£100"},`
+        + ` "given": "2020-01-02T10:00:00.000Z"}}}`,
+    )
+    expect status() == "Account\n  saving: £100\n"
+  })
+}
+
 // The rest compares whole visits with a plain model of one small form.
 const mortgage = `{"id": "m", "title": "Mortgage", "questions": [`
   + `{"id": "home", "ask": "Own?", "type": "yes_no", "valid_days": 2},`
