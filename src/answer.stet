@@ -82,6 +82,11 @@ pub fn parse(question: Question, typed: [u8]) -> Value? {
     typed == secret.bytes or typed == secret.bytes + ['\r']
   }
 
+  // If a number could be read as part of any choice, a choice is picked only by typing its name.
+  claim if result is some(:choice(picked)) and shows_a_digit(question) {
+    typed.utf8() is some(name) and unicode.name_key(picked) == unicode.name_key(unicode.trim(name))
+  }
+
   line = try typed.utf8()
   trimmed = unicode.trim(line)
   text = if question.is_secret and question.kind is :text {
@@ -186,6 +191,12 @@ pub spec fn is_valid_answer(question: Question, value: Value) -> Bool {
     :yes_no => value is :yes_no(_)
     :choice => value is :choice(choice) and any offered in question.choices { offered == choice }
     :file => value is :file(file) and file.size >= 1 and meets_limits(question, file.size)
+  }
+}
+
+spec fn shows_a_digit(question: Question) -> Bool {
+  any choice in question.choices {
+    any byte in choice.bytes { '0' <= byte <= '9' }
   }
 }
 

@@ -1,3 +1,4 @@
+import ./question { Line }
 import ./samples { form_of }
 
 const anything = Question { id: "q", wording: "Q?" }
@@ -105,6 +106,15 @@ test "typing the number that a choice begins with never picks another choice" {
   question = Question { ..anything, kind: :choice, choices: ["none", "few", "many", numeric] }
   picked = parse(question, "{number}")
   expect picked is none or picked == Value.choice(numeric)
+  expect parse(question, numeric) == Value.choice(numeric)
+}
+
+test "a digit anywhere in any choice takes the numbers off the list" (before: Line, after: Line) {
+  numeric: Line = "{each("", before)}{each(0..=9)}{each("", after)}"
+  var choices: List<Line> = ["none", "few"]
+  choices.insert(each(0..=2), numeric)
+  question = Question { ..anything, kind: :choice, choices }
+  expect hint(question) == choices.join(" / ")
   expect parse(question, numeric) == Value.choice(numeric)
 }
 
