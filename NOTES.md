@@ -25,6 +25,7 @@ None.
 14. Pressing Enter never erases an answer that I gave.
 15. What I keep is exactly the answer that I was shown, and no other answer or its age changes.
 16. My run never changes another application, and my receipt is for my own.
+17. What's saved is the whole answer that I gave, never part of it or another choice.
 
 ## Other rules that a user would notice
 - A question has changed if its wording or its set of options has, or if it no longer accepts the
@@ -36,7 +37,8 @@ None.
   required, keeping it would break rule 5. So that isn't offered, and Enter only asks again.
 - Enter doesn't keep an attachment, but it does keep the skip of one.
 - `-` skips an optional question that has an earlier answer, even if that was a skip. There, a choice
-  named `-` can be picked only by position, and a file of that name is `./-`.
+  named `-` can be picked only by position, if its list has positions, and a file of that name is
+  `./-`.
 - While an answer that decides a branch is being asked again, the answers below it are kept.
 - An abandoned branch stays in the draft until submission, so changing an answer back loses nothing.
 - A skipped answer meets no condition.
@@ -67,7 +69,7 @@ None.
 - Text with a tab, another control character or a direction mark isn't accepted as an answer.
 - Answers are trimmed, except for a secret of type `text`. That loses only one carriage return before
   the newline, so a tab at either end is refused. A line of only spaces is blank for any question.
-- Choices are picked by name, in any case, or by position unless one of them begins with a number.
+- Choices are picked by name, in any case, or by position unless one of them has a digit from 0 to 9.
 - An attachment is copied when it's given, and has to be a regular file that isn't empty. `~/` means
   the home folder. If the copy is lost or damaged, it's asked for again. If it can't be read, the
   command stops and names it, since that may pass.

@@ -59,7 +59,7 @@ one that undoes another.
 |-|-|
 | `id`, `ask` | Its name, of up to 64 of `a-z 0-9 _ -`, and its wording |
 | `type` | `text` (the default), `digits`, `number`, `date`, `yes_no`, `choice` or `file` |
-| `choices` | The options of a `choice` |
+| `choices` | The options of a `choice`. They're numbered, and can be picked by position, unless any of them has a digit from 0 to 9 |
 | `min`, `max` | Limits on a number, on the characters of text or digits, or on a file's bytes |
 | `optional` | If true, Enter skips it, or `-` once it has an earlier answer |
 | `secret` | If true, its answer is never in the draft. It can't be a file, or be named in a `when`. A secret `text` keeps the spaces at its ends, and they count toward `min` and `max` |
@@ -148,9 +148,10 @@ The proofs hold for every form and draft. They share these gaps:
 - Proved: `fill` asks only questions that aren't secret, are on the branch and have no current
   answer, and finishes only when none is left. An answer is current if it has the question's wording
   and options, fits its type and limits, and hasn't expired. One that's just been given is current.
-- Only tested: that what's typed is read as the right value, and that a good one isn't refused; the
-  order of an entry's questions; and what `status` lists. Generated histories of a group are compared
-  with a plain model.
+- Proved: if any of a question's choices has a digit, a line picks only the choice that it names.
+- Only tested: that anything else that's typed is read as the right value, and that a good one isn't
+  refused; the order of an entry's questions; and what `status` lists. Generated histories of a group
+  are compared with a plain model.
 
 **A submission is the branch finally taken.**
 - Proved: apart from secrets, it answers every question on that branch, and no other. Each answer is

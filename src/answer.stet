@@ -129,13 +129,9 @@ fn parse_choice(question: Question, text: Str) -> Text? {
   Text(try question.choices.first_where(choice => unicode.name_key(choice) == key))
 }
 
-const before_digits = ascii_set("+-.")
-
-// Choices can be picked by position, unless that could be confused with one such as 1.0 or 2-5.
+// Choices can be picked by position, unless that could be confused with one such as £5 or Under 2.
 fn has_numbered_choices(question: Question) -> Bool {
-  question.choices.all(
-    choice => unicode.trim(choice).trim_chars(before_digits).get(0) is not some('0'..='9')
-  )
+  not question.choices.any(choice => choice.bytes.any(byte => byte.is_digit()))
 }
 
 // Says what the question accepts, as in "a whole number, at least 0".

@@ -118,9 +118,11 @@ test "a digit anywhere in any choice takes the numbers off the list" (before: Li
   expect parse(question, numeric) == Value.choice(numeric)
 }
 
-test "a digit later in a choice leaves positions on" {
+test "a digit later in a choice turns positions off, but only one from 0 to 9" {
   document = Question { ..anything, kind: :choice, choices: ["P60", "W-2", "-"] }
-  expect parse(document, "1") == Value.choice("P60")
+  expect parse(document, "1") is none
+  share = Question { ..anything, kind: :choice, choices: ["half", "¼", "٣", "-"] }
+  expect parse(share, "1") == Value.choice("half")
 }
 
 test "an empty line skips only an optional question" (question: Question) {
