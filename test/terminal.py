@@ -5,19 +5,21 @@ import json
 import os
 import pty
 import resource
+import select
 import signal
 import subprocess
 import termios
 from pathlib import Path
 
 PROGRAM = os.environ["PROGRAM"]
+BACKSPACE, CTRL_W, CTRL_U = b"\x7f", b"\x17", b"\x15"
 
 
 class Session:
-    def __init__(self, command):
+    def __init__(self, command, form="form.json", folder="app"):
         self.pid, self.terminal = pty.fork()
         if self.pid == 0:
-            os.execv(PROGRAM, [PROGRAM, command, "form.json", "app"])
+            os.execv(PROGRAM, [PROGRAM, command, form, folder])
         self.screen = b""
         self.seen = 0
 
@@ -28,13 +30,31 @@ class Session:
 
     def answer(self, prompt, keys):
         self.wait_for(prompt)
-        os.write(self.terminal, keys)
+        self.type(keys)
+
+    def type(self, keys):
+        """Goes on reading the screen, since a long echo would otherwise fill it and stall."""
+        while keys:
+            if select.select([self.terminal], [self.terminal], [])[0]:
+                self.screen += os.read(self.terminal, 4096)
+            else:
+                keys = keys[os.write(self.terminal, keys[:256]):]
 
     def exit_code(self):
         return os.waitstatus_to_exitcode(os.waitpid(self.pid, 0)[1])
 
     def echoes(self):
         return bool(termios.tcgetattr(self.terminal)[3] & termios.ECHO)
+
+
+def write_form(name, ids):
+    questions = [{"id": id, "ask": f"{id}?"} for id in ids]
+    Path(name).write_text(json.dumps({"id": "f", "title": "Form", "questions": questions}))
+
+
+def saved_texts(folder):
+    answers = json.loads(Path(folder, "draft/answers.json").read_text())["answers"]
+    return {id: answer["value"]["text"] for id, answer in answers.items()}
 
 
 def process_status(pid, field):
@@ -117,3 +137,17 @@ unlocked = subprocess.run([PROGRAM, "reveal-secrets", "app/submitted"], capture_
 assert unlocked.stdout == b"pin: open sesame\n"
 assert unlocked.stderr.count(b"\n") == 1 and b"swap" in unlocked.stderr
 subprocess.run(["chmod", "-R", "u+w", "app"], check=True)
+
+# A long line that's been edited is refused, and isn't saved in part.
+write_form("why.json", ["why"])
+numbers = " ".join(str(number) for number in range(1000, 2200)).encode()
+session = Session("fill", "why.json", "long")
+for edits in [BACKSPACE, BACKSPACE * 3000, CTRL_W + b"end"]:
+    session.answer(b"> ", numbers + edits + b"\r")
+    session.wait_for(b"\n")
+    session.wait_for(b"\n")
+    assert saved_texts("long") == {}, f"saved {len(saved_texts('long')['why'])} characters"
+session.answer(b"> ", numbers + CTRL_U + b"short\r")
+session.wait_for(b"complete")
+assert session.exit_code() == 0 and saved_texts("long") == {"why": "short"}
+assert session.screen.count(b"more than a terminal can take") == 3
