@@ -4,6 +4,8 @@ import ctypes
 import json
 import os
 import pty
+import random
+import re
 import resource
 import select
 import signal
@@ -151,3 +153,51 @@ session.answer(b"> ", numbers + CTRL_U + b"short\r")
 session.wait_for(b"complete")
 assert session.exit_code() == 0 and saved_texts("long") == {"why": "short"}
 assert session.screen.count(b"more than a terminal can take") == 3
+
+
+def edit_line(keys):
+    """Returns what these keys leave, and the most that the line ever held."""
+    line, most = b"", 0
+    for key in re.findall(b".", keys):
+        if key == BACKSPACE:
+            line = line[:-1]
+        elif key == CTRL_W:
+            line = re.sub(rb"^\W*\w*", b"", line[::-1])[::-1]
+        elif key == CTRL_U:
+            line = b""
+        else:
+            line += key
+        most = max(most, len(line))
+    return line, most
+
+
+def draw_keys(draw):
+    def paste(size):
+        return bytes(draw.choices(b"abcXYZ019_ -.", k=size))
+
+    first = paste(draw.choice([0, 5, 40, draw.randint(4080, 4100), draw.randint(4100, 9000)]))
+    edits = [draw.choice([BACKSPACE, BACKSPACE * draw.randint(2, 3000), CTRL_W, CTRL_U, paste(9)])
+             for _ in range(draw.randint(0, 4))]
+    return first + b"".join(edits) + b"!"
+
+
+# Whatever is pasted and edited, what's left is saved exactly, or else a line that grew too long is
+# refused. Each comes straight after another line, so it arrives while that one is being saved.
+draw = random.Random(1)
+write_form("drawn.json", [f"{name}{turn}" for turn in range(60) for name in "abc"])
+session = Session("fill", "drawn.json", "drawn")
+for turn in range(60):
+    keys = draw_keys(draw)
+    left, most = edit_line(keys)
+    session.wait_for(f"a{turn}?".encode())
+    session.answer(b"> ", b"first\r" + keys + b"\rspare\r")
+    session.wait_for(f"c{turn}?".encode())
+    saved = saved_texts("drawn")[f"b{turn}"].encode()
+    if saved == b"spare":
+        assert most >= 4095, f"turn {turn}: a line of at most {most} bytes was refused"
+        session.type(b"last\r")
+    else:
+        assert saved == left.strip(), f"turn {turn}: saved {len(saved)} bytes of {len(left)}"
+        assert len(left) < 4095
+session.wait_for(b"complete")
+assert session.exit_code() == 0
