@@ -1,7 +1,9 @@
 # Notes
 
 ## Open questions about the spec
-None.
+- Should what's typed before a run shows its first prompt be thrown away? Until then Linux edits the
+  line, so one that passes 4,095 bytes and is shortened in that time is cut with no sign, against
+  rule 17. It's kept, since short answers that are typed early have to work as they did.
 
 ## Rules that must always hold
 1. An answer that I've given is still there when I come back, whatever stopped the program.
@@ -66,6 +68,10 @@ None.
 - At a terminal, a secret is typed twice.
 - A line that ends without Enter isn't an answer. Nor is one of 4,095 bytes or more at a terminal,
   even a secret. A longer answer can be piped in.
+- At a terminal, an ordinary line that has reached 4,095 bytes is refused even if it's then shortened,
+  unless Ctrl-U starts it again.
+- The editing and signal keys are Linux's usual ones, whatever `stty` says, but Ctrl-S, Ctrl-Q and
+  Ctrl-V do nothing. While questions are asked at a terminal, lines on standard error end in CR LF.
 - Text with a tab, another control character or a direction mark isn't accepted as an answer.
 - Answers are trimmed, except for a secret of type `text`. That loses only one carriage return before
   the newline, so a tab at either end is refused. A line of only spaces is blank for any question.

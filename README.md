@@ -121,6 +121,14 @@ The proofs hold for every form and draft. They share these gaps:
 - Only tested: that a copy has the whole file, with the right size and digest; telling a damaged
   copy from a good one; and that a run with a lower edition leaves every file as it was.
 
+**An answer is saved whole.**
+- Proved: a line of 4,095 bytes or more is never taken from a terminal.
+- Only tested, at a real terminal: that a line is exactly what its edits left, or is refused. Drawn
+  pastes and edits are compared with a plain model.
+- Only tested: the echo, Ctrl-C, Ctrl-D, and resuming with `fg`.
+- Not covered: a line that passes 4,095 bytes and is shortened before the run's first prompt appears.
+  Linux has already cut it by then.
+
 **Enter never erases an answer.**
 - Proved: Enter, or a line of only spaces, keeps an earlier answer that the question still accepts,
   unless it's an attachment. Otherwise it leaves that answer as it was.

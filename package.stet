@@ -10,3 +10,6 @@ limits src/main.stet
   // The module that sees secret answers can't write a file, and only it has the key.
   only src/workspace, src/sealed, src/digest may use files except files.read
   only src/secrets may use keys, terminal.read_secret
+
+  // Ctrl-C reaches the program as a key, so it has to send that signal itself.
+  only src/keyboard may use ProcessControl.signal_group

@@ -5,6 +5,7 @@ import ./dialog { Stopped, say }
 import ./draft { Draft }
 import ./form { Form }
 import ./interview
+import ./keyboard
 import ./overview
 import ./removal
 import ./sealed
@@ -31,6 +32,7 @@ pub fn fill(form: Form, folder: Path) {
 
   opened = workspace.open_or_create(folder)
   var draft = opened.resume(form)
+  _hold = keyboard.hold()
   say("{form.title}\nEach answer is saved as you go. Press Ctrl-D to stop for now.")
   interview.ask_what_is_needed(opened, edit draft)
   say("\nYour draft is complete, and ready to submit.")
@@ -39,6 +41,7 @@ pub fn fill(form: Form, folder: Path) {
 pub fn change(form: Form, folder: Path, id: Str) {
   opened = workspace.open(folder)
   var draft = opened.resume(form)
+  _hold = keyboard.hold()
   interview.ask_again(opened, edit draft, id)
   interview.ask_what_is_needed(opened, edit draft)
   say("\nYour draft is complete, and ready to submit.")
@@ -100,7 +103,7 @@ pub fn submit(form: Form, folder: Path) {
   claim never uses Draft.record
 
   // All that it prints as a result is the receipt of an intact submission of this form.
-  claim never uses Stdout except [io.write_stdout, terminal.read_secret]
+  claim never uses Stdout except [io.write_stdout, terminal.read_secret, keyboard.echo]
   claim before io.write_stdout(printed) {
     last sealed.verify returned contents
       and contents.application.form == form.id

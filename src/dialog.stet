@@ -1,18 +1,21 @@
 // Talks to the customer. It uses standard error, which leaves standard output for results.
 import io
+import printf
 import unix { Stderr, Terminal }
 import ./answer { Value, parse_yes_no }
+import ./keyboard
 import ./question { Question }
 
 // The input ended, or the customer chose to stop.
 pub data Stopped {}
 
-// Linux's terminal driver silently drops whatever is typed on a line after this many bytes.
-pub const terminal_line_bytes = 4095
-
 pub const too_long = "That's more than a terminal can take on one line."
 
-pub fn say(text: Str) { io.print_error(text) }
+pub fn say(text: Str) {
+  if not keyboard.is_held() { return io.print_error(text) }
+
+  for line in text.split('\n') { _ = Stderr.write("{printf.replace_control_chars(line)}\r\n") }
+}
 
 // A repeated question has the same wording in each entry, so it's shown with its name.
 pub fn heading(question: Question, earlier: Value? = none) -> Text {
@@ -30,15 +33,26 @@ pub fn read_line() -> List<u8> {
     result.size < 4095 or Terminal.is_terminal(:input) returned false
   }
 
+  if not Terminal.is_terminal(:input) { return read_piped_line() }
+
+  _hold = keyboard.hold()
   loop {
     show_prompt()
-    typed = read_until_enter()
-    is_terminal = Terminal.is_terminal(:input)
-    if typed is none or not is_terminal { say("") }  // No Enter was echoed.
-    line = typed else fail Stopped {}
-    if not is_terminal or line.size < terminal_line_bytes { return line }
+    line = keyboard.read_line() else {
+      say("")
+      fail Stopped {}
+    }
+
+    if not line.is_too_long { return line.bytes }
     say(too_long)
   }
+}
+
+pub fn read_piped_line() -> List<u8> {
+  show_prompt()
+  line = read_until_enter()
+  say("")  // No Enter was echoed.
+  line else fail Stopped {}
 }
 
 fn show_prompt() {

@@ -6,6 +6,7 @@ import ./answer { Value, is_valid_answer }
 import ./assessment { Need, answers_in_force, is_current, is_needed }
 import ./dialog { say }
 import ./draft { Draft, may_save }
+import ./keyboard
 import ./question { Question }
 import ./workspace { Workspace }
 
@@ -150,7 +151,8 @@ fn attach(workspace: Workspace, question: Question, typed: [u8]) -> Value? {
   // The size that a file reports can spare a copy, but only the copy's own size can be trusted.
   if not answer.accepts_file(question, source.size()) { return none }
   (before_slash, after_slash) = path.cut_last('/')
-  value = Value.file(workspace.store_attachment(source, after_slash else before_slash))
+  name = after_slash else before_slash
+  value = Value.file(keyboard.let_interrupt(() => workspace.store_attachment(source, name)))
   if answer.accepts(question, value) { value } else { none }
 }
 

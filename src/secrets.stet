@@ -9,6 +9,7 @@ import uuid { Uuid }
 import ./answer { Value }
 import ./dialog { Stopped, say }
 import ./question { Question }
+import ./typed_line
 
 // The answers to these questions, as a JSON object that's encrypted for one application.
 pub type Encrypted { pub readonly questions: List<Text>, pub readonly ciphertext: Text }
@@ -139,12 +140,12 @@ fn read_hidden(prompt: LogLine) -> List<u8> {
     result.size < 4095 or Terminal.is_terminal(:input) returned false
   }
 
-  if not Terminal.is_terminal(:input) { return dialog.read_line() }
+  if not Terminal.is_terminal(:input) { return dialog.read_piped_line() }
 
   // A hidden line isn't cut short as others are, but the customer is given one limit for both.
   loop {
     line = terminal.read_secret(prompt) else fail Stopped {}
-    if line.size < dialog.terminal_line_bytes { return line }
+    if line.size < typed_line.limit_bytes { return line }
     say(dialog.too_long)
   }
 }

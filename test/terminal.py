@@ -1,5 +1,6 @@
 #!/usr/bin/env python3
 """Answers the built program at a real terminal, which echoes what's typed unless it's told not to."""
+import contextlib
 import ctypes
 import json
 import os
@@ -11,6 +12,7 @@ import select
 import signal
 import subprocess
 import termios
+import time
 from pathlib import Path
 
 PROGRAM = os.environ["PROGRAM"]
@@ -18,10 +20,10 @@ BACKSPACE, CTRL_W, CTRL_U = b"\x7f", b"\x17", b"\x15"
 
 
 class Session:
-    def __init__(self, command, form="form.json", folder="app"):
+    def __init__(self, command, form="form.json", folder="app", script='exec "$@"'):
         self.pid, self.terminal = pty.fork()
         if self.pid == 0:
-            os.execv(PROGRAM, [PROGRAM, command, form, folder])
+            os.execv("/bin/sh", ["sh", "-c", script, "sh", PROGRAM, command, form, folder])
         self.screen = b""
         self.seen = 0
 
@@ -45,12 +47,47 @@ class Session:
     def exit_code(self):
         return os.waitstatus_to_exitcode(os.waitpid(self.pid, 0)[1])
 
+    def rest(self):
+        """Returns what a run that has ended printed after the last text that was waited for."""
+        with contextlib.suppress(OSError):
+            self.wait_for(b"\0")
+        return self.screen[self.seen:]
+
     def echoes(self):
         return bool(termios.tcgetattr(self.terminal)[3] & termios.ECHO)
 
 
-def write_form(name, ids):
-    questions = [{"id": id, "ask": f"{id}?"} for id in ids]
+class Shell(Session):
+    """An interactive bash, which puts the terminal in its own mode when a job stops."""
+
+    def __init__(self, *arguments):
+        super().__init__(*arguments, script="RUN=\"$*\" PS1='shell$ ' exec bash --norc +o history")
+        self.answer(b"shell$ ", b"$RUN\r")
+
+    def stop_and_resume(self, how):
+        """Stops the job with a signal or a key, and returns once fg has turned the echo off."""
+        if isinstance(how, bytes):
+            self.type(how)
+        else:
+            os.killpg(os.tcgetpgrp(self.terminal), how)
+        self.answer(b"shell$ ", b"fg\r")
+        self.wait_for(b"$RUN")
+        wait_until(lambda: os.tcgetpgrp(self.terminal) != self.pid and not self.echoes())
+
+    def job_exit_code(self):
+        self.answer(b"shell$ ", b"exit $?\r")
+        return self.exit_code()
+
+
+def wait_until(is_ready):
+    deadline = time.monotonic() + 10
+    while not is_ready():
+        assert time.monotonic() < deadline, "waited in vain"
+        time.sleep(0.01)
+
+
+def write_form(name, ids, **fields):
+    questions = [{"id": id, "ask": f"{id}?", **fields} for id in ids]
     Path(name).write_text(json.dumps({"id": "f", "title": "Form", "questions": questions}))
 
 
@@ -77,7 +114,7 @@ def forgo_memory_lock():
     resource.setrlimit(resource.RLIMIT_MEMLOCK, (0, 0))
 
 
-signal.alarm(60)
+signal.alarm(120)
 os.environ["PICKUP_KEY"] = "0123456789abcdef"
 Path("form.json").write_text(json.dumps({"id": "f", "title": "Form", "questions": [
     {"id": "name", "ask": "Name?"},
@@ -201,3 +238,56 @@ for turn in range(60):
         assert len(left) < 4095
 session.wait_for(b"complete")
 assert session.exit_code() == 0
+
+# Lines that are typed early, or pasted at once, all count. The rest is left for the next program.
+write_form("two.json", ["name", "town"])
+session = Session("fill", "two.json", "early", script='read go; "$@"; "$1" change "$3" "$4" town')
+session.type(b"go\rAnn\r")
+session.wait_for(b"town?")
+session.answer(b"> ", b"Leedx" + BACKSPACE + b"s\rYork\r")
+session.wait_for(b"Leedx\b \bs\r\n")
+session.wait_for(b"You had said: Leeds\r\n")
+assert session.exit_code() == 0 and session.echoes()
+assert saved_texts("early") == {"name": "Ann", "town": "York"}
+assert not re.search(rb"[^\r]\n", session.screen)
+
+session = Session("fill", "two.json", "ended", script='read go; exec "$@"')
+session.type(b"go\rAnn\r\x04")
+assert session.exit_code() == 3 and saved_texts("ended") == {"name": "Ann"}
+
+# An answer is echoed on the screen, and not in a log.
+session = Session("fill", "two.json", "logged", script='exec "$@" > log 2>&1')
+wait_until(lambda: not session.echoes())
+session.type(b"Ann\rLeeds\r")
+session.wait_for(b"Ann\r\nLeeds\r\n")
+assert session.exit_code() == 0 and "Ann" not in Path("log").read_text()
+
+# A signal gives the terminal its echo back, and Ctrl-C reaches the script that ran the program.
+for number in [signal.SIGINT, signal.SIGTERM, signal.SIGHUP]:
+    session = Session("fill", "two.json", "signaled")
+    session.wait_for(b"> ")
+    os.kill(session.pid, number)
+    assert session.exit_code() == -number and session.echoes() and session.rest() == b""
+session = Session("fill", "two.json", "signaled", script='trap "exit 7" INT; "$@"; exit 8')
+session.answer(b"> ", b"An\x03Bob\r")
+assert session.exit_code() == 7 and session.echoes() and saved_texts("signaled") == {}
+
+# Ctrl-C doesn't wait for a large attachment to be copied.
+write_form("scan.json", ["scan"], type="file")
+with open("huge", "wb") as huge:
+    huge.truncate(4 << 30)
+session = Session("fill", "scan.json", "copying")
+session.answer(b"> ", b"huge\r")
+wait_until(lambda: os.listdir("copying/draft/attachments"))
+session.type(b"\x03")
+assert session.exit_code() == -signal.SIGINT and saved_texts("copying") == {}
+
+# After a stop and fg, a long line is still refused, and what's typed is echoed just once.
+for turn, how in enumerate([b"\x1a", signal.SIGTSTP, signal.SIGSTOP]):
+    shell = Shell("fill", "why.json", f"resumed{turn}")
+    shell.wait_for(b"> ")
+    shell.stop_and_resume(how)
+    shell.type(numbers + BACKSPACE * 3000 + b"\r")
+    shell.answer(b"more than a terminal can take", b"because\r")
+    assert shell.job_exit_code() == 0 and saved_texts(f"resumed{turn}") == {"why": "because"}
+    assert shell.screen.count(b"because") == 1
