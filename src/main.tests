@@ -1432,6 +1432,71 @@ test "an amount that was once picked by its position is still current" with scen
   })
 }
 
+test "a question or a group that nobody could be asked is a mistake, and nothing changes"
+    with scenarios {
+  earlier = `{"id": "work", "ask": "What do you do?", "type": "choice",`
+    + ` "choices": ["employed", "self-employed", "retired"]},`
+    + `{"id": "deposit", "ask": "First deposit?", "type": "number"}`
+
+  (id, last) = each(
+    (
+      "employer",
+      `{"id": "employer", "ask": "Who do you work for?", "when": [`
+        + `{"question": "work", "is": ["employed"]}, {"question": "work", "is": ["self-employed"]}]}`,
+    ),
+    (
+      "employer",
+      `{"id": "jobs", "type": "group", "ask": "Add another?", "max": 3, "questions": [`
+        + `{"id": "employer", "ask": "Who do you work for?", "when": [`
+        + `{"question": "work", "is": ["employed", "self-employed"]},`
+        + `{"question": "work", "is": ["self-employed", "retired"]},`
+        + `{"question": "work", "is": ["employed", "retired"]}]}]}`,
+    ),
+    (
+      "sources",
+      `{"id": "sources", "type": "group", "ask": "Add another?", "max": 3, "when": [`
+        + `{"question": "deposit", "at_least": 1000}, {"question": "work", "is": ["retired"]},`
+        + `{"question": "deposit", "at_most": 999}],`
+        + ` "questions": [{"id": "origin", "ask": "Where is it from?"}]}`,
+    ),
+  )
+
+  with_draft(earlier, "employed\n1000\n", () => {
+    edit_form(earlier, "{earlier}, {last}")
+    before = application_files()
+    for command in [
+      "check form",
+      "fill form app",
+      "fill form new",
+      "change form app work",
+      "remove form app jobs.1",
+      "status form app",
+      "submit form app",
+    ] {
+      run = run_command(command, input: "yes\n")
+      expect run.exit_code == 2 and run.stdout == "" and run.stderr.contains("question {id}: ")
+    }
+
+    expect application_files() == before and look_at("new") is none
+  })
+}
+
+test "conditions that leave just one answer are fine" with scenarios {
+  questions = `{"id": "work", "ask": "What do you do?", "type": "choice",`
+    + ` "choices": ["employed", "self-employed", "retired"]},`
+    + `{"id": "deposit", "ask": "First deposit?", "type": "number"},`
+    + `{"id": "employer", "ask": "Who do you work for?", "when": [`
+    + `{"question": "work", "is": ["employed", "self-employed"]},`
+    + `{"question": "deposit", "at_least": 1000},`
+    + `{"question": "work", "is": ["employed", "retired"]},`
+    + `{"question": "deposit", "at_most": 1000}]}`
+
+  with_draft(questions, "employed\n1000\n", () => {
+    expect run_command("check form") == CommandResult { stdout: "Account: 3 questions\n" }
+    expect asked(fill("")) == ["employer"]
+  })
+}
+
 // The rest compares whole visits with a plain model of one small form.
 const mortgage = `{"id": "m", "title": "Mortgage", "questions": [`
   + `{"id": "home", "ask": "Own?", "type": "yes_no", "valid_days": 2},`
