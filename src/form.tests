@@ -1,3 +1,6 @@
+import ./answer
+import ./assessment
+
 fn with_questions(questions: Str) -> Form {
   parse(`{"id": "f", "title": "F", "questions": [` + questions + "]}")
 }
@@ -241,3 +244,82 @@ test "a group with a total has a target of 1 or more, and no yes or no" {
 expect with_last(
   `"when": [{"question": "pay", "at_least": 1, "added": ["pay"]}]`
 ) fails Invalid.unreadable(_)
+
+type Bound = Int where -2 <= it <= 2
+
+// A condition on one of four questions, which some answer meets.
+type Demand =
+  | work(has_a: Bool, has_b: Bool, has_c: Bool)
+  | paid(has_yes: Bool, has_no: Bool)
+  | at_least(is_pay: Bool, Bound)
+  | at_most(is_pay: Bool, Bound)
+  | between(is_pay: Bool, Bound, Bound)
+
+type Demands = List<Demand> where it.size <= 5
+
+fn one_of(question: Name, options: [(Bool, Str)]) -> Condition {
+  named = options.filter(option => option.0).map(option => Text(option.1))
+  Condition { question, one_of: if named.is_empty() { [options[0].1] } else { named } }
+}
+
+fn in_range(is_pay: Bool, at_least: Int?, at_most: Int?) -> Condition {
+  Condition { question: if is_pay { "pay" } else { "age" }, at_least, at_most }
+}
+
+fn Demand.condition(self) -> Condition {
+  match self {
+    :work(a, b, c) => one_of("work", [(a, "a"), (b, "b"), (c, "c")])
+    :paid(yes, no) => one_of("paid", [(yes, "yes"), (no, "no")])
+    :at_least(is_pay, least) => in_range(is_pay, least, none)
+    :at_most(is_pay, most) => in_range(is_pay, none, most)
+    :between(is_pay, one, other) => in_range(is_pay, min(one, other), max(one, other))
+  }
+}
+
+const tested: List<Question> = [
+  Question { id: "work", wording: "Work?", kind: :choice, choices: ["a", "b", "c"] },
+  Question { id: "paid", wording: "Paid?", kind: :yes_no },
+  Question { id: "pay", wording: "Pay?", kind: :number },
+  Question { id: "age", wording: "Age?", kind: :number },
+]
+
+// Tries every answer to each question, by the rule that decides what a customer is asked.
+fn can_be_met(conditions: [Condition]) -> Bool {
+  tested.all(question => {
+    ["a", "b", "c", "yes", "no", "-2", "-1", "0", "1", "2"].any(typed => {
+      value = answer.parse(question, typed) else return false
+      conditions.all(condition => {
+        condition.question != question.id or assessment.holds(condition, value, Map())
+      })
+    })
+  })
+}
+
+fn group_of(id: Id, members: [Question], conditions: [Condition] = []) -> Item {
+  :group(Group { id, max: 2, wording: "Another?", conditions, members })
+}
+
+test "wherever a when stands, it's a mistake just if no answers could meet it" (demands: Demands) {
+  conditions = demands.map(demand => demand.condition())
+  earlier = tested.map(question => Item.question(question))
+  last = Question { id: "q", wording: "Q?", conditions }
+  items: List<Item> = match each("question", "group", "member", "member that names its siblings") {
+    "question" => earlier + [Item.question(last)]
+    "group" => earlier + [group_of("q", [Question { id: "a", wording: "A?" }], conditions)]
+    "member" => earlier + [group_of("g", [last])]
+    else => [group_of("g", tested + [last])]
+  }
+
+  if can_be_met(conditions) {
+    expect Form.new("f", "F", items) succeeds
+  } else {
+    expect Form.new("f", "F", items) fails Invalid.mistake("q", _)
+  }
+}
+
+test "a question that's unreachable for another reason isn't a mistake" {
+  unpaid = when("paid").replace("yes", "no")
+  expect mistake_with_group("{can_add}, {when("paid")}", yes_no("a", unpaid)) is none
+  above_its_max = yes_no("b", `"when": [{"question": "a", "at_least": 10}]`)
+  expect mistake_with_group(until_a, "{number(`"max": 9`)}, {above_its_max}") is none
+}
