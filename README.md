@@ -66,6 +66,11 @@ one that undoes another.
 | `valid_days` | How many days its answer lasts |
 | `when` | Conditions on earlier questions, which must all hold: `{"question": "work", "is": ["employed"]}`, or for a number `at_least` and `at_most` |
 
+For "either", list the options in one `is`. It's a mistake if no answer could meet all the conditions
+that one `when` puts on one question: `is` lists with no option common to all, or ranges with no number
+in common. **A question that's unreachable for another reason isn't looked for,** as when its `when`
+clashes with its group's, or asks for a number above that question's `max`.
+
 ### Questions that repeat
 One of a form's `questions` may be a group, which `check` counts as one question:
 

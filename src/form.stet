@@ -74,6 +74,7 @@ pub table Mistake      | message: Str {
   depends_on_secret    | "\"when\" can't name a secret question, as the draft would give it away"
   unsuitable_condition | "\"when\" needs \"is\" for a choice or a yes_no, or a range for a number"
   unknown_option       | "\"when\" names an answer that isn't offered"
+  impossible_when      | "no answer could meet all that \"when\" asks of one question"
   names_group          | "\"when\" can't name a group, or reach into one"
   empty_group          | "a group needs at least one question"
   unclear_ending       | "a group needs either \"ask\" or \"until\", and not both"
@@ -152,6 +153,7 @@ pub fn Form.new(id: Id, title: Line, items: [Item], edition: Edition = 1) -> For
   for item in items {
     check_names(item, items, edit ids)
     form.add_item(item)
+    check_each_when(item)
   }
 
   form
@@ -190,6 +192,36 @@ fn leads_into_group(name: Str, items: [Item]) -> Bool {
   name.has('.') or items.any(item => {
     item is :group(group) and (group.id == name or group.members.any(member => member.id == name))
   })
+}
+
+// This takes each `when` as it was written, since an entry's questions also have their group's.
+fn check_each_when(item: Item) {
+  match item {
+    :question(question) => check_when(question.id, question.conditions)
+    :group(group) => {
+      check_when(group.id, group.conditions)
+      for member in group.members { check_when(member.id, member.conditions) }
+    }
+  }
+}
+
+fn check_when(id: Str, conditions: [Condition]) {
+  for _, on_one in conditions.group_by(condition => Text(condition.question)) {
+    if not can_all_hold(on_one) { fail Invalid.mistake(id, :impossible_when) }
+  }
+}
+
+// The conditions are on one question, so either all of them list options or none does.
+fn can_all_hold(conditions: [Condition]) -> Bool {
+  options = conditions[0].one_of
+  if not options.is_empty() {
+    return options.any(option => conditions.all(condition => condition.one_of.has(option)))
+  }
+
+  is_ordered(
+    conditions.filter_map(condition => condition.at_least).max(),
+    conditions.filter_map(condition => condition.at_most).min(),
+  )
 }
 
 fn Form.add_item(edit self, item: Item) {

@@ -313,7 +313,7 @@ test "wherever a when stands, it's a mistake just if no answers could meet it" (
   if can_be_met(conditions) {
     expect Form.new("f", "F", items) succeeds
   } else {
-    expect Form.new("f", "F", items) fails Invalid.mistake("q", _)
+    expect Form.new("f", "F", items) fails Invalid.mistake("q", :impossible_when)
   }
 }
 
