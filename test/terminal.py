@@ -291,3 +291,19 @@ for turn, how in enumerate([b"\x1a", signal.SIGTSTP, signal.SIGSTOP]):
     shell.answer(b"more than a terminal can take", b"because\r")
     assert shell.job_exit_code() == 0 and saved_texts(f"resumed{turn}") == {"why": "because"}
     assert shell.screen.count(b"because") == 1
+
+
+def start_submitting(folder):
+    subprocess.run([PROGRAM, "fill", "form.json", folder], input=b"Ann\nLeeds\n", check=True,
+                   capture_output=True)
+    return Shell("submit", "form.json", folder)
+
+
+# A secret stays hidden after a stop and fg.
+shell = start_submitting("stopped")
+shell.wait_for(b"secret> ")
+shell.stop_and_resume(signal.SIGTSTP)
+shell.type(b"sesame\r")
+shell.answer(b"again> ", b"sesame\r")
+shell.answer(b"> ", b"no\r")
+assert shell.job_exit_code() == 3 and b"sesame" not in shell.screen
