@@ -2,6 +2,8 @@
 """Answers the built program at a real terminal, which echoes what's typed unless it's told not to."""
 import contextlib
 import ctypes
+import fcntl
+import itertools
 import json
 import os
 import pty
@@ -64,15 +66,22 @@ class Shell(Session):
         super().__init__(*arguments, script="RUN=\"$*\" PS1='shell$ ' exec bash --norc +o history")
         self.answer(b"shell$ ", b"$RUN\r")
 
-    def stop_and_resume(self, how):
+    def stop_and_resume(self, how, first=b""):
         """Stops the job with a signal or a key, and returns once fg has turned the echo off."""
         if isinstance(how, bytes):
             self.type(how)
         else:
             os.killpg(os.tcgetpgrp(self.terminal), how)
-        self.answer(b"shell$ ", b"fg\r")
-        self.wait_for(b"$RUN")
+        self.answer(b"shell$ ", first + b"fg\r")
+        self.wait_for(b"$RUN\r\n")
         wait_until(lambda: os.tcgetpgrp(self.terminal) != self.pid and not self.echoes())
+
+    def wait_until_read(self):
+        """What a job hasn't read when it stops goes to the shell."""
+        time.sleep(0.2)  # Keys take a moment to be counted as unread.
+        keys = os.open(f"/proc/{self.pid}/fd/0", os.O_RDONLY | os.O_NOCTTY)
+        wait_until(lambda: fcntl.ioctl(keys, termios.FIONREAD, bytes(4)) == bytes(4))
+        os.close(keys)
 
     def job_exit_code(self):
         self.answer(b"shell$ ", b"exit $?\r")
@@ -307,3 +316,23 @@ shell.type(b"sesame\r")
 shell.answer(b"again> ", b"sesame\r")
 shell.answer(b"> ", b"no\r")
 assert shell.job_exit_code() == 3 and b"sesame" not in shell.screen
+
+# However a run is stopped and resumed, at whichever prompt and however often, no part of a secret is
+# shown or lost. The terminal ends up as it was.
+ways = itertools.product([signal.SIGTSTP, signal.SIGSTOP], [b"", b"bg; sleep 0.2; "], [1, 2])
+for turn, (number, first, times) in enumerate(ways):
+    shell = start_submitting(f"stopped{turn}")
+    for prompt in [b"secret> ", b"again> "]:
+        shell.wait_for(prompt)
+        for piece in [b"QQ", b"ZZ"][:times]:
+            shell.stop_and_resume(number, first)
+            shell.type(piece)
+            shell.wait_until_read()
+        shell.type(b"\r")
+    shell.answer(b"> ", b"yes\r")
+    shell.wait_for(b"yes\r\nReceipt for: Form\r\n")
+    assert shell.job_exit_code() == 0 and b"QQ" not in shell.screen and b"ZZ" not in shell.screen
+    revealed = subprocess.run([PROGRAM, "reveal-secrets", f"stopped{turn}/submitted"],
+                              check=True, capture_output=True)
+    assert revealed.stdout == b"pin: " + b"QQZZ"[:2 * times] + b"\n"
+subprocess.run(["chmod", "-R", "u+w", "."], check=True)
