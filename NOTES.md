@@ -28,6 +28,7 @@
 15. What I keep is exactly the answer that I was shown, and no other answer or its age changes.
 16. My run never changes another application, and my receipt is for my own.
 17. What's saved is the whole answer that I gave, never part of it or another choice.
+18. The terminal never echoes a secret that I type at its prompt.
 
 ## Other rules that a user would notice
 - A question has changed if its wording or its set of options has, or if it no longer accepts the
@@ -66,6 +67,8 @@
 - `submit` asks only the secrets and the confirmation, and asks them afresh each time. If any other
   answer is needed, even one that expires while it waits, it stops and says to run `fill`.
 - At a terminal, a secret is typed twice.
+- A run that's stopped by a signal and resumed carries on with the same line, and a secret stays
+  hidden. Ctrl-Z discards an ordinary line, and at a secret it ends the run.
 - A line that ends without Enter isn't an answer. Nor is one of 4,095 bytes or more at a terminal,
   even a secret. A longer answer can be piped in.
 - At a terminal, an ordinary line that has reached 4,095 bytes is refused even if it's then shortened,

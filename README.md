@@ -153,9 +153,9 @@ The proofs hold for every form and draft. They share these gaps:
 - Proved: a text secret that isn't skipped is taken exactly as it was read, apart from a carriage
   return at its end.
 - Only tested: that no write, and nothing else that `submit` prints, contains a secret; that a
-  terminal doesn't echo one; that the key reveals exactly what was typed, under its entry's name;
-  that there's one warning if the lock is refused, and none otherwise; and that the lock takes effect,
-  if the tests' user may have one.
+  terminal doesn't echo one, even after a stop and `fg`; that the key reveals exactly what was typed,
+  under its entry's name; that there's one warning if the lock is refused, and none otherwise; and that
+  the lock takes effect, if the tests' user may have one.
 
 **Only what's needed is asked.**
 - Proved: `fill` asks only questions that aren't secret, are on the branch and have no current

@@ -89,6 +89,16 @@ pub fn let_interrupt<R: Owned, E>(work: fn() -> R fails E) -> R fails E {
   }))
 }
 
+// Runs a hidden read, and turns the echo off again whenever the run is resumed. If that can't be
+// done, the read is canceled.
+pub fn keep_hidden<R: Owned, E>(read_hidden: fn() -> R fails E) -> R fails E {
+  sockets.receive_signals([:cont], resumptions => tasks.cancel_when(read_hidden, () => {
+    while resumptions.next() is not none and not tasks.is_canceled() {
+      if Terminal.set_input_mode(:raw) is :failed(_) { return }
+    }
+  }))
+}
+
 type Event = key(u8) | interrupted | resumed | closed
 
 fn next_event(resumptions: SignalQueue) -> Event {

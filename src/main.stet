@@ -11,6 +11,7 @@ import ./dialog
 import ./draft
 import ./form { Form }
 import ./interview
+import ./keyboard
 import ./removal
 import ./sealed
 import ./secrets
@@ -20,6 +21,9 @@ import ./workspace
 claim never uses keys except [secrets.ask, secrets.reveal_all]
 claim never uses terminal.read_secret except [secrets.ask]
 claim never uses ProcessControl.set_resource_limit except [secrets.keep_memory_off_disk]
+
+// A secret is read only while something is ready to turn the echo off again.
+claim before terminal.read_secret(_, _) inside keyboard.keep_hidden { true }
 
 // Nothing is submitted without the confirmation that this one claims.
 claim never uses workspace.Workspace.submit except [commands.review_and_submit]

@@ -8,6 +8,7 @@ import unix { Process, ProcessControl, Terminal }
 import uuid { Uuid }
 import ./answer { Value }
 import ./dialog { Stopped, say }
+import ./keyboard
 import ./question { Question }
 import ./typed_line
 
@@ -144,7 +145,7 @@ fn read_hidden(prompt: LogLine) -> List<u8> {
 
   // A hidden line isn't cut short as others are, but the customer is given one limit for both.
   loop {
-    line = terminal.read_secret(prompt) else fail Stopped {}
+    line = keyboard.keep_hidden(() => terminal.read_secret(prompt)) else fail Stopped {}
     if line.size < typed_line.limit_bytes { return line }
     say(dialog.too_long)
   }
