@@ -127,6 +127,13 @@ fn make_read_only(folder: io.Folder) {
 }
 
 fn set_mode(folder: io.Folder, path: Str, mode: Int) {
+  claim if succeeds {
+    last file_details.set_metadata<io.Folder>(within, changed, given) returned _
+      and identical(within, folder)
+      and changed == path
+      and given == mode
+  }
+
   file_details.set_metadata(folder, path, mode: mode)
 }
 

@@ -313,6 +313,9 @@ pub fn Workspace.submit(self, submission: Submission, secrets: Encrypted?) {
 }
 
 fn Workspace.make_sealing_folder(self) -> io.Folder {
+  claim never uses files except [files.read, io.Folder.make_folders]
+  claim before io.Folder.make_folders(_, made) { made == sealing_folder }
+
   @folder.make_folders(sealing_folder)
   @folder.subfolder(sealing_folder)
 }
