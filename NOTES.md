@@ -4,6 +4,8 @@
 - Should what's typed before a run shows its first prompt be thrown away? Until then Linux edits the
   line, so one that passes 4,095 bytes and is shortened in that time is cut with no sign, against
   rule 17. It's kept, since short answers that are typed early have to work as they did.
+- Should a waiting run notice another draft that's copied by hand into its own folder? The lock keeps
+  out only other runs, so its next save or submission replaces that copy.
 
 ## Rules that must always hold
 1. An answer that I've given is still there when I come back, whatever stopped the program.
