@@ -25,6 +25,8 @@ class Session:
     def __init__(self, command, form="form.json", folder="app", script='exec "$@"'):
         self.pid, self.terminal = pty.fork()
         if self.pid == 0:
+            for number in [signal.SIGINT, signal.SIGHUP, signal.SIGTSTP]:
+                signal.signal(number, signal.SIG_DFL)  # Whatever ran the tests may ignore them.
             os.execv("/bin/sh", ["sh", "-c", script, "sh", PROGRAM, command, form, folder])
         self.screen = b""
         self.seen = 0
