@@ -21,8 +21,7 @@ Build it with `stet build -o tmp/pickup`. Each application has a folder of its o
 
 Questions go to standard error, and answers may be piped in, one to a line. The exit code is 0 when
 done, 1 for a failure, 2 for a mistake in the form or the command line, and 3 if you stopped or more
-answers are needed. After a kill, run the same command again. But **look at `status` before you repeat
-a `remove`,** since it may have finished, and the name is then the next entry's.
+answers are needed. After a kill, run the same command again.
 
 **If a folder is moved while a run has it open, the run carries on in that folder,** under its new
 name. It also keeps to that folder if a link to it is repointed. If the folder is deleted, or moved to
@@ -34,26 +33,18 @@ A question that's asked again shows "You had said", and **Enter keeps that answe
 longer accepts, so there Enter only asks again. To clear an optional question's answer, type `-`.
 
 The sealed folder is read-only. It has `application.json`, `attachments/`, `secrets.enc`,
-`SHA256SUMS` and `receipt.txt`, whose seal is the SHA-256 of `SHA256SUMS`. The seal isn't a
-signature, so a folder that's been rewritten whole shows only against the customer's own receipt.
+`SHA256SUMS` and `receipt.txt`, whose seal is the SHA-256 of `SHA256SUMS`.
 
 Secret answers are asked only by `submit`, without echo, and are encrypted in memory with
 AES-256-GCM. Keep the key, since they can't be read without it. Core dumps are turned off first.
-Memory is also locked against swap, but only if the user may do that (`ulimit -l unlimited`).
-If the lock is refused, `submit` and `reveal-secrets` print a warning on standard error before they
-ask for or decrypt a secret, and go on.
-
-**The program is for terminals that the bank controls.** One key encrypts and decrypts, so anyone who
-can run `submit` can read the secrets in any sealed folder that they get hold of.
+Memory is also locked against swap, if the user may do that.
 
 ## Writing a form
 A form is JSON with an `id`, a `title` and `questions`, as in [forms/account.json](forms/account.json).
 
 It may have an `edition`, a whole number of 1 or more. Without one, it's edition 1. A draft remembers
 the highest edition that `fill`, `change`, `remove` or `submit` has opened it with. Given a lower one,
-those commands and `status` change nothing and exit with 1. Editions with the same number can't be
-told apart, and a draft loses the answers that its form lacks. So **number every edit higher,** even
-one that undoes another.
+those commands and `status` change nothing and exit with 1.
 
 | A question's field | Meaning |
 |-|-|
@@ -68,8 +59,7 @@ one that undoes another.
 
 For "either", list the options in one `is`. It's a mistake if no answer could meet all the conditions
 that one `when` puts on one question: `is` lists with no option common to all, or ranges with no number
-in common. **A question that's unreachable for another reason isn't looked for,** as when its `when`
-clashes with its group's, or asks for a number above that question's `max`.
+in common.
 
 ### Questions that repeat
 One of a form's `questions` may be a group, which `check` counts as one question:
@@ -97,6 +87,41 @@ Every later entry, abandoned or not, moves down one number with its yes or no, a
 their age. A yes that lands within the first `min` is dropped. It exits with 1 if the name isn't an
 entry that applies, or if no more than `min` entries apply.
 
+## Limits
+**Secrets and the seal**
+- The program is for terminals that the bank controls. One key encrypts and decrypts, so anyone who
+  can run `submit` can read the secrets in any sealed folder that they get hold of.
+- `submit` can't tell a mistyped `PICKUP_KEY`, and the real key then can't read the secrets.
+- Memory is locked against swap only if the user may do that (`ulimit -l unlimited`). Otherwise
+  `submit` and `reveal-secrets` warn on standard error before they ask for or decrypt a secret, and
+  go on.
+- The cipher's code is Stet's own, which no cryptographer has reviewed.
+- The seal isn't a signature, so a folder that's been rewritten whole shows only against the
+  customer's own receipt.
+
+**Answers**
+- Piped answers go to whichever questions are still needed, so don't pipe the same ones again after a
+  kill. A refused line shifts the rest, since the next line is taken for the same question.
+- Look at `status` before you repeat a `remove` that was killed. It may have finished, and the name is
+  then the next entry's.
+- A line of 4,095 bytes or more is refused at a terminal, even for a secret. It can be piped in.
+- What's typed before a run's first prompt appears is kept, though Linux may have cut it. A line that
+  passes 4,095 bytes and is shortened in that time loses text with no sign.
+- A customer can attach any file that their Unix user can read, including another application's.
+
+**Forms**
+- Editions with the same number can't be told apart, and a draft loses the answers that its form
+  lacks. So number every edit higher, even one that undoes another.
+- After a question's type changes or a choice is respelled, Enter may not keep the answer.
+- A list that reaches its `max` short of its total can be submitted.
+- `check` finds a `when` that contradicts itself, but not a question that's unreachable for another
+  reason, as when its `when` clashes with its group's, or asks for a number above a question's `max`.
+
+**The folder**
+- The disk has to allow `chmod`.
+- A draft that's copied by hand into a folder that a run has open isn't noticed, and that run's next
+  save or submission replaces it.
+
 ## What's proved, and what's tested
 The proofs hold for every form and draft. They share these gaps:
 - Most are about one step, such as opening a draft or asking one question. That a command passes the
@@ -105,7 +130,6 @@ The proofs hold for every form and draft. They share these gaps:
   disk, and which path names which file, is only tested.
 - Reading a line from the customer is only tested. So is finding the questions, groups and mistakes
   in a form's file.
-- The cipher is Stet's own, which no cryptographer has reviewed.
 
 **A run keeps to its own folder.**
 - Proved: a run opens at most one folder to change. It makes that folder by name if it has to, and
@@ -131,8 +155,6 @@ The proofs hold for every form and draft. They share these gaps:
 - Only tested, at a real terminal: that a line is exactly what its edits left, or is refused. Drawn
   pastes and edits are compared with a plain model.
 - Only tested: the echo, Ctrl-C, Ctrl-D, and resuming with `fg`.
-- Not covered: a line that passes 4,095 bytes and is shortened before the run's first prompt appears.
-  Linux has already cut it by then.
 
 **Enter never erases an answer.**
 - Proved: Enter, or a line of only spaces, keeps an earlier answer that the question still accepts,
