@@ -245,6 +245,21 @@ expect with_last(
   `"when": [{"question": "pay", "at_least": 1, "added": ["pay"]}]`
 ) fails Invalid.unreadable(_)
 
+// Each of these conditions is fine by itself.
+const paid_and_unpaid =
+  `"when": [{"question": "paid", "is": ["yes"]}, {"question": "paid", "is": ["no"]}]`
+
+test "of several mistakes, names come first, then the group, its questions and an impossible when" {
+  (impossible, stray) = (yes_no("a", paid_and_unpaid), yes_no("b", `"min": 1`))
+  expect mistake_with_group(`"max": 2`, "{impossible}, {stray}, {yes_no("paid")}")
+    == ("paid", :repeated_id)
+  expect mistake_with_group(`"max": 2`, "{impossible}, {stray}") == ("g", :unclear_ending)
+  expect mistake_with_group(can_add, "{impossible}, {stray}") == ("b", :stray_limits)
+
+  // All of those come before any mistake in what follows the group.
+  expect mistake_with_group(can_add, impossible, `"id": "paid"`) == ("a", :impossible_when)
+}
+
 type Bound = Int where -2 <= it <= 2
 
 // A condition on one of four questions, which some answer meets.
