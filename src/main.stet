@@ -30,7 +30,7 @@ claim never uses workspace.Workspace.submit except [commands.review_and_submit]
 
 // The draft is removed only by way of these two, which claim that it has been submitted.
 claim never uses workspace.Workspace.remove_draft except [
-  workspace.claim_and_lock,
+  workspace.Workspace.remove_leftovers_of_submit,
   workspace.Workspace.submit,
 ]
 

@@ -13,6 +13,12 @@ import ./question { is_line }
 import ./secrets { Encrypted }
 import ./submission { Application, Enclosure, Submission }
 
+const application_file = "application.json"
+const attachments_folder = "attachments"
+const secrets_file = "secrets.enc"
+const checksums_file = "SHA256SUMS"
+const receipt_file = "receipt.txt"
+
 pub data Broken { file: Text }
 
 pub fn Broken.message(self) -> Text { "the seal is broken: {@file} isn't as it was submitted" }
@@ -59,24 +65,22 @@ pub fn write(folder: io.Folder, submission: Submission, secrets: Encrypted?, sto
   }
 
   application = submission.application()
-  folder.make_folders("attachments")
+  folder.make_folders(attachments_folder)
   for enclosure in application.attachments {
     copied = digest.copy_file(stored.open(enclosure.sha256), folder, attachment_path(enclosure))
     if copied != enclosure.sha256 { fail DamagedAttachment { question: enclosure.question } }
   }
 
   folder.save(application_file, encode(application))
-  if secrets is some(encrypted) { folder.save("secrets.enc", encrypted.ciphertext + "\n") }
+  if secrets is some(encrypted) { folder.save(secrets_file, encrypted.ciphertext + "\n") }
   sums = checksums(folder).map(sum => sum.line()).join("")
-  folder.save("SHA256SUMS", sums)
-  folder.save("receipt.txt", receipt(application, digest.of(sums)))
+  folder.save(checksums_file, sums)
+  folder.save(receipt_file, receipt(application, digest.of(sums)))
   make_read_only(folder)
   folder.sync_tree()
 }
 
-const application_file = "application.json"
-
-fn attachment_path(enclosure: Enclosure) -> Text { "attachments/{enclosure.file}" }
+fn attachment_path(enclosure: Enclosure) -> Text { "{attachments_folder}/{enclosure.file}" }
 
 fn encode(application: Application) -> Text {
   claim json.means_as_saved(result, application)
@@ -102,9 +106,9 @@ fn Checksum.line(self) -> Text { "{@sha256}  {@file}\n" }
 fn checksums(folder: io.Folder) -> List<Checksum> {
   var sums = List<Checksum>()
   for entry in folder.walk("", _ => true) {
-    if entry.name == "attachments" and entry.stat.kind is :folder { continue }
+    if entry.name == attachments_folder and entry.stat.kind is :folder { continue }
     if entry.stat.kind is not :file { fail Broken { file: entry.name } }
-    if entry.name is "SHA256SUMS" | "receipt.txt" { continue }
+    if entry.name == checksums_file or entry.name == receipt_file { continue }
     sums.push(Checksum { file: entry.name, sha256: digest.of_file(folder.open(entry.name)) })
   }
 
@@ -141,14 +145,15 @@ fn set_mode(folder: io.Folder, path: Str, mode: Int) {
 pub fn remove_unfinished(parent: io.Folder, name: Str) {
   if not parent.exists(name) { return }
   set_mode(parent, name, 0o700)
-  if parent.exists("{name}/attachments") { set_mode(parent, "{name}/attachments", 0o700) }
+  attachments = "{name}/{attachments_folder}"
+  if parent.exists(attachments) { set_mode(parent, attachments, 0o700) }
   parent.remove_tree(name)
 }
 
 // Checks that no file has been changed, added or removed since the folder was written.
 pub fn verify(folder: io.Folder) -> Contents {
-  sums = folder.read("SHA256SUMS") catch io.Error { reason: :link, .. } {
-    fail Broken { file: "SHA256SUMS" }
+  sums = folder.read(checksums_file) catch io.Error { reason: :link, .. } {
+    fail Broken { file: checksums_file }
   }
 
   listed = sums.utf8_lossy().lines()
@@ -158,29 +163,29 @@ pub fn verify(folder: io.Folder) -> Contents {
   }
 
   for line in listed {
-    (_, some(file)) = line.cut_text("  ") else fail Broken { file: "SHA256SUMS" }
+    (_, some(file)) = line.cut_text("  ") else fail Broken { file: checksums_file }
     if not found.any(sum => sum.file == file) { fail Broken { file } }
   }
 
   // The checksums don't list these two.
-  for name in ["attachments", "receipt.txt"] {
+  for name in [attachments_folder, receipt_file] {
     if not folder.exists(name) { fail Broken { file: name } }
   }
 
   saved = folder.read(application_file)
   application = json.decode_saved<Application>(saved) catch _ {
-    fail Broken { file: "application.json" }
+    fail Broken { file: application_file }
   }
 
   // No form has such a title, and it could imitate or hide the receipt's other lines.
-  if not is_line(application.title) { fail Broken { file: "application.json" } }
+  if not is_line(application.title) { fail Broken { file: application_file } }
 
   expected = receipt(application, digest.of(sums))
-  if folder.read("receipt.txt") != expected.bytes {
-    fail Broken { file: "receipt.txt or SHA256SUMS" }
+  if folder.read(receipt_file) != expected.bytes {
+    fail Broken { file: "{receipt_file} or {checksums_file}" }
   }
 
   Contents { application, receipt: expected }
 }
 
-pub fn read_ciphertext(folder: io.Folder) -> Text { folder.read_text("secrets.enc").trim() }
+pub fn read_ciphertext(folder: io.Folder) -> Text { folder.read_text(secrets_file).trim() }

@@ -49,7 +49,7 @@ fn attachment_file(name: Str) -> Text { "{attachments_folder}/{name}" }
 
 pub fn open_or_create(path: Path) -> Workspace {
   io.make_folders(path)
-  claim_and_lock(io.Folder.open_to_edit(path))
+  lock_and_recover(io.Folder.open_to_edit(path))
 }
 
 pub fn open(path: Path) -> Workspace {
@@ -58,10 +58,25 @@ pub fn open(path: Path) -> Workspace {
   }
 
   if not folder.exists(marker_file) { fail Refusal.no_application }
-  claim_and_lock(folder)
+  lock_and_recover(folder)
 }
 
-fn claim_and_lock(take folder: io.Folder) -> Workspace {
+fn lock_and_recover(take folder: io.Folder) -> Workspace {
+  // No receipt is given for a submission that a power cut could still undo.
+  claim if succeeds {
+    io.Folder.sync(result.folder, "") returned _ or sealed.remove_unfinished returned _
+  }
+
+  lock = folder.lock(wait: 0s) catch io.Error { reason: :busy, .. } { fail Refusal.in_use }
+  mark_as_ours(folder)
+
+  opened = Workspace { folder, lock }
+  opened.remove_leftovers_of_submit()
+  opened
+}
+
+// A killed submission leaves either the draft beside submitted/, or an unfinished sealing/.
+fn Workspace.remove_leftovers_of_submit(self) {
   // Only the side that lost is removed.
   claim before Workspace.remove_draft(opened) {
     io.Folder.exists(opened.folder, submitted_folder) returned true
@@ -77,26 +92,12 @@ fn claim_and_lock(take folder: io.Folder) -> Workspace {
         and contents.application.reference == reference)
   }
 
-  // No receipt is given for a submission that a power cut could still undo.
-  claim if succeeds {
-    io.Folder.sync(result.folder, "") returned _ or sealed.remove_unfinished returned _
-  }
+  if not @is_submitted() { return sealed.remove_unfinished(@folder, sealing_folder) }
+  if @has_unsubmitted_draft() { fail Refusal.in_the_way }
 
-  lock = folder.lock(wait: 0s) catch io.Error { reason: :busy, .. } { fail Refusal.in_use }
-  mark_as_ours(folder)
-
-  opened = Workspace { folder, lock }
-  if opened.is_submitted() {
-    if opened.has_unsubmitted_draft() { fail Refusal.in_the_way }
-
-    // A killed run may have renamed the folder without syncing.
-    opened.folder.sync()
-    opened.remove_draft()
-  } else {
-    sealed.remove_unfinished(opened.folder, sealing_folder)
-  }
-
-  opened
+  // A killed run may have renamed the folder without syncing.
+  @folder.sync()
+  @remove_draft()
 }
 
 // The program removes files in its folder, so it mustn't adopt one that holds someone else's.
