@@ -42,12 +42,6 @@ pub fn may_save(form: Form, id: Str) -> Bool {
   form.find(id) is some(question) and not question.is_secret
 }
 
-pub proof fn has_no_secrets(draft: Draft) {
-  claim every question in draft.form.questions {
-    if question.is_secret { not draft.answers.has(question.id) }
-  }
-}
-
 pub fn Draft.new(form: Form, reference: Uuid) -> Draft { Draft { form, reference } }
 
 // Carries answers over to the form as it now stands.
@@ -143,6 +137,26 @@ fn name_before_removal(question: Question, entry: Place) -> Name {
   Place { ..place, number: place.number + 1 }.name()
 }
 
+pub fn Draft.encode(self) -> Text {
+  saved = Saved { form: @form.id, edition: @form.edition, reference: @reference, answers: @answers }
+  json.pretty(json.encode(saved)) + "\n"
+}
+
+fn decode_saved(source: [u8]) -> Saved {
+  json.decode_saved<Saved>(source) catch e { fail Unusable.damaged("{e}") }
+}
+
+pub fn decode_reference(source: [u8]) -> Uuid { decode_saved(source).reference }
+
+pub fn decode(form: Form, source: [u8]) -> Draft {
+  saved = decode_saved(source)
+  if saved.form != form.id { fail Unusable.other_form(saved.form) }
+  if form.edition < saved.edition { fail Unusable.lower_edition(form.edition, saved.edition) }
+  Draft.resume(form, saved.reference, saved.answers)
+}
+
+// The rest is only for proofs.
+
 spec fn answer_after_removal(draft: Draft, question: Question, entry: Place) -> Answer? {
   if question.place is some(place) and place.group == entry.group and place.number >= entry.number {
     if question.is_secret {
@@ -162,36 +176,21 @@ spec fn is_moved(before: Draft, after: Draft, group: Group, from: Int, to: Int) 
   }
 }
 
-pub fn Draft.encode(self) -> Text {
-  saved = Saved { form: @form.id, edition: @form.edition, reference: @reference, answers: @answers }
-  json.pretty(json.encode(saved)) + "\n"
-}
-
-fn decode_saved(source: [u8]) -> Saved {
-  json.decode_saved<Saved>(source) catch e { fail Unusable.damaged("{e}") }
-}
-
-pub fn decode_reference(source: [u8]) -> Uuid { decode_saved(source).reference }
-
-pub fn decode(form: Form, source: [u8]) -> Draft {
-  saved = decode_saved(source)
-  if saved.form != form.id { fail Unusable.other_form(saved.form) }
-  if form.edition < saved.edition { fail Unusable.lower_edition(form.edition, saved.edition) }
-  Draft.resume(form, saved.reference, saved.answers)
+pub proof fn has_no_secrets(draft: Draft) {
+  claim every question in draft.form.questions {
+    if question.is_secret { not draft.answers.has(question.id) }
+  }
 }
 
 // Whatever is saved reads back, so an answer can't be lost on its way through the file's format.
-pub fn reads_back(draft: Draft) -> Bool {
-  claim succeeds and result
-
-  found = decode(draft.form, draft.encode())
-  found.reference == draft.reference and found.answers == draft.answers
+pub proof fn reads_back(draft: Draft) {
+  claim decode(draft.form, draft.encode()) returns found
+    and found.reference == draft.reference
+    and found.answers == draft.answers
 }
 
 // Whatever is saved opens with its own edition of its form, or a later one, and with nothing else.
-pub fn opens_with(draft: Draft, form: Form) -> Bool {
-  claim result == (form.id == draft.form.id and form.edition >= draft.form.edition)
-
-  _ = decode(form, draft.encode()) catch _ { return false }
-  true
+pub proof fn opens_with(draft: Draft, form: Form) {
+  claim (decode(form, draft.encode()) succeeds)
+    == (form.id == draft.form.id and form.edition >= draft.form.edition)
 }

@@ -1,11 +1,11 @@
 // Says which of a group's entries apply, in README.md's terms, and proves that a submission has
 // just those. Only claims use this. It calls none of the code that lays a group out.
-import ./answer { Answer, is_valid_answer }
+import ./answer { Answer, Value, is_valid_answer }
 import ./assessment { all_met, amount, answer_to, is_on_branch, meets }
 import ./draft { Draft }
 import ./form { Form }
 import ./group { Group }
-import ./question { Condition, Name, Question, entry_name, member_name }
+import ./question { Name, Question, entry_name, member_name }
 import ./submission { Submission }
 
 // An entry applies only if every step up to it has been taken, so those that apply have no gaps.
@@ -160,17 +160,21 @@ spec fn is_at(question: Question, group: Group, number: Int, member: Name?) -> B
     and place.member == member
 }
 
-const yes = Condition { question: "any", one_of: ["yes"] }
-
 // This is what the program tests, which is only the last step up to an entry.
 pub spec fn is_reached(group: Group, number: Int, answers: Map<Text, Answer>) -> Bool {
   all_met(group.conditions, answers)
     and if has_opening(group, number) {
       answer_to(answers, entry_name(group.id, number)) is some(answer)
-        and meets(answer.value, yes, answers)
+        and passes_for_yes(answer.value)
     } else {
       is_total_short(group, number, answers)
     }
+}
+
+// All the values that meet `"is": ["yes"]`, which has no range to rule a number out. An entry's yes
+// or no accepts only the first, but claims about `is_reached` cover answers of the wrong type too.
+spec fn passes_for_yes(value: Value) -> Bool {
+  value is :yes_no(true) | :choice("yes") | :number(_)
 }
 
 // Each answer fits a question that the answers themselves lead to.
