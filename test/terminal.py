@@ -1,109 +1,56 @@
 #!/usr/bin/env python3
-"""Answers the built program at a real terminal, which echoes what's typed unless it's told not to."""
-import contextlib
+"""Tests what only a real terminal, shell or process shows: editing, echo, signals and memory limits.
+
+Each test has an empty folder of its own. To run some: PROGRAM=$PWD/tmp/pickup test/terminal.py -k WORD
+"""
 import ctypes
-import fcntl
 import itertools
 import json
 import os
-import pty
 import random
 import re
 import resource
-import select
 import signal
 import subprocess
-import termios
-import time
+import tempfile
+import unittest
 from pathlib import Path
 
-PROGRAM = os.environ["PROGRAM"]
+from sessions import PROGRAM, Session, Shell, wait_until
+
 BACKSPACE, CTRL_W, CTRL_U = b"\x7f", b"\x17", b"\x15"
+CTRL_C, CTRL_D, CTRL_Z = b"\x03", b"\x04", b"\x1a"
+LONG_PASTE = " ".join(str(number) for number in range(1000, 2200)).encode()
+TOO_LONG = b"more than a terminal can take"
+NO_CORE_DUMPS = [(1, 1), (0, 0)]
 
 
-class Session:
-    def __init__(self, command, form="form.json", folder="app", script='exec "$@"'):
-        self.pid, self.terminal = pty.fork()
-        if self.pid == 0:
-            for number in [signal.SIGINT, signal.SIGHUP, signal.SIGTSTP]:
-                signal.signal(number, signal.SIG_DFL)  # Whatever ran the tests may ignore them.
-            os.execv("/bin/sh", ["sh", "-c", script, "sh", PROGRAM, command, form, folder])
-        self.screen = b""
-        self.seen = 0
-
-    def wait_for(self, text):
-        while text not in self.screen[self.seen:]:
-            self.screen += os.read(self.terminal, 4096)
-        self.seen = self.screen.index(text, self.seen) + len(text)
-
-    def answer(self, prompt, keys):
-        self.wait_for(prompt)
-        self.type(keys)
-
-    def type(self, keys):
-        """Goes on reading the screen, since a long echo would otherwise fill it and stall."""
-        while keys:
-            if select.select([self.terminal], [self.terminal], [])[0]:
-                self.screen += os.read(self.terminal, 4096)
-            else:
-                keys = keys[os.write(self.terminal, keys[:256]):]
-
-    def exit_code(self):
-        return os.waitstatus_to_exitcode(os.waitpid(self.pid, 0)[1])
-
-    def rest(self):
-        """Returns what a run that has ended printed after the last text that was waited for."""
-        with contextlib.suppress(OSError):
-            self.wait_for(b"\0")
-        return self.screen[self.seen:]
-
-    def echoes(self):
-        return bool(termios.tcgetattr(self.terminal)[3] & termios.ECHO)
+def question(id, **fields):
+    return {"id": id, "ask": f"{id}?", **fields}
 
 
-class Shell(Session):
-    """An interactive bash, which puts the terminal in its own mode when a job stops."""
-
-    def __init__(self, *arguments):
-        super().__init__(*arguments, script="RUN=\"$*\" PS1='shell$ ' exec bash --norc +o history")
-        self.answer(b"shell$ ", b"$RUN\r")
-
-    def stop_and_resume(self, how, first=b""):
-        """Stops the job with a signal or a key, and returns once fg has turned the echo off."""
-        if isinstance(how, bytes):
-            self.type(how)
-        else:
-            os.killpg(os.tcgetpgrp(self.terminal), how)
-        self.answer(b"shell$ ", first + b"fg\r")
-        self.wait_for(b"$RUN\r\n")
-        wait_until(lambda: os.tcgetpgrp(self.terminal) != self.pid and not self.echoes())
-
-    def wait_until_read(self):
-        """What a job hasn't read when it stops goes to the shell."""
-        time.sleep(0.2)  # Keys take a moment to be counted as unread.
-        keys = os.open(f"/proc/{self.pid}/fd/0", os.O_RDONLY | os.O_NOCTTY)
-        wait_until(lambda: fcntl.ioctl(keys, termios.FIONREAD, bytes(4)) == bytes(4))
-        os.close(keys)
-
-    def job_exit_code(self):
-        self.answer(b"shell$ ", b"exit $?\r")
-        return self.exit_code()
+def write_form(*questions):
+    Path("form.json").write_text(json.dumps({"id": "f", "title": "Form", "questions": questions}))
 
 
-def wait_until(is_ready):
-    deadline = time.monotonic() + 10
-    while not is_ready():
-        assert time.monotonic() < deadline, "waited in vain"
-        time.sleep(0.01)
+def run(*arguments, **options):
+    """Runs a command that has to succeed, with no terminal."""
+    return subprocess.run([PROGRAM, *arguments], check=True, capture_output=True, **options)
 
 
-def write_form(name, ids, **fields):
-    questions = [{"id": id, "ask": f"{id}?", **fields} for id in ids]
-    Path(name).write_text(json.dumps({"id": "f", "title": "Form", "questions": questions}))
+def make_draft():
+    """Leaves a draft that's ready to submit, with one secret to ask."""
+    write_form(question("name"), question("town"), question("pin", secret=True))
+    run("fill", "form.json", "app", input=b"Ann\nLeeds\n")
 
 
-def saved_texts(folder):
-    answers = json.loads(Path(folder, "draft/answers.json").read_text())["answers"]
+def make_submission():
+    make_draft()
+    run("submit", "form.json", "app", input=b"open sesame\nyes\n")
+
+
+def saved_texts():
+    answers = json.loads(Path("app/draft/answers.json").read_text())["answers"]
     return {id: answer["value"]["text"] for id, answer in answers.items()}
 
 
@@ -125,86 +72,8 @@ def forgo_memory_lock():
     resource.setrlimit(resource.RLIMIT_MEMLOCK, (0, 0))
 
 
-signal.alarm(120)
-os.environ["PICKUP_KEY"] = "0123456789abcdef"
-Path("form.json").write_text(json.dumps({"id": "f", "title": "Form", "questions": [
-    {"id": "name", "ask": "Name?"},
-    {"id": "town", "ask": "Town?"},
-    {"id": "pin", "ask": "PIN?", "secret": True},
-]}))
-
-# A line that the terminal has cut short isn't saved, and Ctrl-C keeps the answers before it.
-session = Session("fill")
-session.answer(b"> ", b"x" * 5000 + b"\r")
-session.wait_for(b"more than a terminal can take")
-session.answer(b"> ", b"Ann\r")
-session.answer(b"> ", b"Lee\x03")
-assert session.exit_code() == -signal.SIGINT
-
-session = Session("fill")
-session.answer(b"> ", b"Leeds\r")
-assert session.exit_code() == 0 and b"Name?" not in session.screen
-
-# Enter keeps an answer that's asked again, and Ctrl-D stops at the next one.
-Path("form.json").write_text(Path("form.json").read_text().replace("?", ", please?"))
-for keys, exit_code in [([b"\r", b"\x04"], 3), ([b" \r"], 0)]:
-    session = Session("fill")
-    for key in keys:
-        session.wait_for(b"Enter to keep")
-        session.answer(b"> ", key)
-    assert session.exit_code() == exit_code
-
-# Stopping at a secret gives the terminal its echo back.
-session = Session("submit")
-session.answer(b"secret> ", b"open ses\x03")
-session.wait_for(b"stopped")
-assert session.exit_code() == 3 and session.echoes()
-
-# A secret has the same limit on its line as any other answer.
-session = Session("submit")
-session.answer(b"secret> ", b"x" * 5000 + b"\r")
-session.wait_for(b"more than a terminal can take")
-session.answer(b"secret> ", b"open sesame\r")
-assert resource.prlimit(session.pid, resource.RLIMIT_CORE) in [(1, 1), (0, 0)]
-if may_lock_memory():
-    assert int(process_status(session.pid, "VmLck")) >= int(process_status(session.pid, "VmData"))
-assert session.screen.count(b"swap") == (process_status(session.pid, "VmLck") == "0")
-session.answer(b"again> ", b"open sesame\r")
-session.answer(b"> ", b"yes\r")
-session.wait_for(b"Seal:")
-assert session.exit_code() == 0
-assert b"name: Ann\r\n  town: Leeds\r\n" in session.screen and b"sesame" not in session.screen
-
-# The bank's run turns core dumps off too. Its limits can be read until it has been reaped.
-reveal = subprocess.Popen([PROGRAM, "reveal-secrets", "app/submitted"], stdout=subprocess.PIPE)
-os.waitid(os.P_PID, reveal.pid, os.WEXITED | os.WNOWAIT)
-assert resource.prlimit(reveal.pid, resource.RLIMIT_CORE) in [(1, 1), (0, 0)]
-assert reveal.communicate()[0] == b"pin: open sesame\n" and reveal.returncode == 0
-
-# When the system refuses to lock memory, the run says so and goes on.
-unlocked = subprocess.run([PROGRAM, "reveal-secrets", "app/submitted"], capture_output=True,
-                          check=True, preexec_fn=forgo_memory_lock)
-assert unlocked.stdout == b"pin: open sesame\n"
-assert unlocked.stderr.count(b"\n") == 1 and b"swap" in unlocked.stderr
-subprocess.run(["chmod", "-R", "u+w", "app"], check=True)
-
-# A long line that's been edited is refused, and isn't saved in part.
-write_form("why.json", ["why"])
-numbers = " ".join(str(number) for number in range(1000, 2200)).encode()
-session = Session("fill", "why.json", "long")
-for edits in [BACKSPACE, BACKSPACE * 3000, CTRL_W + b"end"]:
-    session.answer(b"> ", numbers + edits + b"\r")
-    session.wait_for(b"\n")
-    session.wait_for(b"\n")
-    assert saved_texts("long") == {}, f"saved {len(saved_texts('long')['why'])} characters"
-session.answer(b"> ", numbers + CTRL_U + b"short\r")
-session.wait_for(b"complete")
-assert session.exit_code() == 0 and saved_texts("long") == {"why": "short"}
-assert session.screen.count(b"more than a terminal can take") == 3
-
-
 def edit_line(keys):
-    """Returns what these keys leave, and the most that the line ever held."""
+    """A plain model of editing. Returns what these keys leave, and the most that the line ever held."""
     line, most = b"", 0
     for key in re.findall(b".", keys):
         if key == BACKSPACE:
@@ -229,112 +98,225 @@ def draw_keys(draw):
     return first + b"".join(edits) + b"!"
 
 
-# Whatever is pasted and edited, what's left is saved exactly, or else a line that grew too long is
-# refused. Each comes straight after another line, so it arrives while that one is being saved.
-draw = random.Random(1)
-write_form("drawn.json", [f"{name}{turn}" for turn in range(60) for name in "abc"])
-session = Session("fill", "drawn.json", "drawn")
-for turn in range(60):
-    keys = draw_keys(draw)
-    left, most = edit_line(keys)
-    session.wait_for(f"a{turn}?".encode())
-    session.answer(b"> ", b"first\r" + keys + b"\rspare\r")
-    session.wait_for(f"c{turn}?".encode())
-    saved = saved_texts("drawn")[f"b{turn}"].encode()
-    if saved == b"spare":
-        assert most >= 4095, f"turn {turn}: a line of at most {most} bytes was refused"
-        session.type(b"last\r")
-    else:
-        assert saved == left.strip(), f"turn {turn}: saved {len(saved)} bytes of {len(left)}"
-        assert len(left) < 4095
-session.wait_for(b"complete")
-assert session.exit_code() == 0
+class TerminalTest(unittest.TestCase):
+    def setUp(self):
+        signal.signal(signal.SIGALRM, lambda *_: self.fail("timed out"))
+        signal.alarm(120)
+        self.enter_empty_folder()
 
-# Lines that are typed early, or pasted at once, all count. The rest is left for the next program.
-write_form("two.json", ["name", "town"])
-session = Session("fill", "two.json", "early", script='read go; "$@"; "$1" change "$3" "$4" town')
-session.type(b"go\rAnn\r")
-session.wait_for(b"town?")
-session.answer(b"> ", b"Leedx" + BACKSPACE + b"s\rYork\r")
-session.wait_for(b"Leedx\b \bs\r\n")
-session.wait_for(b"You had said: Leeds\r\n")
-assert session.exit_code() == 0 and session.echoes()
-assert saved_texts("early") == {"name": "Ann", "town": "York"}
-assert not re.search(rb"[^\r]\n", session.screen)
-
-session = Session("fill", "two.json", "ended", script='read go; exec "$@"')
-session.type(b"go\rAnn\r\x04")
-assert session.exit_code() == 3 and saved_texts("ended") == {"name": "Ann"}
-
-# An answer is echoed on the screen, and not in a log.
-session = Session("fill", "two.json", "logged", script='exec "$@" > log 2>&1')
-wait_until(lambda: not session.echoes())
-session.type(b"Ann\rLeeds\r")
-session.wait_for(b"Ann\r\nLeeds\r\n")
-assert session.exit_code() == 0 and "Ann" not in Path("log").read_text()
-
-# A signal gives the terminal its echo back, and Ctrl-C reaches the script that ran the program.
-for number in [signal.SIGINT, signal.SIGTERM, signal.SIGHUP]:
-    session = Session("fill", "two.json", "signaled")
-    session.wait_for(b"> ")
-    os.kill(session.pid, number)
-    assert session.exit_code() == -number and session.echoes() and session.rest() == b""
-session = Session("fill", "two.json", "signaled", script='trap "exit 7" INT; "$@"; exit 8')
-session.answer(b"> ", b"An\x03Bob\r")
-assert session.exit_code() == 7 and session.echoes() and saved_texts("signaled") == {}
-
-# Ctrl-C doesn't wait for a large attachment to be copied.
-write_form("scan.json", ["scan"], type="file")
-with open("huge", "wb") as huge:
-    huge.truncate(4 << 30)
-session = Session("fill", "scan.json", "copying")
-session.answer(b"> ", b"huge\r")
-wait_until(lambda: os.listdir("copying/draft/attachments"))
-session.type(b"\x03")
-assert session.exit_code() == -signal.SIGINT and saved_texts("copying") == {}
-
-# After a stop and fg, a long line is still refused, and what's typed is echoed just once.
-for turn, how in enumerate([b"\x1a", signal.SIGTSTP, signal.SIGSTOP]):
-    shell = Shell("fill", "why.json", f"resumed{turn}")
-    shell.wait_for(b"> ")
-    shell.stop_and_resume(how)
-    shell.type(numbers + BACKSPACE * 3000 + b"\r")
-    shell.answer(b"more than a terminal can take", b"because\r")
-    assert shell.job_exit_code() == 0 and saved_texts(f"resumed{turn}") == {"why": "because"}
-    assert shell.screen.count(b"because") == 1
+    def enter_empty_folder(self):
+        folder = tempfile.TemporaryDirectory(dir=os.getcwd())
+        self.addCleanup(folder.cleanup)
+        self.addCleanup(os.chdir, os.getcwd())
+        os.chdir(folder.name)
 
 
-def start_submitting(folder):
-    subprocess.run([PROGRAM, "fill", "form.json", folder], input=b"Ann\nLeeds\n", check=True,
-                   capture_output=True)
-    return Shell("submit", "form.json", folder)
+class Lines(TerminalTest):
+    def test_a_long_line_is_refused_and_ctrl_c_keeps_the_earlier_answers(self):
+        write_form(question("name"), question("town"))
+        session = Session("fill")
+        session.answer(b"> ", b"x" * 5000 + b"\r")
+        session.wait_for(TOO_LONG)
+        session.answer(b"> ", b"Ann\r")
+        session.answer(b"> ", b"Lee" + CTRL_C)
+        assert session.exit_code() == -signal.SIGINT
+
+        session = Session("fill")
+        session.answer(b"> ", b"Leeds\r")
+        assert session.exit_code() == 0 and b"name?" not in session.screen
+        assert saved_texts() == {"name": "Ann", "town": "Leeds"}
+
+    def test_enter_keeps_an_answer_and_ctrl_d_stops_at_the_next(self):
+        make_draft()
+        write_form(question("name", ask="Name, please?"), question("town", ask="Town, please?"))
+        for keys, exit_code in [([b"\r", CTRL_D], 3), ([b" \r"], 0)]:
+            session = Session("fill")
+            for key in keys:
+                session.wait_for(b"Enter to keep")
+                session.answer(b"> ", key)
+            assert session.exit_code() == exit_code
+        assert saved_texts() == {"name": "Ann", "town": "Leeds"}
+
+    def test_a_long_line_that_is_edited_is_not_saved_in_part(self):
+        write_form(question("why"))
+        session = Session("fill")
+        for edits in [BACKSPACE, BACKSPACE * 3000, CTRL_W + b"end"]:
+            session.answer(b"> ", LONG_PASTE + edits + b"\r")
+            session.wait_for(b"\n")
+            session.wait_for(b"\n")
+            assert saved_texts() == {}, f"saved {len(saved_texts()['why'])} characters"
+        session.answer(b"> ", LONG_PASTE + CTRL_U + b"short\r")
+        session.wait_for(b"complete")
+        assert session.exit_code() == 0 and saved_texts() == {"why": "short"}
+        assert session.screen.count(TOO_LONG) == 3
+
+    def test_any_paste_and_edits_are_saved_exactly_or_refused_as_too_long(self):
+        draw = random.Random(1)
+        write_form(*[question(f"{name}{turn}") for turn in range(60) for name in "abc"])
+        session = Session("fill")
+        for turn in range(60):
+            keys = draw_keys(draw)
+            left, most = edit_line(keys)
+            session.wait_for(f"a{turn}?".encode())
+
+            # The keys come straight after another line, so they arrive while that's being saved.
+            session.answer(b"> ", b"first\r" + keys + b"\rspare\r")
+            session.wait_for(f"c{turn}?".encode())
+            saved = saved_texts()[f"b{turn}"].encode()
+            if saved == b"spare":
+                assert most >= 4095, f"turn {turn}: a line of at most {most} bytes was refused"
+                session.type(b"last\r")
+            else:
+                assert saved == left.strip(), f"turn {turn}: saved {len(saved)} bytes of {len(left)}"
+                assert len(left) < 4095
+        session.wait_for(b"complete")
+        assert session.exit_code() == 0
+
+    def test_early_and_pasted_lines_count_and_the_rest_is_left_for_the_next_program(self):
+        write_form(question("name"), question("town"))
+        session = Session("fill", script='read go; "$@"; "$1" change form.json app town')
+        session.type(b"go\rAnn\r")
+        session.wait_for(b"town?")
+        session.answer(b"> ", b"Leedx" + BACKSPACE + b"s\rYork\r")
+        session.wait_for(b"Leedx\b \bs\r\n")
+        session.wait_for(b"You had said: Leeds\r\n")
+        assert session.exit_code() == 0 and session.echoes()
+        assert saved_texts() == {"name": "Ann", "town": "York"}
+        assert not re.search(rb"[^\r]\n", session.screen)
+
+    def test_an_early_ctrl_d_stops_the_run(self):
+        write_form(question("name"), question("town"))
+        session = Session("fill", script='read go; exec "$@"')
+        session.type(b"go\rAnn\r" + CTRL_D)
+        assert session.exit_code() == 3 and saved_texts() == {"name": "Ann"}
+
+    def test_an_answer_is_echoed_on_the_screen_and_not_in_a_log(self):
+        write_form(question("name"), question("town"))
+        session = Session("fill", script='exec "$@" > log 2>&1')
+        wait_until(lambda: not session.echoes())
+        session.type(b"Ann\rLeeds\r")
+        session.wait_for(b"Ann\r\nLeeds\r\n")
+        assert session.exit_code() == 0 and "Ann" not in Path("log").read_text()
 
 
-# A secret stays hidden after a stop and fg.
-shell = start_submitting("stopped")
-shell.wait_for(b"secret> ")
-shell.stop_and_resume(signal.SIGTSTP)
-shell.type(b"sesame\r")
-shell.answer(b"again> ", b"sesame\r")
-shell.answer(b"> ", b"no\r")
-assert shell.job_exit_code() == 3 and b"sesame" not in shell.screen
+class Signals(TerminalTest):
+    def test_a_signal_gives_the_terminal_its_echo_back(self):
+        write_form(question("name"), question("town"))
+        for number in [signal.SIGINT, signal.SIGTERM, signal.SIGHUP]:
+            session = Session("fill")
+            session.wait_for(b"> ")
+            os.kill(session.pid, number)
+            assert session.exit_code() == -number and session.echoes() and session.rest() == b""
 
-# However a run is stopped and resumed, at whichever prompt and however often, no part of a secret is
-# shown or lost. The terminal ends up as it was.
-ways = itertools.product([signal.SIGTSTP, signal.SIGSTOP], [b"", b"bg; sleep 0.2; "], [1, 2])
-for turn, (number, first, times) in enumerate(ways):
-    shell = start_submitting(f"stopped{turn}")
-    for prompt in [b"secret> ", b"again> "]:
-        shell.wait_for(prompt)
-        for piece in [b"QQ", b"ZZ"][:times]:
-            shell.stop_and_resume(number, first)
-            shell.type(piece)
-            shell.wait_until_read()
-        shell.type(b"\r")
-    shell.answer(b"> ", b"yes\r")
-    shell.wait_for(b"yes\r\nReceipt for: Form\r\n")
-    assert shell.job_exit_code() == 0 and b"QQ" not in shell.screen and b"ZZ" not in shell.screen
-    revealed = subprocess.run([PROGRAM, "reveal-secrets", f"stopped{turn}/submitted"],
-                              check=True, capture_output=True)
-    assert revealed.stdout == b"pin: " + b"QQZZ"[:2 * times] + b"\n"
-subprocess.run(["chmod", "-R", "u+w", "."], check=True)
+    def test_ctrl_c_reaches_the_script_that_ran_the_program(self):
+        write_form(question("name"), question("town"))
+        session = Session("fill", script='trap "exit 7" INT; "$@"; exit 8')
+        session.answer(b"> ", b"An" + CTRL_C + b"Bob\r")
+        assert session.exit_code() == 7 and session.echoes() and saved_texts() == {}
+
+    def test_ctrl_c_does_not_wait_for_a_large_attachment_to_be_copied(self):
+        write_form(question("scan", type="file"))
+        with open("huge", "wb") as huge:
+            huge.truncate(4 << 30)
+        session = Session("fill")
+        session.answer(b"> ", b"huge\r")
+        wait_until(lambda: os.listdir("app/draft/attachments"))
+        session.type(CTRL_C)
+        assert session.exit_code() == -signal.SIGINT and saved_texts() == {}
+
+    def test_after_fg_a_long_line_is_still_refused_and_keys_are_echoed_once(self):
+        for how in [CTRL_Z, signal.SIGTSTP, signal.SIGSTOP]:
+            self.enter_empty_folder()
+            write_form(question("why"))
+            shell = Shell("fill")
+            shell.wait_for(b"> ")
+            shell.stop_and_resume(how)
+            shell.type(LONG_PASTE + BACKSPACE * 3000 + b"\r")
+            shell.answer(TOO_LONG, b"because\r")
+            assert shell.job_exit_code() == 0 and saved_texts() == {"why": "because"}
+            assert shell.screen.count(b"because") == 1
+
+
+class Secrets(TerminalTest):
+    def test_stopping_at_a_secret_gives_the_terminal_its_echo_back(self):
+        make_draft()
+        session = Session("submit")
+        session.answer(b"secret> ", b"open ses" + CTRL_C)
+        session.wait_for(b"stopped")
+        assert session.exit_code() == 3 and session.echoes()
+        assert saved_texts() == {"name": "Ann", "town": "Leeds"}
+
+    def test_a_secret_is_hidden_and_has_the_same_limit_as_any_line(self):
+        make_draft()
+        session = Session("submit")
+        session.answer(b"secret> ", b"x" * 5000 + b"\r")
+        session.wait_for(TOO_LONG)
+        session.answer(b"secret> ", b"open sesame\r")
+        session.answer(b"again> ", b"open sesame\r")
+        session.answer(b"> ", b"yes\r")
+        session.wait_for(b"Seal:")
+        assert session.exit_code() == 0
+        assert b"name: Ann\r\n  town: Leeds\r\n" in session.screen and b"sesame" not in session.screen
+        assert run("reveal-secrets", "app/submitted").stdout == b"pin: open sesame\n"
+
+    def test_a_secret_stays_hidden_after_a_stop_and_fg(self):
+        make_draft()
+        shell = Shell("submit")
+        shell.wait_for(b"secret> ")
+        shell.stop_and_resume(signal.SIGTSTP)
+        shell.type(b"sesame\r")
+        shell.answer(b"again> ", b"sesame\r")
+        shell.answer(b"> ", b"no\r")
+        assert shell.job_exit_code() == 3 and b"sesame" not in shell.screen
+
+    def test_no_way_to_stop_and_resume_shows_or_loses_part_of_a_secret(self):
+        ways = itertools.product([signal.SIGTSTP, signal.SIGSTOP], [b"", b"bg; sleep 0.2; "], [1, 2])
+        for number, first, times in ways:
+            self.enter_empty_folder()
+            make_draft()
+            shell = Shell("submit")
+            for prompt in [b"secret> ", b"again> "]:
+                shell.wait_for(prompt)
+                for piece in [b"QQ", b"ZZ"][:times]:
+                    shell.stop_and_resume(number, first)
+                    shell.type(piece)
+                    shell.wait_until_read()
+                shell.type(b"\r")
+            shell.answer(b"> ", b"yes\r")
+            shell.wait_for(b"yes\r\nReceipt for: Form\r\n")  # The terminal is back in its own mode.
+            assert shell.job_exit_code() == 0
+            assert b"QQ" not in shell.screen and b"ZZ" not in shell.screen
+            revealed = run("reveal-secrets", "app/submitted")
+            assert revealed.stdout == b"pin: " + b"QQZZ"[:2 * times] + b"\n"
+
+    def test_submit_turns_core_dumps_off_and_locks_memory_or_warns(self):
+        make_draft()
+        session = Session("submit")
+        session.answer(b"secret> ", b"open sesame\r")
+        assert resource.prlimit(session.pid, resource.RLIMIT_CORE) in NO_CORE_DUMPS
+        if may_lock_memory():
+            locked = int(process_status(session.pid, "VmLck"))
+            assert locked >= int(process_status(session.pid, "VmData"))
+        assert session.screen.count(b"swap") == (process_status(session.pid, "VmLck") == "0")
+        session.answer(b"again> ", CTRL_C)
+        assert session.exit_code() == 3
+
+    def test_reveal_turns_core_dumps_off(self):
+        make_submission()
+        reveal = subprocess.Popen([PROGRAM, "reveal-secrets", "app/submitted"], stdout=subprocess.PIPE)
+
+        # Its limits can be read until it has been reaped.
+        os.waitid(os.P_PID, reveal.pid, os.WEXITED | os.WNOWAIT)
+        assert resource.prlimit(reveal.pid, resource.RLIMIT_CORE) in NO_CORE_DUMPS
+        assert reveal.communicate()[0] == b"pin: open sesame\n" and reveal.returncode == 0
+
+    def test_reveal_warns_and_goes_on_if_memory_cannot_be_locked(self):
+        make_submission()
+        unlocked = run("reveal-secrets", "app/submitted", preexec_fn=forgo_memory_lock)
+        assert unlocked.stdout == b"pin: open sesame\n"
+        assert unlocked.stderr.count(b"\n") == 1 and b"swap" in unlocked.stderr
+
+
+if __name__ == "__main__":
+    os.environ["PICKUP_KEY"] = "0123456789abcdef"
+    unittest.main()
