@@ -7,9 +7,10 @@ limits src/main.stet
   may edit args
   only src/interview may use system.any_path
 
-  // The module that sees secret answers can't write a file, and only it has the key.
+  // The modules that see secret answers can't write a file, and only src/secrets has the key.
   only src/workspace, src/sealed, src/digest may use files except files.read
-  only src/secrets may use keys, terminal.read_secret
+  only src/secrets may use keys, src/dialog.read_hidden_line
+  only src/dialog may use terminal.read_secret
 
   // Ctrl-C reaches the program as a key, so it has to send that signal itself.
   only src/keyboard may use ProcessControl.signal_group

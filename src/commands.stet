@@ -27,24 +27,20 @@ pub fn check(form: Form) {
 }
 
 pub fn fill(form: Form, folder: Path) {
-  claim never uses Stdin except [interview.ask_what_is_needed]
+  // It asks what's needed, and nothing else.
+  claim never uses Stdin except [interview.ask_what_is_needed, interview.ask_again]
+  claim interview.ask_again never called
   claim if succeeds { interview.ask_what_is_needed returned _ }
 
   opened = workspace.open_or_create(folder)
   var draft = opened.resume(form)
-  _hold = keyboard.hold()
-  say("{form.title}\nEach answer is saved as you go. Press Ctrl-D to stop for now.")
-  interview.ask_what_is_needed(opened, edit draft)
-  say("\nYour draft is complete, and ready to submit.")
+  interview.conduct(opened, edit draft, :welcome)
 }
 
 pub fn change(form: Form, folder: Path, id: Str) {
   opened = workspace.open(folder)
   var draft = opened.resume(form)
-  _hold = keyboard.hold()
-  interview.ask_again(opened, edit draft, id)
-  interview.ask_what_is_needed(opened, edit draft)
-  say("\nYour draft is complete, and ready to submit.")
+  interview.conduct(opened, edit draft, :question(id))
 }
 
 pub fn remove(form: Form, folder: Path, name: Str) {

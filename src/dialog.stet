@@ -1,10 +1,15 @@
 // Talks to the customer. It uses standard error, which leaves standard output for results.
+//
+// Every line of input is read here, in one of three ways: from a pipe, from a terminal with echo,
+// or from a terminal without. keyboard.stet handles a terminal's keys, modes and signals.
 import io
 import printf
+import terminal
 import unix { Stderr, Terminal }
 import ./answer { Value, parse_yes_no }
 import ./keyboard
 import ./question { Question }
+import ./typed_line
 
 // The input ended, or the customer chose to stop.
 pub data Stopped {}
@@ -28,6 +33,7 @@ pub fn correction(question: Question, earlier: Value? = none) -> Text {
   "Please give {answer.hint(question, earlier)}."
 }
 
+// The caller has to hold the keyboard.
 pub fn read_line() -> List<u8> {
   claim if succeeds {
     result.size < 4095 or Terminal.is_terminal(:input) returned false
@@ -35,7 +41,6 @@ pub fn read_line() -> List<u8> {
 
   if not Terminal.is_terminal(:input) { return read_piped_line() }
 
-  _hold = keyboard.hold()
   loop {
     show_prompt()
     line = keyboard.read_line() else {
@@ -48,7 +53,22 @@ pub fn read_line() -> List<u8> {
   }
 }
 
-pub fn read_piped_line() -> List<u8> {
+pub fn read_hidden_line(prompt: LogLine) -> List<u8> {
+  claim if succeeds {
+    result.size < 4095 or Terminal.is_terminal(:input) returned false
+  }
+
+  if not Terminal.is_terminal(:input) { return read_piped_line() }
+
+  // A hidden line could be of any length, but the customer is given one limit for both kinds.
+  loop {
+    line = keyboard.keep_hidden(() => terminal.read_secret(prompt)) else fail Stopped {}
+    if line.size < typed_line.limit_bytes { return line }
+    say(too_long)
+  }
+}
+
+fn read_piped_line() -> List<u8> {
   show_prompt()
   line = read_until_enter()
   say("")  // No Enter was echoed.
@@ -78,6 +98,7 @@ pub fn confirm(question: Str) -> Bool {
 
   loop {
     say("\n{question} (yes or no)")
+    _hold = keyboard.hold()
     if parse_yes_no(read_line().utf8_lossy().trim()) is some(is_yes) { return is_yes }
   }
 }

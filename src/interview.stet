@@ -10,7 +10,25 @@ import ./keyboard
 import ./question { Question }
 import ./workspace { Workspace }
 
-pub fn ask_what_is_needed(workspace: Workspace, edit draft: Draft) {
+// What comes before the questions that are needed: a welcome, or one question to answer again.
+pub type Start = welcome | question(id: Str)
+
+pub fn conduct(workspace: Workspace, edit draft: Draft, start: Start) {
+  // One hold covers every question, or Linux could cut a paste that arrives between two of them.
+  claim keyboard.hold.calls.size <= 1
+
+  _hold = keyboard.hold()
+  match start {
+    :welcome =>
+      say("{draft.form.title}\nEach answer is saved as you go. Press Ctrl-D to stop for now.")
+    :question(id) => ask_again(workspace, edit draft, id)
+  }
+
+  ask_what_is_needed(workspace, edit draft)
+  say("\nYour draft is complete, and ready to submit.")
+}
+
+fn ask_what_is_needed(workspace: Workspace, edit draft: Draft) {
   // It asks only what's needed at that moment, and ends only when nothing is.
   claim before ask(_, current, question, _) {
     last Clock.now returned now
@@ -34,7 +52,7 @@ pub table Unchangeable | message: Str {
   off_branch           | "that question doesn't apply to your answers so far"
 }
 
-pub fn ask_again(workspace: Workspace, edit draft: Draft, id: Str) {
+fn ask_again(workspace: Workspace, edit draft: Draft, id: Str) {
   question = draft.form.find(id) else fail Unchangeable.unknown
   if question.is_secret { fail Unchangeable.secret }
   in_force = answers_in_force(draft, Clock.now())

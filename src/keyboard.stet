@@ -24,12 +24,16 @@ default Keyboard = Keys {}
 pub unique type Hold { earlier_mode: InputMode, signal_level: Int }
   cleanup release(earlier_mode, signal_level)
 
-// Returns none if the input isn't a terminal, or if the keyboard is already held.
+// A signal that's been caught ends the run after this long, even if it's too busy to notice.
+const grace_period = 5s
+
+// Returns none if the input isn't a terminal.
 pub fn hold() -> Hold? {
-  if is_held() or not Terminal.is_terminal(:input) { return none }
+  if not Terminal.is_terminal(:input) { return none }
 
   // Left to themselves, these would end the program without giving the terminal its echo back.
-  signal_level = match Signals.catch([:int, :term, :hup, :quit], false, 5000) {
+  caught = Signals.catch([:int, :term, :hup, :quit], mutes: false, ms: grace_period.ms())
+  signal_level = match caught {
     :held(level, _) => level
     :failed(reason) => fail input_error(reason)
   }
@@ -42,7 +46,7 @@ pub fn hold() -> Hold? {
 fn release(earlier_mode: InputMode, signal_level: Int) {
   _ = Terminal.set_input_mode(earlier_mode)
   Keyboard.set_level(none)
-  if Signals.release(signal_level, false) is some(signal) { end_by(signal) }
+  if Signals.release(signal_level, failed: false) is some(signal) { end_by(signal) }
 }
 
 // While it's held, the terminal doesn't add a carriage return to a newline.
@@ -135,6 +139,7 @@ table signal_for(key: u8) -> SignalKind? {
 // As a terminal does, this signals the whole job, which may include a script that ran the program.
 fn interrupt(signal: SignalKind) {
   if signal is :tstp {
+    // This restores the normal mode and suspends the job. It returns once the job is resumed.
     _ = Terminal.set_input_mode(:stopped)
     return take_keys_again()
   }

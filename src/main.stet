@@ -25,6 +25,11 @@ claim never uses ProcessControl.set_resource_limit except [secrets.keep_memory_o
 // A secret is read only while something is ready to turn the echo off again.
 claim before terminal.read_secret(_, _) inside keyboard.keep_hidden { true }
 
+// Any other line is read by one of these two, once it has taken hold of the keyboard.
+claim before dialog.read_line() inside interview.conduct, dialog.confirm {
+  keyboard.hold returned _
+}
+
 // Nothing is submitted without the confirmation that this one claims.
 claim never uses workspace.Workspace.submit except [commands.review_and_submit]
 

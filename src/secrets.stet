@@ -7,10 +7,8 @@ import terminal
 import unix { Process, ProcessControl, Terminal }
 import uuid { Uuid }
 import ./answer { Value }
-import ./dialog { Stopped, say }
-import ./keyboard
+import ./dialog { read_hidden_line, say }
 import ./question { Question }
-import ./typed_line
 
 // The answers to these questions, as a JSON object that's encrypted for one application.
 pub type Encrypted { pub readonly questions: List<Text>, pub readonly ciphertext: Text }
@@ -35,8 +33,8 @@ const swap_warning = "Warning: memory couldn't be locked, so secret answers coul
 
 pub fn ask(questions: [Question], reference: Uuid) -> Encrypted {
   claim never uses files
-  claim before read_hidden(_) { is_memory_kept_off_disk() and is_locked_or_warned() }
-  claim never uses Stdin except [read_hidden]
+  claim before read_hidden_line(_) { is_memory_kept_off_disk() and is_locked_or_warned() }
+  claim never uses Stdin except [read_hidden_line]
   claim if succeeds {
     last Keys.seal returned :ok(sealed) and result.ciphertext == sealed
   }
@@ -119,34 +117,19 @@ spec fn is_locked_or_warned() -> Bool {
 
 fn ask_one(question: Question) -> Value {
   claim if succeeds {
-    last read_hidden returned typed and answer.parse(question, typed) == result
+    last read_hidden_line returned typed and answer.parse(question, typed) == result
   }
 
   say(dialog.heading(question))
   loop {
-    typed = read_hidden("secret> ")
+    typed = read_hidden_line("secret> ")
     value = answer.parse(question, typed) else {
       say(dialog.correction(question))
       continue
     }
 
     // The customer can't see a slip in what's hidden.
-    if not Terminal.is_terminal(:input) or read_hidden("again> ") == typed { return value }
+    if not Terminal.is_terminal(:input) or read_hidden_line("again> ") == typed { return value }
     say(mismatch)
-  }
-}
-
-fn read_hidden(prompt: LogLine) -> List<u8> {
-  claim if succeeds {
-    result.size < 4095 or Terminal.is_terminal(:input) returned false
-  }
-
-  if not Terminal.is_terminal(:input) { return dialog.read_piped_line() }
-
-  // A hidden line isn't cut short as others are, but the customer is given one limit for both.
-  loop {
-    line = keyboard.keep_hidden(() => terminal.read_secret(prompt)) else fail Stopped {}
-    if line.size < typed_line.limit_bytes { return line }
-    say(dialog.too_long)
   }
 }

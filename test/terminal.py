@@ -172,6 +172,14 @@ class Lines(TerminalTest):
         session.wait_for(b"complete")
         assert session.exit_code() == 0
 
+    def test_change_refuses_a_long_line_that_arrives_between_two_questions(self):
+        make_draft()
+        write_form(question("name"), question("why"))
+        session = Session("change", script='exec "$@" name')
+        session.answer(b"> ", b"Bob\r" + LONG_PASTE + BACKSPACE + b"\rshort\r")
+        session.wait_for(b"complete")
+        assert session.exit_code() == 0 and saved_texts() == {"name": "Bob", "why": "short"}
+
     def test_early_and_pasted_lines_count_and_the_rest_is_left_for_the_next_program(self):
         write_form(question("name"), question("town"))
         session = Session("fill", script='read go; "$@"; "$1" change form.json app town')
