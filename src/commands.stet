@@ -98,7 +98,8 @@ pub fn submit(form: Form, folder: Path) {
   // secret that was piped in or typed ahead could be taken as the answer and saved.
   claim never uses Draft.record
 
-  // All that it prints as a result is the receipt of an intact submission of this form.
+  // All that it prints as a result is the receipt of an intact submission of this form. The
+  // echo has claims of its own, which keep it to the terminal.
   claim never uses Stdout except [io.write_stdout, terminal.read_secret, keyboard.echo]
   claim before io.write_stdout(printed) {
     last sealed.verify returned contents

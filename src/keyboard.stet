@@ -177,6 +177,15 @@ fn set_mode(mode: InputMode) -> InputMode {
 
 // What's typed belongs on the screen, and not in a log that standard error may be going to.
 fn echo(shown: [u8]) {
+  // It writes to a stream only while that stream is a terminal.
+  claim never uses Log except [Stderr.write]
+  claim never uses Stdout except [Stdout.write, Stdout.flush]
+  claim before Stderr.write(_) { Terminal.is_terminal(:error) returned true }
+  claim before Stdout.write(_) {
+    Terminal.is_terminal(:output) returned true
+      or (last Terminal.redirect_output returned :done and not Terminal.restore_output called)
+  }
+
   if Terminal.is_terminal(:error) {
     _ = Stderr.write(shown)
   } else {

@@ -267,6 +267,18 @@ class Secrets(TerminalTest):
         assert b"name: Ann\r\n  town: Leeds\r\n" in session.screen and b"sesame" not in session.screen
         assert run("reveal-secrets", "app/submitted").stdout == b"pin: open sesame\n"
 
+    def test_nothing_that_is_typed_reaches_a_redirected_receipt(self):
+        for redirect in ["> receipt", "2>&1 > receipt | tee log"]:
+            self.enter_empty_folder()
+            make_draft()
+            session = Session("submit", script=f'"$@" {redirect}')
+            session.answer(b"secret> ", b"sesame\r")
+            session.answer(b"again> ", b"sesame\r")
+            session.answer(b"> ", b"yes\r")
+            session.wait_for(b"yes\r\n")
+            assert session.exit_code() == 0
+            assert Path("receipt").read_bytes() == Path("app/submitted/receipt.txt").read_bytes()
+
     def test_a_secret_stays_hidden_after_a_stop_and_fg(self):
         make_draft()
         shell = Shell("submit")
