@@ -1,6 +1,5 @@
 // What each command does.
 import io
-import terminal
 import ./dialog { Stopped, say }
 import ./draft { Draft }
 import ./form { Form }
@@ -98,9 +97,9 @@ pub fn submit(form: Form, folder: Path) {
   // secret that was piped in or typed ahead could be taken as the answer and saved.
   claim never uses Draft.record
 
-  // All that it prints as a result is the receipt of an intact submission of this form. The
-  // echo has claims of its own, which keep it to the terminal.
-  claim never uses Stdout except [io.write_stdout, terminal.read_secret, keyboard.echo]
+  // All that it prints as a result is the receipt of an intact submission of this form.
+  // dialog.read_hidden_line and keyboard.echo claim that their own writes go only to a terminal.
+  claim never uses Stdout except [io.write_stdout, dialog.read_hidden_line, keyboard.echo]
   claim before io.write_stdout(printed) {
     last sealed.verify returned contents
       and contents.application.form == form.id

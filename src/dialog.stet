@@ -54,6 +54,8 @@ pub fn read_line() -> List<u8> {
 }
 
 pub fn read_hidden_line(prompt: LogLine) -> List<u8> {
+  claim never uses Stdout except [Stdout.write, Stdout.flush]
+  claim before Stdout.write(_) { keyboard.is_output_on_terminal() }
   claim if succeeds {
     result.size < 4095 or Terminal.is_terminal(:input) returned false
   }

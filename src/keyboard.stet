@@ -181,10 +181,7 @@ fn echo(shown: [u8]) {
   claim never uses Log except [Stderr.write]
   claim never uses Stdout except [Stdout.write, Stdout.flush]
   claim before Stderr.write(_) { Terminal.is_terminal(:error) returned true }
-  claim before Stdout.write(_) {
-    Terminal.is_terminal(:output) returned true
-      or (last Terminal.redirect_output returned :done and not Terminal.restore_output called)
-  }
+  claim before Stdout.write(_) { is_output_on_terminal() }
 
   if Terminal.is_terminal(:error) {
     _ = Stderr.write(shown)
@@ -197,3 +194,10 @@ fn echo(shown: [u8]) {
 }
 
 fn input_error(reason: system.FsError) -> io.Error { io.Error { path: "standard input", reason } }
+
+// Standard output is a terminal, or has been pointed at the terminal and not yet put back.
+pub spec fn is_output_on_terminal() -> Bool {
+  Terminal.is_terminal(:output) returned true
+    or (last Terminal.redirect_output returned :done
+      and after Terminal.restore_output returned _ { Terminal.redirect_output returned :done })
+}
