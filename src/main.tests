@@ -9,17 +9,29 @@ import server/scenarios {
   run_command, start_command, write_file, main_host,
 }
 import unix { FakeProcess, ProcessControl }
+import ./answer { Answer }
 import ./digest
 import ./submission { Application }
-
-const sample: [u8] = embed "../forms/account.json"
 
 // The sample's first edition, from before forms had groups.
 const account: [u8] = embed "golden/account.json"
 
-fn with_tool(scene: fn()) {
+// The answers that complete three of its branches.
+const retired = "Ann Lee\n1960-04-01\n1 High St\nretired\n50\n\n"
+const self_employed = "Ann\n1960-04-01\n1 High St\nself-employed\nno\n50\n\n"
+const employed = "Ann Lee\n1960-04-01\n1 High St\nemployed\nAcme\ndocs/slip.pdf\n50\n\n"
+
+// The PIN, and then the confirmation.
+const last_answers = "918273\nyes\n"
+
+// Where the draft keeps the text of docs/slip.pdf.
+const stored_slip =
+  "app/draft/attachments/d649d9a71f75f48fed37764f42ae238b4f9f8f5dd0ef95441ed472574459caf7"
+
+// Runs a scene on a machine that has the bank's key, a form and a payslip.
+fn with_tool(may_lock_memory: Bool = true, scene: fn()) {
   scenarios.run(
-    main,
+    () => if may_lock_memory { main() } else { main_as_ordinary_user() },
     autostart: false,
     settings: ["PICKUP_KEY=0123456789abcdef"],
     files: [("form", account), ("docs/slip.pdf", "PAYSLIP-1")],
@@ -27,30 +39,89 @@ fn with_tool(scene: fn()) {
   )
 }
 
-// The answers that complete the shortest branch of the form.
-const retired = "Ann Lee\n1960-04-01\n1 High St\nretired\n50\n\n"
+// The simulated machine lets only root lock memory.
+fn main_as_ordinary_user() -> u8 {
+  with ProcessControl = FakeProcess { own_user: 1000 } { main() }
+}
 
-const employed = "Ann Lee\n1960-04-01\n1 High St\nemployed\nAcme\ndocs/slip.pdf\n50\n\n"
+// Begins with a draft that has these answers to these questions.
+fn with_draft(questions: Str, answers: Str, scene: fn()) {
+  with_tool(() => {
+    write_file("form", `{"id": "account", "title": "Account", "questions": [` + questions + "]}")
+    write_file("acme.pdf", "SLIP-ACME")
+    write_file("cog.pdf", "SLIP-COG")
+    expect fill(answers).exit_code is 0 | 3
+    scene()
+  })
+}
 
 fn fill(input: Str) -> CommandResult { run_command("fill form app", input: input) }
+
+fn change(id: Str, input: Str) -> CommandResult {
+  run_command("change form app {id}", input: input)
+}
+
+fn remove(name: Str) -> CommandResult { run_command("remove form app {name}") }
+
 fn status() -> Text { run_command("status form app").stdout }
 
-// Returns the ids of the form's questions that a run asked.
-fn asked(run: CommandResult) -> List<Text> {
-  questions = form.parse(read_file("form") else panic("there's a form")).questions
-  questions.filter(each => run.stderr.contains("\n{each.wording} (")).map(each => Text(each.id))
+fn submit(input: Str = last_answers) -> CommandResult {
+  run_command("submit form app", input: input)
 }
 
-fn saved_answers() -> List<Text> {
-  saved = read_file("app/draft/answers.json") else panic("there's a draft")
-  draft.decode(form.parse(account), saved).answers.keys()
+// Starts a run, and returns once it's waiting for a line.
+fn start_and_wait(arguments: Str) -> HostProcess {
+  run = start_command(arguments)
+  expect becomes_true(1s, () => run.stderr().contains("> "))
+  run
 }
+
+fn read_form() -> Text { read_file("form") else panic("there's a form") }
 
 fn edit_form(before: Str, after: Str) {
-  source = read_file("form") else panic("there's a form")
+  source = read_form()
   expect source.contains(before)
   write_file("form", source.replace(before, after))
 }
+
+// Returns the ids of the form's questions that a run asked.
+fn asked(run: CommandResult) -> List<Text> {
+  questions = form.parse(read_form()).questions
+  questions.filter(each => run.stderr.contains("\n{each.wording} (")).map(each => Text(each.id))
+}
+
+// Returns the names of the entries' questions that a run asked.
+fn prompted(run: CommandResult) -> List<Text> {
+  run.stderr.lines()
+    .map(line => Text(line.cut_text(": ").0))
+    .filter(name => { name.contains(".") and not name.contains(" ") })
+}
+
+fn saved_answers() -> Map<Text, Answer> {
+  saved = read_file("app/draft/answers.json") else panic("there's a draft")
+  draft.decode(form.parse(read_form()), saved).answers
+}
+
+// Returns the sealed folder's answers, with each attachment as it is on the disk.
+fn submitted_answers() -> Map<Text, Text> {
+  saved = read_file("app/submitted/application.json") else panic("it was submitted")
+  application = json.decode_saved<Application>(saved)
+  Map.of_pairs(application.answers.map((id, given) => {
+    (Text(id), read_file("app/submitted/attachments/{id}.pdf") else given.value.describe())
+  }))
+}
+
+// Returns all that's in a folder, with each file's contents, or none if it isn't there.
+fn folder_contents(folder: Path) -> List<(Text, List<u8>)>? {
+  main_host().run_function(() => {
+    if not io.exists(folder) { return none }
+    io.walk(folder, _ => true).map(entry => {
+      (Text(entry.name), if entry.stat.kind is :file { io.read(entry.path) } else { [] })
+    })
+  })
+}
+
+const sample: [u8] = embed "../forms/account.json"
 
 test "check counts a good form's questions, and names a bad one's mistake" with scenarios {
   with_tool(() => {
@@ -91,7 +162,7 @@ test "a customer stops halfway, and is asked only the rest" with scenarios {
 
 test "on return, expired answers and changed questions are asked again" with scenarios {
   with_tool(() => {
-    expect fill("Ann\n1960-04-01\n1 High St\nself-employed\nno\n50\n\n").exit_code == 0
+    expect fill(self_employed).exit_code == 0
     move_clock(24h * 31)
     edit_form("your full name", "the name on your passport")
     expect status().contains("name: (needed again: the question has changed)")
@@ -119,8 +190,7 @@ test "whatever fails, each answer before the question on the screen is kept" wit
 
 test "a second run is turned away while the first has the application open" with scenarios {
   with_tool(() => {
-    first = start_command("fill form app")
-    expect becomes_true(1s, () => first.stderr().contains("> "))
+    first = start_and_wait("fill form app")
     expect fill("Bob\n")
       == CommandResult { exit_code: 1, stderr: "pickup: the application is open in another run\n" }
     first.signal(:kill)
@@ -131,8 +201,7 @@ test "a second run is turned away while the first has the application open" with
 
 test "a second run is turned away at once, and doesn't wait for the first" with scenarios {
   with_tool(() => {
-    first = start_command("fill form app")
-    expect becomes_true(1s, () => first.stderr().contains("> "))
+    first = start_and_wait("fill form app")
     second = start_command(
       each(
         "status form app",
@@ -176,10 +245,6 @@ test "someone else's folder, and a damaged draft, are left alone" with scenarios
   })
 }
 
-fn change(id: Str, input: Str) -> CommandResult {
-  run_command("change form app {id}", input: input)
-}
-
 test "changing an answer asks its new branch, and changing it back asks nothing more"
     with scenarios {
   with_tool(() => {
@@ -200,10 +265,6 @@ test "only a question that's in the draft's branch can be changed" with scenario
     expect refused.exit_code == 1 and refused.stderr.contains(reason) and asked(refused) == []
   })
 }
-
-// Where the draft keeps the text of docs/slip.pdf.
-const stored_slip =
-  "app/draft/attachments/d649d9a71f75f48fed37764f42ae238b4f9f8f5dd0ef95441ed472574459caf7"
 
 test "the draft keeps its own copy of an attachment, until that's replaced" with scenarios {
   with_tool(() => {
@@ -273,13 +334,6 @@ test "whatever fails while a file is attached, the next run keeps it only if it'
     expect fill("").exit_code == 3
     expect count_files_containing("PAYSLIP-1") == if saved_answers().has("payslip") { 1 } else { 0 }
   })
-}
-
-// The PIN, and then the confirmation.
-const last_answers = "918273\nyes\n"
-
-fn submit(input: Str = last_answers) -> CommandResult {
-  run_command("submit form app", input: input)
 }
 
 test "a draft is submitted once, and is then gone" with scenarios {
@@ -389,7 +443,9 @@ test "status drops no answer, even with a form that would" with scenarios {
   with_tool(() => {
     expect fill("Ann Lee\n").exit_code == 3
     edit_form(`"id": "name"`, `"id": "full_name"`)
-    expect status().contains("full_name: (needed)") and saved_answers() == ["name"]
+    expect status().contains("full_name: (needed)")
+    write_file("form", account)
+    expect saved_answers().keys() == ["name"]
   })
 }
 
@@ -420,7 +476,7 @@ test "whatever fails in the first run, the next run's answers survive a power cu
     _ = simulate(() => fill(""))
     expect fill("Ann Lee\n").exit_code == 3
     power_loss()
-    expect saved_answers() == ["name"]
+    expect saved_answers().keys() == ["name"]
   })
 }
 
@@ -466,7 +522,7 @@ test "a change at the same time as a submission is either in it or refused" with
 test "the bank's key reveals the secrets of the branch taken, and no write had them"
     with scenarios {
   with_tool(() => {
-    expect fill("Ann\n1960-04-01\n1 High St\nself-employed\nno\n50\n\n").exit_code == 0
+    expect fill(self_employed).exit_code == 0
     expect submit("TAX-555\n111222\nno\n").exit_code == 3
     if each(true, false) {
       expect submit("TAX-555\n{last_answers}").exit_code == 0
@@ -485,7 +541,7 @@ test "the bank's key reveals the secrets of the branch taken, and no write had t
 
 test "the bank reads a password with the spaces at its ends" with scenarios {
   with_tool(() => {
-    expect fill("Ann\n1960-04-01\n1 High St\nself-employed\nno\n50\n\n").exit_code == 0
+    expect fill(self_employed).exit_code == 0
     run = submit(" pass word \n 918273 \nyes\n")
     expect run.exit_code == 0 and not (run.stdout + run.stderr).contains("pass word")
     expect count_writes_containing("pass word") == 0
@@ -496,7 +552,7 @@ test "the bank reads a password with the spaces at its ends" with scenarios {
 
 test "a submission prints no secret, whether it's accepted, refused or cut off" with scenarios {
   with_tool(() => {
-    expect fill("Ann\n1960-04-01\n1 High St\nself-employed\nno\n50\n\n").exit_code == 0
+    expect fill(self_employed).exit_code == 0
     (ending, exit_code) = each(("918273", 3), ("918273\n918273\nno\n", 3), (last_answers, 0))
     run = submit("TAX-555\n91827364\n{ending}")
     expect run.exit_code == exit_code and run.stderr.contains("Please give digits")
@@ -525,23 +581,8 @@ test "a change to any sealed file, even the secrets, is reported by every comman
   })
 }
 
-fn main_as(own_user: Int) -> u8 {
-  with ProcessControl = FakeProcess { own_user } { main() }
-}
-
-// The simulated machine lets only root lock memory.
-fn with_memory_lock(is_granted: Bool, scene: fn()) {
-  scenarios.run(
-    () => main_as(if is_granted { 0 } else { 1000 }),
-    autostart: false,
-    settings: ["PICKUP_KEY=0123456789abcdef"],
-    files: [("form", account)],
-    scene,
-  )
-}
-
 test "an ordinary user is told that a secret could reach swap" with scenarios {
-  with_memory_lock(false, () => {
+  with_tool(may_lock_memory: false, () => {
     expect fill(retired).exit_code == 0
     run = submit()
     expect run.exit_code == 0 and run.stderr.contains("swap")
@@ -554,7 +595,7 @@ test "there's one warning, ahead of any secret, just when there are secrets and 
     with scenarios {
   (is_granted, secret_count) = (each(true, false), each(0..=2))
   expected = if secret_count > 0 and not is_granted { 1 } else { 0 }
-  with_memory_lock(is_granted, () => {
+  with_tool(may_lock_memory: is_granted, () => {
     write_file(
       "form",
       `{"id": "f", "title": "F", "questions": [`
@@ -591,7 +632,7 @@ test "a form without secrets needs no key" with scenarios {
 test "a line that's cut off isn't taken as an answer" with scenarios {
   with_tool(() => {
     expect fill("Ann Lee\r\n1960-04-01\r\n1 Hi").exit_code == 3
-    expect saved_answers() == ["name", "born"]
+    expect saved_answers().keys() == ["name", "born"]
   })
 }
 
@@ -660,12 +701,6 @@ fn write_edition(edition: Int) {
   )
 }
 
-fn application_files() -> Map<Text, List<u8>> {
-  var files = main_host().edit_disk(disk => copy disk.files)
-  files.retain((path, _) => path.starts_with("app/"))
-  files
-}
-
 table Errand   | arguments: Str         | input: Str {
   fill_nothing | "fill form app"        | ""
   attach       | "fill form app"        | "docs/slip.pdf\n"
@@ -690,10 +725,10 @@ test "in any series of runs, just those with a lower edition are refused, and th
     for (errand, edition) in errands {
       write_edition(edition)
       write_file("app/draft/attachments/incoming", "what a killed run left")
-      before = application_files()
+      before = folder_contents("app")
       run = run_command(errand.arguments, input: errand.input)
       if edition < highest {
-        expect application_files() == before
+        expect folder_contents("app") == before
         expect run == edition_refusal(edition, highest)
       } else {
         expect not run.stderr.contains("edition")
@@ -765,24 +800,6 @@ const jobs = `{"id": "paid", "ask": "Are you in paid work?", "type": "yes_no"},`
   + `{"id": "staff_no", "ask": "Staff number?", "secret": true}]}`
 
 const three_jobs = "yes\nAcme\nyes\nacme.pdf\nyes\nBolt\nno\nyes\nCog\nyes\ncog.pdf\n"
-
-// Begins with a draft that has these answers to these questions.
-fn with_draft(questions: Str, answers: Str, scene: fn()) {
-  with_tool(() => {
-    write_file("form", `{"id": "account", "title": "Account", "questions": [` + questions + "]}")
-    write_file("acme.pdf", "SLIP-ACME")
-    write_file("cog.pdf", "SLIP-COG")
-    expect fill(answers).exit_code is 0 | 3
-    scene()
-  })
-}
-
-// Returns the names of the entries' questions that a run asked.
-fn prompted(run: CommandResult) -> List<Text> {
-  run.stderr.lines()
-    .map(line => Text(line.cut_text(": ").0))
-    .filter(name => { name.contains(".") and not name.contains(" ") })
-}
 
 test "entries are asked in order under their names, until a no or the max" with scenarios {
   with_draft(jobs, "yes\n", () => {
@@ -982,8 +999,6 @@ test "the sample form asks for three years of addresses, and keeps an older draf
   })
 }
 
-fn remove(name: Str) -> CommandResult { run_command("remove form app {name}") }
-
 test "later entries move down, even abandoned ones, and fill asks for what's then needed"
     with scenarios {
   with_draft("{homes}, {jobs}", three_homes + three_jobs, () => {
@@ -1067,7 +1082,7 @@ test "a moved answer keeps its age" with scenarios {
 test "only an entry that applies can be removed, and not the last that the form needs"
     with scenarios {
   with_draft("{homes}, {jobs}", three_homes + "yes\nAcme\nno\nno\n", () => {
-    before = application_files()
+    before = folder_contents("app")
     (name, reason) = each(
       ("jobs.1", "needs all of the entries"),
       (each("jobs.2", "jobs.4", "homes.0", "homes.-1", "homes.4"), "doesn't apply"),
@@ -1076,7 +1091,7 @@ test "only an entry that applies can be removed, and not the last that the form 
 
     run = remove(name)
     expect run.exit_code == 1 and run.stdout == "" and run.stderr.contains(reason)
-    expect application_files() == before
+    expect folder_contents("app") == before
   })
 }
 
@@ -1152,26 +1167,19 @@ test "a dash is an ordinary answer if the question is required, or has no earlie
   })
 }
 
-fn saved_draft() -> draft.Draft {
-  definition = form.parse(read_file("form") else panic("there's a form"))
-  draft.decode(definition, read_file("app/draft/answers.json") else panic("there's a draft"))
-}
-
 test "Enter keeps an expired answer for its days again, and leaves the others' ages"
     with scenarios {
   with_tool(() => {
     expect fill(retired).exit_code == 0
-    (shown, before) = (status(), saved_draft().answers)
+    (shown, before) = (status(), saved_answers())
     move_clock(24h * 31)
 
     // Neither of these has an Enter.
-    expect fill(each("", "  ")).exit_code == 3 and saved_draft().answers == before
+    expect fill(each("", "  ")).exit_code == 3 and saved_answers() == before
 
     run = fill(each("\n", "   \n", "\r\n", "\u{a0}\t\n"))
     expect run.exit_code == 0 and run.stderr.contains("4 retired; Enter to keep)\n")
-    for id, given in before {
-      expect (saved_draft().answers.get(id) == given) == (id != "work")
-    }
+    for id, given in before { expect (saved_answers().get(id) == given) == (id != "work") }
 
     move_clock(24h * 30 - 1m)
     expect status() == shown
@@ -1192,11 +1200,11 @@ test "what's kept is the answer that was shown, and not what typing it would mea
   )
 
   with_draft(`{"id": "q", "ask": "Q?", ` + fields + "}", "{typed}\n", () => {
-    before = saved_draft().answers.get("q")?.value
+    before = saved_answers().get("q")?.value
     edit_form(`Q?", ` + fields, `Now?", ` + fields.replace(`"a", "b"`, `"c", "b", "a"`))
     run = fill("\n")
     expect run.exit_code == 0 and run.stderr.contains("; Enter to keep")
-    expect saved_draft().answers.get("q")?.value == before and asked(fill("")) == []
+    expect saved_answers().get("q")?.value == before and asked(fill("")) == []
   })
 }
 
@@ -1217,9 +1225,9 @@ test "Enter asks again, and erases nothing, if the answer can't be kept" with sc
   with_draft(questions, "10\nstudent\nAnn\n\nacme.pdf\n", () => {
     write_file("\u{a0}", "A line of spaces isn't this file's path.")
     edit_form(before, after)
-    files = application_files()
+    files = folder_contents("app")
     run = fill("\n\u{a0}\n")
-    expect run.exit_code == 3 and asked(run) == [Text(id)] and application_files() == files
+    expect run.exit_code == 3 and asked(run) == [Text(id)] and folder_contents("app") == files
     expect run.stderr.contains("({hint})\n") and run.stderr.count("Please give {hint}.\n") == 2
   })
 }
@@ -1235,11 +1243,11 @@ test "a correction offers to keep the answer, and Enter then does" with scenario
 test "whatever fails while answers are kept, none is lost, and each is saved before the next"
     with scenarios {
   with_draft(extras, all_extras, () => {
-    before = saved_draft().answers
+    before = saved_answers()
     edit_form("?", "??")
     run = simulate(() => fill("\n\n\n"))
     power_loss()
-    after = saved_draft().answers
+    after = saved_answers()
     for id, given in before { expect after.get(id)?.value == given.value }
     for id in asked(run)[..max(asked(run).size - 1, 0)] {
       expect after.get(id)?.wording.ends_with("??") == true
@@ -1307,13 +1315,6 @@ test "a customer who comes back types only what's new, in a group or outside one
   })
 }
 
-// Starts a run, and returns once it's waiting for a line.
-fn start_and_wait(arguments: Str) -> HostProcess {
-  run = start_command(arguments)
-  expect becomes_true(1s, () => run.stderr().contains("> "))
-  run
-}
-
 test "a waiting submission doesn't destroy the application that takes its folder's name"
     with scenarios {
   with_draft(`{"id": "name", "ask": "Name?"}`, "Ann\n", () => {
@@ -1328,16 +1329,6 @@ test "a waiting submission doesn't destroy the application that takes its folder
     bobs = submit("yes\n")
     expect bobs.exit_code == 0 and bobs.stdout != waiting.stdout()
     expect submitted_answers().get("name") == "Bob"
-  })
-}
-
-// Returns all that's in a folder, with each file's contents, or none if it isn't there.
-fn look_at(folder: Path) -> List<(Text, List<u8>)>? {
-  main_host().run_function(() => {
-    if not io.exists(folder) { return none }
-    io.walk(folder, _ => true).map(entry => {
-      (Text(entry.name), if entry.stat.kind is :file { io.read(entry.path) } else { [] })
-    })
   })
 }
 
@@ -1384,10 +1375,10 @@ test "whatever becomes of its folder's name, a run keeps to its own folder" with
       expect run_command("submit form desk/app", input: last_answers).exit_code == 0
     }
 
-    before = look_at("desk/app")
+    before = folder_contents("desk/app")
     run.type_text(waiting.rest)
     exit_code = run.wait_for_exit(1s)
-    expect look_at("desk/app") == before
+    expect folder_contents("desk/app") == before
     if loss is :deleted {
       expect exit_code == 1 and run.stdout() == ""
       return
@@ -1463,7 +1454,7 @@ test "a question or a group that nobody could be asked is a mistake, and nothing
 
   with_draft(earlier, "employed\n1000\n", () => {
     edit_form(earlier, "{earlier}, {last}")
-    before = application_files()
+    before = folder_contents("app")
     for command in [
       "check form",
       "fill form app",
@@ -1477,7 +1468,7 @@ test "a question or a group that nobody could be asked is a mistake, and nothing
       expect run.exit_code == 2 and run.stdout == "" and run.stderr.contains("question {id}: ")
     }
 
-    expect application_files() == before and look_at("new") is none
+    expect folder_contents("app") == before and folder_contents("new") is none
   })
 }
 
@@ -1579,15 +1570,6 @@ fn Model.take_step(edit self, step: Step) {
       _ = @answers.swap_remove("loan")
     }
   }
-}
-
-// Returns the sealed folder's answers, with each attachment as it is on the disk.
-fn submitted_answers() -> Map<Text, Text> {
-  saved = read_file("app/submitted/application.json") else panic("it was submitted")
-  application = json.decode_saved<Application>(saved)
-  Map.of_pairs(application.answers.map((id, given) => {
-    (Text(id), read_file("app/submitted/attachments/{id}.pdf") else given.value.describe())
-  }))
 }
 
 test "any series of visits asks and submits what a plain model does" (steps: Steps, is_yes: Bool)
