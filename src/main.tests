@@ -44,10 +44,10 @@ fn main_as_ordinary_user() -> u8 {
   with ProcessControl = FakeProcess { own_user: 1000 } { main() }
 }
 
-// Begins with a draft that has these answers to these questions.
-fn with_draft(questions: Str, answers: Str, scene: fn()) {
+// Begins with a draft that has these answers to this form.
+fn with_draft(source: Str, answers: Str, scene: fn()) {
   with_tool(() => {
-    write_file("form", `{"id": "account", "title": "Account", "questions": [` + questions + "]}")
+    write_file("form", source)
     write_file("acme.pdf", "SLIP-ACME")
     write_file("cog.pdf", "SLIP-COG")
     expect fill(answers).exit_code is 0 | 3
@@ -591,18 +591,19 @@ test "an ordinary user is told that a secret could reach swap" with scenarios {
 
 fn count_swap_warnings(stderr: Str) -> Int { stderr.lines().count(line => line.contains("swap")) }
 
+const up_to_two_secrets = `
+  {"id": "f", "title": "F", "questions": [
+    {"id": "count", "ask": "How many?", "type": "number"},
+    {"id": "a", "ask": "A?", "secret": true, "when": [{"question": "count", "at_least": 1}]},
+    {"id": "b", "ask": "B?", "secret": true, "when": [{"question": "count", "at_least": 2}]}]}
+  `
+
 test "there's one warning, ahead of any secret, just when there are secrets and no lock"
     with scenarios {
   (is_granted, secret_count) = (each(true, false), each(0..=2))
   expected = if secret_count > 0 and not is_granted { 1 } else { 0 }
   with_tool(may_lock_memory: is_granted, () => {
-    write_file(
-      "form",
-      `{"id": "f", "title": "F", "questions": [`
-        + `{"id": "count", "ask": "How many?", "type": "number"},`
-        + `{"id": "a", "ask": "A?", "secret": true, "when": [{"question": "count", "at_least": 1}]},`
-        + `{"id": "b", "ask": "B?", "secret": true, "when": [{"question": "count", "at_least": 2}]}]}`,
-    )
+    write_file("form", up_to_two_secrets)
     expect count_swap_warnings(fill("{secret_count}\n").stderr) == 0
 
     submitted = submit("sesame\n".repeat(secret_count) + "yes\n")
@@ -636,15 +637,23 @@ test "a line that's cut off isn't taken as an answer" with scenarios {
   })
 }
 
-const first_edition =
-  `{"id": "account", "title": "Account", "questions": [` + `{"id": "name", "ask": "Name?"}]}`
+const first_edition = `
+  {"id": "account", "title": "Account", "questions": [
+    {"id": "name", "ask": "Name?"}]}
+  `
 
-const second_edition = `{"id": "account", "title": "Account", "edition": 2, "questions": [`
-  + `{"id": "name", "ask": "Name?"}, {"id": "employer", "ask": "Employer?"},`
-  + `{"id": "payslip", "ask": "Payslip?", "type": "file"}]}`
+const second_edition = `
+  {"id": "account", "title": "Account", "edition": 2, "questions": [
+    {"id": "name", "ask": "Name?"},
+    {"id": "employer", "ask": "Employer?"},
+    {"id": "payslip", "ask": "Payslip?", "type": "file"}]}
+  `
 
-const tenth_edition = `{"id": "account", "title": "Account", "edition": 10, "questions": [`
-  + `{"id": "name", "ask": "Name?"}, {"id": "employer", "ask": "Employer?"}]}`
+const tenth_edition = `
+  {"id": "account", "title": "Account", "edition": 10, "questions": [
+    {"id": "name", "ask": "Name?"},
+    {"id": "employer", "ask": "Employer?"}]}
+  `
 
 // Begins with a draft that has all of the second edition's answers.
 fn with_editions(scene: fn()) {
@@ -688,17 +697,14 @@ test "fill raises a draft's edition without asking anything, and status doesn't"
 }
 
 // Each edition has a file of its own to attach, so any other would drop it.
+const any_edition = `
+  {"id": "f", "title": "F", "edition": EDITION, "questions": [
+    {"id": "name", "ask": "Name?"},
+    {"id": "scan_EDITION", "ask": "Scan?", "type": "file"}]}
+  `
+
 fn write_edition(edition: Int) {
-  write_file(
-    "form",
-    `{"id": "f", "title": "F", "edition": `
-      + "{edition}"
-      + `, "questions": [`
-      + `{"id": "name", "ask": "Name?"},`
-      + `{"id": "scan`
-      + "{edition}"
-      + `", "ask": "Scan?", "type": "file"}]}`,
-  )
+  write_file("form", any_edition.replace("EDITION", "{edition}"))
 }
 
 table Errand   | arguments: Str         | input: Str {
@@ -747,15 +753,14 @@ fn other_form_refusal(id: Str) -> CommandResult {
   CommandResult { exit_code: 1, stderr: "pickup: this application belongs to another form, {id}\n" }
 }
 
+const loan = `{"id": "loan", "title": "Loan", "questions": [{"id": "name", "ask": "Name?"}]}`
+
 test "a loan doesn't get the receipt for an account" with scenarios {
   with_tool(() => {
     write_file("app/.pickup", "This folder holds one application, and is managed by pickup.")
     for (name, contents) in sealed_account { write_file("app/submitted/{name}", contents) }
     write_file("second", second_edition)
-    write_file(
-      "loan",
-      `{"id": "loan", "title": "Loan", "questions": [{"id": "name", "ask": "Name?"}]}`,
-    )
+    write_file("loan", loan)
 
     expect run_command(each("submit loan app", "status loan app"), input: "yes\n")
       == other_form_refusal("account")
@@ -775,7 +780,7 @@ test "a submission is reported for any edition of its own form, and for no other
     if each(false, true) { write_file("app/draft/answers.json", saved) }
     id = each("account", "account2", "loan")
     source = each(first_edition, second_edition, tenth_edition)
-    write_file("form", source.replace(`"account"`, `"` + id + `"`))
+    write_file("form", source.replace(`"account"`, "\"{id}\""))
     (command, report) = each(
       ("submit", receipt),
       ("status", "Submitted, with reference {draft.decode_reference(saved)}\n"),
@@ -790,14 +795,17 @@ test "a submission is reported for any edition of its own form, and for no other
   })
 }
 
-const jobs = `{"id": "paid", "ask": "Are you in paid work?", "type": "yes_no"},`
-  + `{"id": "jobs", "type": "group", "ask": "Add another job?", "min": 1, "max": 3,`
-  + ` "when": [{"question": "paid", "is": ["yes"]}], "questions": [`
-  + `{"id": "employer", "ask": "Employer?"},`
-  + `{"id": "has_slip", "ask": "Do you have a payslip?", "type": "yes_no"},`
-  + `{"id": "slip", "ask": "Attach it.", "type": "file",`
-  + ` "when": [{"question": "has_slip", "is": ["yes"]}]},`
-  + `{"id": "staff_no", "ask": "Staff number?", "secret": true}]}`
+const jobs = `
+  {"id": "account", "title": "Account", "questions": [
+    {"id": "paid", "ask": "Are you in paid work?", "type": "yes_no"},
+    {"id": "jobs", "type": "group", "ask": "Add another job?", "min": 1, "max": 3,
+     "when": [{"question": "paid", "is": ["yes"]}], "questions": [
+      {"id": "employer", "ask": "Employer?"},
+      {"id": "has_slip", "ask": "Do you have a payslip?", "type": "yes_no"},
+      {"id": "slip", "ask": "Attach it.", "type": "file",
+       "when": [{"question": "has_slip", "is": ["yes"]}]},
+      {"id": "staff_no", "ask": "Staff number?", "secret": true}]}]}
+  `
 
 const three_jobs = "yes\nAcme\nyes\nacme.pdf\nyes\nBolt\nno\nyes\nCog\nyes\ncog.pdf\n"
 
@@ -876,10 +884,29 @@ test "entries above a lowered max leave the draft, and so does a question that b
   })
 }
 
-const homes = `{"id": "homes", "type": "group", "max": 5,`
-  + ` "until": {"question": "months", "at_least": 36}, "questions": [`
-  + `{"id": "street", "ask": "Street?"},`
-  + `{"id": "months", "ask": "Months there?", "type": "number", "min": 1}]}`
+const homes = `
+  {"id": "account", "title": "Account", "questions": [
+    {"id": "homes", "type": "group", "max": 5,
+     "until": {"question": "months", "at_least": 36}, "questions": [
+      {"id": "street", "ask": "Street?"},
+      {"id": "months", "ask": "Months there?", "type": "number", "min": 1}]}]}
+  `
+
+const homes_and_jobs = `
+  {"id": "account", "title": "Account", "questions": [
+    {"id": "homes", "type": "group", "max": 5,
+     "until": {"question": "months", "at_least": 36}, "questions": [
+      {"id": "street", "ask": "Street?"},
+      {"id": "months", "ask": "Months there?", "type": "number", "min": 1}]},
+    {"id": "paid", "ask": "Are you in paid work?", "type": "yes_no"},
+    {"id": "jobs", "type": "group", "ask": "Add another job?", "min": 1, "max": 3,
+     "when": [{"question": "paid", "is": ["yes"]}], "questions": [
+      {"id": "employer", "ask": "Employer?"},
+      {"id": "has_slip", "ask": "Do you have a payslip?", "type": "yes_no"},
+      {"id": "slip", "ask": "Attach it.", "type": "file",
+       "when": [{"question": "has_slip", "is": ["yes"]}]},
+      {"id": "staff_no", "ask": "Staff number?", "secret": true}]}]}
+  `
 
 const three_homes = "Elm Road\n12\nOak Lane\n23\nAsh Close\n1\n"
 
@@ -895,7 +922,7 @@ test "a smaller total asks for another entry, and a larger one leaves the last o
 }
 
 test "status lists all of an entry that applies, and no blanks beyond it" with scenarios {
-  with_draft("{homes}, {jobs}", "", () => {
+  with_draft(homes_and_jobs, "", () => {
     expect status() == """
       Account
         homes.1.street: (needed)
@@ -966,15 +993,16 @@ test "while a number in a total is needed, the later entries wait and are kept" 
   })
 }
 
+const reaches_into_group = `
+  {"id": "bad", "title": "Bad", "questions": [
+    {"id": "cards", "type": "group", "ask": "Add a card?", "max": 3, "questions": [
+      {"id": "owed", "ask": "How much is owed?", "type": "number"}]},
+    {"id": "why", "ask": "Why?", "when": [{"question": "owed", "at_least": 1000}]}]}
+  `
+
 test "a condition that reaches into a group is a mistake in the form" with scenarios {
   with_tool(() => {
-    write_file(
-      "form",
-      `{"id": "bad", "title": "Bad", "questions": [`
-        + `{"id": "cards", "type": "group", "ask": "Add a card?", "max": 3, "questions": [`
-        + `{"id": "owed", "ask": "How much is owed?", "type": "number"}]},`
-        + `{"id": "why", "ask": "Why?", "when": [{"question": "owed", "at_least": 1000}]}]}`,
-    )
+    write_file("form", reaches_into_group)
     expect run_command("check form") == CommandResult {
       exit_code: 2,
       stderr: "pickup: the form is invalid: question why: "
@@ -1001,7 +1029,7 @@ test "the sample form asks for three years of addresses, and keeps an older draf
 
 test "later entries move down, even abandoned ones, and fill asks for what's then needed"
     with scenarios {
-  with_draft("{homes}, {jobs}", three_homes + three_jobs, () => {
+  with_draft(homes_and_jobs, three_homes + three_jobs, () => {
     expect change("homes.1.months", "13\n").exit_code == 0
     expect remove("jobs.1")
       == CommandResult { stderr: "Removed jobs.1. Any later entries have moved down one number.\n" }
@@ -1055,18 +1083,15 @@ test "later entries move down, even abandoned ones, and fill asks for what's the
 test "a removed entry leaves no trace, but a file that another entry has too is kept"
     with scenarios {
   is_shared = each(true, false)
-  with_draft(
-    jobs,
-    if is_shared { three_jobs.replace("cog.pdf", "acme.pdf") } else { three_jobs },
-    () => {
-      remove_file("acme.pdf")
-      expect remove("jobs.1").exit_code == 0
-      power_loss()
-      expect count_files_containing("Acme") == 0
-      expect count_files_containing("SLIP-ACME") == if is_shared { 1 } else { 0 }
-      expect prompted(fill("no\n")) == ["jobs.3"]
-    },
-  )
+  answers = if is_shared { three_jobs.replace("cog.pdf", "acme.pdf") } else { Text(three_jobs) }
+  with_draft(jobs, answers, () => {
+    remove_file("acme.pdf")
+    expect remove("jobs.1").exit_code == 0
+    power_loss()
+    expect count_files_containing("Acme") == 0
+    expect count_files_containing("SLIP-ACME") == if is_shared { 1 } else { 0 }
+    expect prompted(fill("no\n")) == ["jobs.3"]
+  })
 }
 
 test "a moved answer keeps its age" with scenarios {
@@ -1081,7 +1106,7 @@ test "a moved answer keeps its age" with scenarios {
 
 test "only an entry that applies can be removed, and not the last that the form needs"
     with scenarios {
-  with_draft("{homes}, {jobs}", three_homes + "yes\nAcme\nno\nno\n", () => {
+  with_draft(homes_and_jobs, three_homes + "yes\nAcme\nno\nno\n", () => {
     before = folder_contents("app")
     (name, reason) = each(
       ("jobs.1", "needs all of the entries"),
@@ -1136,8 +1161,12 @@ test "a removal and a change at the same time take turns" with scenarios {
   })
 }
 
-const extras = `{"id": "name", "ask": "Name?"}, {"id": "phone", "ask": "Phone?", "optional": true},`
-  + `{"id": "slip", "ask": "Slip?", "type": "file", "optional": true}`
+const extras = `
+  {"id": "account", "title": "Account", "questions": [
+    {"id": "name", "ask": "Name?"},
+    {"id": "phone", "ask": "Phone?", "optional": true},
+    {"id": "slip", "ask": "Slip?", "type": "file", "optional": true}]}
+  `
 
 const all_extras = "Ann\n555 0100\nacme.pdf\n"
 
@@ -1189,24 +1218,37 @@ test "Enter keeps an expired answer for its days again, and leaves the others' a
   })
 }
 
-test "what's kept is the answer that was shown, and not what typing it would mean" with scenarios {
-  (fields, typed) = each(
-    (`"optional": true`, "-"),
-    (`"optional": true`, "(skipped)"),
-    (`"type": "digits"`, "007"),
-    (`"type": "date"`, "2024-02-29"),
-    (`"type": "choice", "choices": ["a", "b"]`, "1"),
-    (`"type": "file", "optional": true`, ""),
-  )
+const lookalikes = `
+  {"id": "account", "title": "Account", "questions": [
+    {"id": "dash", "ask": "Dash?", "optional": true},
+    {"id": "word", "ask": "Word?", "optional": true},
+    {"id": "code", "ask": "Code?", "type": "digits"},
+    {"id": "day", "ask": "Day?", "type": "date"},
+    {"id": "letter", "ask": "Letter?", "type": "choice", "choices": ["a", "b"]},
+    {"id": "scan", "ask": "Scan?", "type": "file", "optional": true}]}
+  `
 
-  with_draft(`{"id": "q", "ask": "Q?", ` + fields + "}", "{typed}\n", () => {
-    before = saved_answers().get("q")?.value
-    edit_form(`Q?", ` + fields, `Now?", ` + fields.replace(`"a", "b"`, `"c", "b", "a"`))
-    run = fill("\n")
-    expect run.exit_code == 0 and run.stderr.contains("; Enter to keep")
-    expect saved_answers().get("q")?.value == before and asked(fill("")) == []
+test "what's kept is the answer that was shown, and not what typing it would mean" with scenarios {
+  with_draft(lookalikes, "-\n(skipped)\n007\n2024-02-29\n1\n\n", () => {
+    before = saved_answers()
+    edit_form("?", ", now?")
+    edit_form(`"a", "b"`, `"c", "b", "a"`)
+    run = fill("\n".repeat(6))
+    expect run.exit_code == 0 and run.stderr.count("; Enter to keep") == 6
+    for id, given in before { expect saved_answers().get(id)?.value == given.value }
+    expect asked(fill("")) == []
   })
 }
+
+const pay_work_and_extras = `
+  {"id": "account", "title": "Account", "questions": [
+    {"id": "pay", "ask": "Pay?", "type": "number", "min": 0},
+    {"id": "work", "ask": "Work?", "type": "choice", "choices": ["employed", "student"],
+     "optional": true},
+    {"id": "name", "ask": "Name?"},
+    {"id": "phone", "ask": "Phone?", "optional": true},
+    {"id": "slip", "ask": "Slip?", "type": "file", "optional": true}]}
+  `
 
 test "Enter asks again, and erases nothing, if the answer can't be kept" with scenarios {
   (id, before, after, hint) = each(
@@ -1218,11 +1260,7 @@ test "Enter asks again, and erases nothing, if the answer can't be kept" with sc
     ("slip", `"file"`, `"text"`, "text; - to skip"),
   )
 
-  questions = `{"id": "pay", "ask": "Pay?", "type": "number", "min": 0}, {"id": "work", `
-    + `"ask": "Work?", "type": "choice", "choices": ["employed", "student"], "optional": true},`
-    + extras
-
-  with_draft(questions, "10\nstudent\nAnn\n\nacme.pdf\n", () => {
+  with_draft(pay_work_and_extras, "10\nstudent\nAnn\n\nacme.pdf\n", () => {
     write_file("\u{a0}", "A line of spaces isn't this file's path.")
     edit_form(before, after)
     files = folder_contents("app")
@@ -1255,17 +1293,39 @@ test "whatever fails while answers are kept, none is lost, and each is saved bef
   })
 }
 
-const renewable = `{"id": "address", "ask": "Where do you live?", "valid_days": 90},`
-  + `{"id": "work", "ask": "What do you do?", "type": "choice",`
-  + ` "choices": ["employed", "student"], "valid_days": 30},`
-  + `{"id": "jobs", "type": "group", "ask": "Add another job?", "min": 1, "max": 3,`
-  + ` "when": [{"question": "work", "is": ["employed"]}], "questions": [`
-  + `{"id": "employer", "ask": "Employer?"},`
-  + `{"id": "pay", "ask": "Monthly pay?", "type": "number", "min": 0, "valid_days": 30}]},`
-  + `{"id": "slip", "ask": "Attach a payslip.", "type": "file", "optional": true, "valid_days": 60},`
-  + `{"id": "phone", "ask": "Phone?", "optional": true, "valid_days": 90},`
-  + `{"id": "email", "ask": "Email?", "optional": true, "valid_days": 90},`
-  + `{"id": "note", "ask": "Anything else?", "optional": true}`
+const renewable = `
+  {"id": "account", "title": "Account", "questions": [
+    {"id": "address", "ask": "Where do you live?", "valid_days": 90},
+    {"id": "work", "ask": "What do you do?", "type": "choice",
+     "choices": ["employed", "student"], "valid_days": 30},
+    {"id": "jobs", "type": "group", "ask": "Add another job?", "min": 1, "max": 3,
+     "when": [{"question": "work", "is": ["employed"]}], "questions": [
+      {"id": "employer", "ask": "Employer?"},
+      {"id": "pay", "ask": "Monthly pay?", "type": "number", "min": 0, "valid_days": 30}]},
+    {"id": "slip", "ask": "Attach a payslip.", "type": "file", "optional": true, "valid_days": 60},
+    {"id": "phone", "ask": "Phone?", "optional": true, "valid_days": 90},
+    {"id": "email", "ask": "Email?", "optional": true, "valid_days": 90},
+    {"id": "note", "ask": "Anything else?", "optional": true}]}
+  `
+
+// This rewords the address, offers another kind of work, and adds three questions.
+const renewable_revised = `
+  {"id": "account", "title": "Account", "edition": 2, "questions": [
+    {"id": "address", "ask": "What is your home address?", "valid_days": 90},
+    {"id": "work", "ask": "What do you do?", "type": "choice",
+     "choices": ["employed", "student", "retired"], "valid_days": 30},
+    {"id": "jobs", "type": "group", "ask": "Add another job?", "min": 1, "max": 3,
+     "when": [{"question": "work", "is": ["employed"]}], "questions": [
+      {"id": "employer", "ask": "Employer?"},
+      {"id": "pay", "ask": "Monthly pay?", "type": "number", "min": 0, "valid_days": 30}]},
+    {"id": "slip", "ask": "Attach a payslip.", "type": "file", "optional": true, "valid_days": 60},
+    {"id": "phone", "ask": "Phone?", "optional": true, "valid_days": 90},
+    {"id": "email", "ask": "Email?", "optional": true, "valid_days": 90},
+    {"id": "note", "ask": "Anything else?", "optional": true},
+    {"id": "town", "ask": "Town of birth?"},
+    {"id": "middle", "ask": "Middle name?", "optional": true},
+    {"id": "title", "ask": "Title?", "optional": true}]}
+  `
 
 test "a customer who comes back types only what's new, in a group or outside one" with scenarios {
   answers = "1 High St\nemployed\nAcme\n1200\nyes\nBolt\n300\nno\nacme.pdf\n555 0100\n\n"
@@ -1315,9 +1375,14 @@ test "a customer who comes back types only what's new, in a group or outside one
   })
 }
 
+const name_only = `
+  {"id": "account", "title": "Account", "questions": [
+    {"id": "name", "ask": "Name?"}]}
+  `
+
 test "a waiting submission doesn't destroy the application that takes its folder's name"
     with scenarios {
-  with_draft(`{"id": "name", "ask": "Name?"}`, "Ann\n", () => {
+  with_draft(name_only, "Ann\n", () => {
     waiting = start_and_wait("submit form app")
     main_host().run_function(() => io.rename("app", "old"))
     expect fill("Bob\n").exit_code == 0
@@ -1343,12 +1408,27 @@ table Waiting | arguments: Str       | rest: Str         | outcome: Str {
 type Loss = moved | parent_moved | unlinked | deleted
 type Successor = nothing | empty_folder | draft | submission
 
+const asks_pin = `
+  {"id": "account", "title": "Account", "questions": [
+    {"id": "name", "ask": "Name?"},
+    {"id": "phone", "ask": "Phone?", "optional": true},
+    {"id": "slip", "ask": "Slip?", "type": "file", "optional": true},
+    {"id": "pin", "ask": "PIN?", "secret": true}]}
+  `
+
+const asks_town = `
+  {"id": "account", "title": "Account", "questions": [
+    {"id": "name", "ask": "Name?"},
+    {"id": "phone", "ask": "Phone?", "optional": true},
+    {"id": "slip", "ask": "Slip?", "type": "file", "optional": true},
+    {"id": "town", "ask": "Town?"}]}
+  `
+
 test "whatever becomes of its folder's name, a run keeps to its own folder" with scenarios {
   set_time_limit(120s)
   (waiting, loss, successor) = (each(Waiting.all), each(Loss.all), each(Successor.all))
-  pin = `{"id": "pin", "ask": "PIN?", "secret": true}`
-  with_draft("{extras}, {pin}", all_extras, () => {
-    write_file("longer", read_file("form")?.replace(pin, `{"id": "town", "ask": "Town?"}`) else "")
+  with_draft(asks_pin, "Ann\n555 0100\nacme.pdf\n", () => {
+    write_file("longer", asks_town)
     main_host().run_function(() => {
       io.make_folders("desk")
       io.rename("app", if loss is :unlinked { "own" } else { "desk/app" })
@@ -1390,17 +1470,24 @@ test "whatever becomes of its folder's name, a run keeps to its own folder" with
   })
 }
 
-const savings = `{"id": "saving", "ask": "How much will you save each week?", "type": "choice",`
-  + ` "choices": ["£5", "£10", "£20", "£50", "£100"]}`
+const savings = `
+  {"id": "account", "title": "Account", "questions": [
+    {"id": "saving", "ask": "How much will you save each week?", "type": "choice",
+     "choices": ["£5", "£10", "£20", "£50", "£100"]}]}
+  `
+
+const three_lists = `
+  {"id": "account", "title": "Account", "questions": [
+    {"id": "saving", "ask": "How much will you save each week?", "type": "choice",
+     "choices": ["£5", "£10", "£20", "£50", "£100"]},
+    {"id": "stay", "ask": "How long have you lived here?", "type": "choice",
+     "choices": ["Under 2 years", "Up to 5 years", "Longer"]},
+    {"id": "work", "ask": "What do you do?", "type": "choice",
+     "choices": ["employed", "self-employed", "retired"]}]}
+  `
 
 test "typing 5 doesn't save £100, and other lists keep their positions" with scenarios {
-  questions = savings
-    + `, {"id": "stay", "ask": "How long have you lived here?", "type": "choice",`
-    + ` "choices": ["Under 2 years", "Up to 5 years", "Longer"]},`
-    + `{"id": "work", "ask": "What do you do?", "type": "choice",`
-    + ` "choices": ["employed", "self-employed", "retired"]}`
-
-  with_draft(questions, "", () => {
+  with_draft(three_lists, "", () => {
     refused = fill("5\n")
     expect refused.exit_code == 3 and status().contains("saving: (needed)")
     expect refused.stderr.contains("week? (£5 / £10 / £20 / £50 / £100)\n")
@@ -1410,50 +1497,73 @@ test "typing 5 doesn't save £100, and other lists keep their positions" with sc
   })
 }
 
+const draft_with_amount = `
+  {"form": "account", "edition": 1, "reference": "7448eea8-3371-47b4-ae2e-ee760f804561",
+   "answers": {"saving": {
+     "wording": "How much will you save each week?",
+     "options": ["£5", "£10", "£20", "£50", "£100"],
+     "value": {"choice": "£100"},
+     "given": "2020-01-02T10:00:00.000Z"}}}
+  `
+
 test "an amount that was once picked by its position is still current" with scenarios {
   with_draft(savings, "", () => {
-    write_file(
-      "app/draft/answers.json",
-      `{"form": "account", "edition": 1, "reference": "7448eea8-3371-47b4-ae2e-ee760f804561",`
-        + ` "answers": {"saving": {"wording": "How much will you save each week?",`
-        + ` "options": ["£5", "£10", "£20", "£50", "£100"], "value": {"choice": "£100"},`
-        + ` "given": "2020-01-02T10:00:00.000Z"}}}`,
-    )
+    write_file("app/draft/answers.json", draft_with_amount)
     expect status() == "Account\n  saving: £100\n"
   })
 }
 
+const work_and_deposit = `
+  {"id": "account", "title": "Account", "questions": [
+    {"id": "work", "ask": "What do you do?", "type": "choice",
+     "choices": ["employed", "self-employed", "retired"]},
+    {"id": "deposit", "ask": "First deposit?", "type": "number"}]}
+  `
+
+const impossible_question = `
+  {"id": "account", "title": "Account", "questions": [
+    {"id": "work", "ask": "What do you do?", "type": "choice",
+     "choices": ["employed", "self-employed", "retired"]},
+    {"id": "deposit", "ask": "First deposit?", "type": "number"},
+    {"id": "employer", "ask": "Who do you work for?", "when": [
+      {"question": "work", "is": ["employed"]},
+      {"question": "work", "is": ["self-employed"]}]}]}
+  `
+
+const impossible_member = `
+  {"id": "account", "title": "Account", "questions": [
+    {"id": "work", "ask": "What do you do?", "type": "choice",
+     "choices": ["employed", "self-employed", "retired"]},
+    {"id": "deposit", "ask": "First deposit?", "type": "number"},
+    {"id": "jobs", "type": "group", "ask": "Add another?", "max": 3, "questions": [
+      {"id": "employer", "ask": "Who do you work for?", "when": [
+        {"question": "work", "is": ["employed", "self-employed"]},
+        {"question": "work", "is": ["self-employed", "retired"]},
+        {"question": "work", "is": ["employed", "retired"]}]}]}]}
+  `
+
+const impossible_group = `
+  {"id": "account", "title": "Account", "questions": [
+    {"id": "work", "ask": "What do you do?", "type": "choice",
+     "choices": ["employed", "self-employed", "retired"]},
+    {"id": "deposit", "ask": "First deposit?", "type": "number"},
+    {"id": "sources", "type": "group", "ask": "Add another?", "max": 3, "when": [
+      {"question": "deposit", "at_least": 1000},
+      {"question": "work", "is": ["retired"]},
+      {"question": "deposit", "at_most": 999}],
+     "questions": [{"id": "origin", "ask": "Where is it from?"}]}]}
+  `
+
 test "a question or a group that nobody could be asked is a mistake, and nothing changes"
     with scenarios {
-  earlier = `{"id": "work", "ask": "What do you do?", "type": "choice",`
-    + ` "choices": ["employed", "self-employed", "retired"]},`
-    + `{"id": "deposit", "ask": "First deposit?", "type": "number"}`
-
-  (id, last) = each(
-    (
-      "employer",
-      `{"id": "employer", "ask": "Who do you work for?", "when": [`
-        + `{"question": "work", "is": ["employed"]}, {"question": "work", "is": ["self-employed"]}]}`,
-    ),
-    (
-      "employer",
-      `{"id": "jobs", "type": "group", "ask": "Add another?", "max": 3, "questions": [`
-        + `{"id": "employer", "ask": "Who do you work for?", "when": [`
-        + `{"question": "work", "is": ["employed", "self-employed"]},`
-        + `{"question": "work", "is": ["self-employed", "retired"]},`
-        + `{"question": "work", "is": ["employed", "retired"]}]}]}`,
-    ),
-    (
-      "sources",
-      `{"id": "sources", "type": "group", "ask": "Add another?", "max": 3, "when": [`
-        + `{"question": "deposit", "at_least": 1000}, {"question": "work", "is": ["retired"]},`
-        + `{"question": "deposit", "at_most": 999}],`
-        + ` "questions": [{"id": "origin", "ask": "Where is it from?"}]}`,
-    ),
+  (id, source) = each(
+    ("employer", impossible_question),
+    ("employer", impossible_member),
+    ("sources", impossible_group),
   )
 
-  with_draft(earlier, "employed\n1000\n", () => {
-    edit_form(earlier, "{earlier}, {last}")
+  with_draft(work_and_deposit, "employed\n1000\n", () => {
+    write_file("form", source)
     before = folder_contents("app")
     for command in [
       "check form",
@@ -1472,33 +1582,33 @@ test "a question or a group that nobody could be asked is a mistake, and nothing
   })
 }
 
-test "conditions that leave just one answer are fine" with scenarios {
-  questions = `{"id": "work", "ask": "What do you do?", "type": "choice",`
-    + ` "choices": ["employed", "self-employed", "retired"]},`
-    + `{"id": "deposit", "ask": "First deposit?", "type": "number"},`
-    + `{"id": "employer", "ask": "Who do you work for?", "when": [`
-    + `{"question": "work", "is": ["employed", "self-employed"]},`
-    + `{"question": "deposit", "at_least": 1000},`
-    + `{"question": "work", "is": ["employed", "retired"]},`
-    + `{"question": "deposit", "at_most": 1000}]}`
+const barely_possible = `
+  {"id": "account", "title": "Account", "questions": [
+    {"id": "work", "ask": "What do you do?", "type": "choice",
+     "choices": ["employed", "self-employed", "retired"]},
+    {"id": "deposit", "ask": "First deposit?", "type": "number"},
+    {"id": "employer", "ask": "Who do you work for?", "when": [
+      {"question": "work", "is": ["employed", "self-employed"]},
+      {"question": "deposit", "at_least": 1000},
+      {"question": "work", "is": ["employed", "retired"]},
+      {"question": "deposit", "at_most": 1000}]}]}
+  `
 
-  with_draft(questions, "employed\n1000\n", () => {
+test "conditions that leave just one answer are fine" with scenarios {
+  with_draft(barely_possible, "employed\n1000\n", () => {
     expect run_command("check form") == CommandResult { stdout: "Account: 3 questions\n" }
     expect asked(fill("")) == ["employer"]
   })
 }
 
-// The rest compares whole visits with a plain model of one small form.
-const mortgage = `{"id": "m", "title": "Mortgage", "questions": [`
-  + `{"id": "home", "ask": "Own?", "type": "yes_no", "valid_days": 2},`
-  + `{"id": "lease", "ask": "Lease?", "type": "file",`
-  + ` "when": [{"question": "home", "is": ["no"]}]},`
-  + `{"id": "loan", "ask": "Loan?", "type": "yes_no",`
-  + ` "when": [{"question": "home", "is": ["yes"]}]},`
-  + `{"id": "deed", "ask": "Deed?", "type": "file",`
-  + ` "when": [{"question": "loan", "is": ["no"]}]},`
-  + `{"id": "code", "ask": "Code?", "secret": true,`
-  + ` "when": [{"question": "loan", "is": ["yes"]}]}]}`
+const mortgage = `
+  {"id": "m", "title": "Mortgage", "questions": [
+    {"id": "home", "ask": "Own?", "type": "yes_no", "valid_days": 2},
+    {"id": "lease", "ask": "Lease?", "type": "file", "when": [{"question": "home", "is": ["no"]}]},
+    {"id": "loan", "ask": "Loan?", "type": "yes_no", "when": [{"question": "home", "is": ["yes"]}]},
+    {"id": "deed", "ask": "Deed?", "type": "file", "when": [{"question": "loan", "is": ["no"]}]},
+    {"id": "code", "ask": "Code?", "secret": true, "when": [{"question": "loan", "is": ["yes"]}]}]}
+  `
 
 type Step = answer_next(Reply) | change_home(Reply) | change_loan(Reply) | wait_a_day | reword_loan
 
