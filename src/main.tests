@@ -14,22 +14,22 @@ import ./digest
 import ./submission { Application }
 
 // The sample's first edition, from before forms had groups.
-const account: [u8] = embed "golden/account.json"
+pub const account: [u8] = embed "golden/account.json"
 
 // The answers that complete three of its branches.
-const retired = "Ann Lee\n1960-04-01\n1 High St\nretired\n50\n\n"
-const self_employed = "Ann\n1960-04-01\n1 High St\nself-employed\nno\n50\n\n"
-const employed = "Ann Lee\n1960-04-01\n1 High St\nemployed\nAcme\ndocs/slip.pdf\n50\n\n"
+pub const retired = "Ann Lee\n1960-04-01\n1 High St\nretired\n50\n\n"
+pub const self_employed = "Ann\n1960-04-01\n1 High St\nself-employed\nno\n50\n\n"
+pub const employed = "Ann Lee\n1960-04-01\n1 High St\nemployed\nAcme\ndocs/slip.pdf\n50\n\n"
 
 // The PIN, and then the confirmation.
 const last_answers = "918273\nyes\n"
 
 // Where the draft keeps the text of docs/slip.pdf.
-const stored_slip =
+pub const stored_slip =
   "app/draft/attachments/d649d9a71f75f48fed37764f42ae238b4f9f8f5dd0ef95441ed472574459caf7"
 
 // Runs a scene on a machine that has the bank's key, a form and a payslip.
-fn with_tool(may_lock_memory: Bool = true, scene: fn()) {
+pub fn with_tool(may_lock_memory: Bool = true, scene: fn()) {
   scenarios.run(
     () => if may_lock_memory { main() } else { main_as_ordinary_user() },
     autostart: false,
@@ -45,7 +45,7 @@ fn main_as_ordinary_user() -> u8 {
 }
 
 // Begins with a draft that has these answers to this form.
-fn with_draft(source: Str, answers: Str, scene: fn()) {
+pub fn with_draft(source: Str, answers: Str, scene: fn()) {
   with_tool(() => {
     write_file("form", source)
     write_file("acme.pdf", "SLIP-ACME")
@@ -55,15 +55,15 @@ fn with_draft(source: Str, answers: Str, scene: fn()) {
   })
 }
 
-fn fill(input: Str) -> CommandResult { run_command("fill form app", input: input) }
+pub fn fill(input: Str) -> CommandResult { run_command("fill form app", input: input) }
 
-fn change(id: Str, input: Str) -> CommandResult {
+pub fn change(id: Str, input: Str) -> CommandResult {
   run_command("change form app {id}", input: input)
 }
 
 fn remove(name: Str) -> CommandResult { run_command("remove form app {name}") }
 
-fn status() -> Text { run_command("status form app").stdout }
+pub fn status() -> Text { run_command("status form app").stdout }
 
 fn submit(input: Str = last_answers) -> CommandResult {
   run_command("submit form app", input: input)
@@ -78,14 +78,14 @@ fn start_and_wait(arguments: Str) -> HostProcess {
 
 fn read_form() -> Text { read_file("form") else panic("there's a form") }
 
-fn edit_form(before: Str, after: Str) {
+pub fn edit_form(before: Str, after: Str) {
   source = read_form()
   expect source.contains(before)
   write_file("form", source.replace(before, after))
 }
 
 // Returns the ids of the form's questions that a run asked.
-fn asked(run: CommandResult) -> List<Text> {
+pub fn asked(run: CommandResult) -> List<Text> {
   questions = form.parse(read_form()).questions
   questions.filter(each => run.stderr.contains("\n{each.wording} (")).map(each => Text(each.id))
 }
@@ -97,7 +97,7 @@ fn prompted(run: CommandResult) -> List<Text> {
     .filter(name => { name.contains(".") and not name.contains(" ") })
 }
 
-fn saved_answers() -> Map<Text, Answer> {
+pub fn saved_answers() -> Map<Text, Answer> {
   saved = read_file("app/draft/answers.json") else panic("there's a draft")
   draft.decode(form.parse(read_form()), saved).answers
 }
@@ -112,7 +112,7 @@ fn submitted_answers() -> Map<Text, Text> {
 }
 
 // Returns all that's in a folder, with each file's contents, or none if it isn't there.
-fn folder_contents(folder: Path) -> List<(Text, List<u8>)>? {
+pub fn folder_contents(folder: Path) -> List<(Text, List<u8>)>? {
   main_host().run_function(() => {
     if not io.exists(folder) { return none }
     io.walk(folder, _ => true).map(entry => {
@@ -122,71 +122,6 @@ fn folder_contents(folder: Path) -> List<(Text, List<u8>)>? {
 }
 
 const sample: [u8] = embed "../forms/account.json"
-
-test "check counts a good form's questions, and names a bad one's mistake" with scenarios {
-  with_tool(() => {
-    expect run_command("check form")
-      == CommandResult { stdout: "Open a current account: 13 questions\n" }
-    expect run_command("check nowhere")
-      == CommandResult { exit_code: 1, stderr: "pickup: nowhere: no such file or folder\n" }
-
-    edit_form(`"question": "deposit"`, `"question": "phone"`)
-    expect run_command("check form") == CommandResult {
-      exit_code: 2,
-      stderr: "pickup: the form is invalid: question source: "
-        + "\"when\" has to name an earlier question\n",
-    }
-  })
-}
-
-test "a customer stops halfway, and is asked only the rest" with scenarios {
-  with_tool(() => {
-    first = fill("Ann Lee\nsoon\n1960-04-01\n")
-    expect first.exit_code == 3 and first.stderr.contains("Please give a date, as YYYY-MM-DD.")
-    second = fill("1 High St\nretired\n50\n\n")
-    expect second.exit_code == 0 and asked(second) == ["address", "work", "deposit", "phone"]
-    expect asked(fill("")) == []
-    expect status() == """
-      Open a current account
-        name: Ann Lee
-        born: 1960-04-01
-        address: 1 High St
-        work: retired
-        deposit: 50
-        phone: (skipped)
-        pin: (secret, asked when you submit)
-
-      """
-  })
-}
-
-test "on return, expired answers and changed questions are asked again" with scenarios {
-  with_tool(() => {
-    expect fill(self_employed).exit_code == 0
-    move_clock(24h * 31)
-    edit_form("your full name", "the name on your passport")
-    expect status().contains("name: (needed again: the question has changed)")
-    expect status().contains("work: (needed again: the answer has expired)")
-    expect status().contains("company: (depends on an earlier answer)")
-
-    again = fill("Ann Lee\nstudent\n")
-    expect again.exit_code == 0 and asked(again) == ["name", "work"]
-    expect again.stderr.contains("Your answer to this has expired. You had said: self-employed")
-    expect status().contains("company: (no longer applies, and won't be submitted)")
-  })
-}
-
-test "whatever fails, each answer before the question on the screen is kept" with scenarios {
-  with_tool(() => {
-    run = simulate(() => fill(employed))
-    power_loss()
-    expect fill("").exit_code is 0 | 3
-
-    // This looks in the draft, since an answer that's kept is asked again if the clock jumps back.
-    answered = if run.exit_code == 0 { asked(run).size } else { max(asked(run).size - 1, 0) }
-    for id in asked(run)[..answered] { expect saved_answers().has(id) }
-  })
-}
 
 test "a second run is turned away while the first has the application open" with scenarios {
   with_tool(() => {
@@ -242,97 +177,6 @@ test "someone else's folder, and a damaged draft, are left alone" with scenarios
     write_file("app/draft/answers.json", "[")
     expect fill(retired).stderr.starts_with("pickup: the draft is damaged")
     expect read_file("app/draft/answers.json") == "["
-  })
-}
-
-test "changing an answer asks its new branch, and changing it back asks nothing more"
-    with scenarios {
-  with_tool(() => {
-    expect fill(retired).exit_code == 0
-    expect asked(change("deposit", "10000\nA legacy\n")) == ["deposit", "source"]
-    expect asked(change("deposit", "9999\n")) == ["deposit"]
-    expect asked(change("deposit", "20000\n")) == ["deposit"]
-    expect change("deposit", "").exit_code == 3
-    expect status().contains("  deposit: 20000\n  source: A legacy\n")
-  })
-}
-
-test "only a question that's in the draft's branch can be changed" with scenarios {
-  with_tool(() => {
-    expect fill(retired).exit_code == 0
-    (id, reason) = each(("nope", "no question"), ("pin", "secret"), ("employer", "doesn't apply"))
-    refused = change(id, "1234\n")
-    expect refused.exit_code == 1 and refused.stderr.contains(reason) and asked(refused) == []
-  })
-}
-
-test "the draft keeps its own copy of an attachment, until that's replaced" with scenarios {
-  with_tool(() => {
-    expect fill(employed).exit_code == 0
-    remove_file("docs/slip.pdf")
-    expect asked(fill("")) == [] and read_file(stored_slip) == "PAYSLIP-1"
-
-    write_file("docs/new.png", "PAYSLIP-22")
-    expect run_command("HOME=docs change form app payslip", input: "~/new.png\n").exit_code == 0
-    expect status().contains("payslip: new.png (10 bytes)") and read_file(stored_slip) is none
-  })
-}
-
-test "an attachment's name can't hide the questions after it" with scenarios {
-  with_tool(() => {
-    write_file("docs/\u{1b}[8m.pdf", "PAYSLIP-1")
-    expect fill(employed.replace("slip", "\u{1b}[8m")).exit_code == 0
-    expect change("payslip", "").stderr.contains("You had said: \u{fffd}[8m.pdf")
-  })
-}
-
-test "a file that's missing, empty, too large or a folder is refused" with scenarios {
-  with_tool(() => {
-    edit_form(`"type": "file"`, `"type": "file", "max": 9`)
-    write_file("empty", "")
-    write_file("large", "TEN-BYTES!")
-    run = fill(employed.replace("docs/slip.pdf", "nowhere\nempty\nlarge\ndocs\n\ndocs/slip.pdf"))
-    expect run.exit_code == 0 and run.stderr.count("Please give the path of a file") == 5
-    expect run.stderr.contains("nowhere: no such file or folder")
-    expect count_files_containing("TEN-BYTES!") == 1
-  })
-}
-
-test "an attachment that's been damaged or lost is asked for again" with scenarios {
-  with_tool(() => {
-    expect fill(employed).exit_code == 0
-    if each(true, false) { write_file(stored_slip, "PAYSLIP-2") } else { remove_file(stored_slip) }
-    expect asked(fill("docs/slip.pdf\n")) == ["payslip"]
-    expect read_file(stored_slip) == "PAYSLIP-1"
-  })
-}
-
-test "a folder in place of an attachment's copy doesn't lock the customer out" with scenarios {
-  with_tool(() => {
-    expect fill(employed).exit_code == 0
-    remove_file(stored_slip)
-    write_file("{stored_slip}/page1", "")
-    again = fill("docs/slip.pdf\n")
-    expect again.exit_code == 0 and asked(again) == ["payslip"]
-  })
-}
-
-test "whatever fails while an attachment is replaced, the draft has one of the two" with scenarios {
-  with_tool(() => {
-    expect fill(employed).exit_code == 0
-    write_file("new.png", "PAYSLIP-22")
-    check_all_or_nothing("change form app payslip", input: "new.png\n", reads: ["status form app"])
-  })
-}
-
-test "whatever fails while a file is attached, the next run keeps it only if it's an answer"
-    with scenarios {
-  with_tool(() => {
-    expect fill("Ann\n1960-04-01\n1 High St\nemployed\nAcme\n").exit_code == 3
-    _ = simulate(() => fill("docs/slip.pdf\n"))
-    remove_file("docs/slip.pdf")
-    expect fill("").exit_code == 3
-    expect count_files_containing("PAYSLIP-1") == if saved_answers().has("payslip") { 1 } else { 0 }
   })
 }
 
@@ -439,16 +283,6 @@ test "an answer leaves the draft when its question becomes secret" with scenario
   })
 }
 
-test "status drops no answer, even with a form that would" with scenarios {
-  with_tool(() => {
-    expect fill("Ann Lee\n").exit_code == 3
-    edit_form(`"id": "name"`, `"id": "full_name"`)
-    expect status().contains("full_name: (needed)")
-    write_file("form", account)
-    expect saved_answers().keys() == ["name"]
-  })
-}
-
 test "what a failed save left also goes when its question becomes secret" with scenarios {
   with_tool(() => {
     expect fill("").exit_code == 3
@@ -468,15 +302,6 @@ test "a temporary that no later save would reuse is removed on return" with scen
       each("fill form app", "change form app born", "submit form app", "remove form app jobs.1")
     )
     expect count_files_containing("Ann Lee") == 0
-  })
-}
-
-test "whatever fails in the first run, the next run's answers survive a power cut" with scenarios {
-  with_tool(() => {
-    _ = simulate(() => fill(""))
-    expect fill("Ann Lee\n").exit_code == 3
-    power_loss()
-    expect saved_answers().keys() == ["name"]
   })
 }
 
@@ -627,13 +452,6 @@ test "a form without secrets needs no key" with scenarios {
   scenarios.run(main, autostart: false, files: [("form", source)], () => {
     expect fill("Ann\n").exit_code == 0 and submit("yes\n").exit_code == 0
     expect run_command("reveal-secrets app/submitted") == CommandResult {}
-  })
-}
-
-test "a line that's cut off isn't taken as an answer" with scenarios {
-  with_tool(() => {
-    expect fill("Ann Lee\r\n1960-04-01\r\n1 Hi").exit_code == 3
-    expect saved_answers().keys() == ["name", "born"]
   })
 }
 
@@ -990,24 +808,6 @@ test "while a number in a total is needed, the later entries wait and are kept" 
 
       """
     expect prompted(fill("23\n")) == ["homes.2.months"]
-  })
-}
-
-const reaches_into_group = `
-  {"id": "bad", "title": "Bad", "questions": [
-    {"id": "cards", "type": "group", "ask": "Add a card?", "max": 3, "questions": [
-      {"id": "owed", "ask": "How much is owed?", "type": "number"}]},
-    {"id": "why", "ask": "Why?", "when": [{"question": "owed", "at_least": 1000}]}]}
-  `
-
-test "a condition that reaches into a group is a mistake in the form" with scenarios {
-  with_tool(() => {
-    write_file("form", reaches_into_group)
-    expect run_command("check form") == CommandResult {
-      exit_code: 2,
-      stderr: "pickup: the form is invalid: question why: "
-        + "\"when\" can't name a group, or reach into one\n",
-    }
   })
 }
 
@@ -1467,137 +1267,6 @@ test "whatever becomes of its folder's name, a run keeps to its own folder" with
     own = if loss is :parent_moved { "shelf/app" } else { "own" }
     expect exit_code == 0 and run.stdout() == (read_file("{own}/submitted/receipt.txt") else "")
     expect run_command("status longer {own}").stdout.contains(waiting.outcome)
-  })
-}
-
-const savings = `
-  {"id": "account", "title": "Account", "questions": [
-    {"id": "saving", "ask": "How much will you save each week?", "type": "choice",
-     "choices": ["£5", "£10", "£20", "£50", "£100"]}]}
-  `
-
-const three_lists = `
-  {"id": "account", "title": "Account", "questions": [
-    {"id": "saving", "ask": "How much will you save each week?", "type": "choice",
-     "choices": ["£5", "£10", "£20", "£50", "£100"]},
-    {"id": "stay", "ask": "How long have you lived here?", "type": "choice",
-     "choices": ["Under 2 years", "Up to 5 years", "Longer"]},
-    {"id": "work", "ask": "What do you do?", "type": "choice",
-     "choices": ["employed", "self-employed", "retired"]}]}
-  `
-
-test "typing 5 doesn't save £100, and other lists keep their positions" with scenarios {
-  with_draft(three_lists, "", () => {
-    refused = fill("5\n")
-    expect refused.exit_code == 3 and status().contains("saving: (needed)")
-    expect refused.stderr.contains("week? (£5 / £10 / £20 / £50 / £100)\n")
-    expect refused.stderr.contains("Please give £5 / £10 / £20 / £50 / £100.\n")
-    expect fill("£5\n2\n3\nunder 2 years\n3\n").exit_code == 0
-    expect status() == "Account\n  saving: £5\n  stay: Under 2 years\n  work: retired\n"
-  })
-}
-
-const draft_with_amount = `
-  {"form": "account", "edition": 1, "reference": "7448eea8-3371-47b4-ae2e-ee760f804561",
-   "answers": {"saving": {
-     "wording": "How much will you save each week?",
-     "options": ["£5", "£10", "£20", "£50", "£100"],
-     "value": {"choice": "£100"},
-     "given": "2020-01-02T10:00:00.000Z"}}}
-  `
-
-test "an amount that was once picked by its position is still current" with scenarios {
-  with_draft(savings, "", () => {
-    write_file("app/draft/answers.json", draft_with_amount)
-    expect status() == "Account\n  saving: £100\n"
-  })
-}
-
-const work_and_deposit = `
-  {"id": "account", "title": "Account", "questions": [
-    {"id": "work", "ask": "What do you do?", "type": "choice",
-     "choices": ["employed", "self-employed", "retired"]},
-    {"id": "deposit", "ask": "First deposit?", "type": "number"}]}
-  `
-
-const impossible_question = `
-  {"id": "account", "title": "Account", "questions": [
-    {"id": "work", "ask": "What do you do?", "type": "choice",
-     "choices": ["employed", "self-employed", "retired"]},
-    {"id": "deposit", "ask": "First deposit?", "type": "number"},
-    {"id": "employer", "ask": "Who do you work for?", "when": [
-      {"question": "work", "is": ["employed"]},
-      {"question": "work", "is": ["self-employed"]}]}]}
-  `
-
-const impossible_member = `
-  {"id": "account", "title": "Account", "questions": [
-    {"id": "work", "ask": "What do you do?", "type": "choice",
-     "choices": ["employed", "self-employed", "retired"]},
-    {"id": "deposit", "ask": "First deposit?", "type": "number"},
-    {"id": "jobs", "type": "group", "ask": "Add another?", "max": 3, "questions": [
-      {"id": "employer", "ask": "Who do you work for?", "when": [
-        {"question": "work", "is": ["employed", "self-employed"]},
-        {"question": "work", "is": ["self-employed", "retired"]},
-        {"question": "work", "is": ["employed", "retired"]}]}]}]}
-  `
-
-const impossible_group = `
-  {"id": "account", "title": "Account", "questions": [
-    {"id": "work", "ask": "What do you do?", "type": "choice",
-     "choices": ["employed", "self-employed", "retired"]},
-    {"id": "deposit", "ask": "First deposit?", "type": "number"},
-    {"id": "sources", "type": "group", "ask": "Add another?", "max": 3, "when": [
-      {"question": "deposit", "at_least": 1000},
-      {"question": "work", "is": ["retired"]},
-      {"question": "deposit", "at_most": 999}],
-     "questions": [{"id": "origin", "ask": "Where is it from?"}]}]}
-  `
-
-test "a question or a group that nobody could be asked is a mistake, and nothing changes"
-    with scenarios {
-  (id, source) = each(
-    ("employer", impossible_question),
-    ("employer", impossible_member),
-    ("sources", impossible_group),
-  )
-
-  with_draft(work_and_deposit, "employed\n1000\n", () => {
-    write_file("form", source)
-    before = folder_contents("app")
-    for command in [
-      "check form",
-      "fill form app",
-      "fill form new",
-      "change form app work",
-      "remove form app jobs.1",
-      "status form app",
-      "submit form app",
-    ] {
-      run = run_command(command, input: "yes\n")
-      expect run.exit_code == 2 and run.stdout == "" and run.stderr.contains("question {id}: ")
-    }
-
-    expect folder_contents("app") == before and folder_contents("new") is none
-  })
-}
-
-const barely_possible = `
-  {"id": "account", "title": "Account", "questions": [
-    {"id": "work", "ask": "What do you do?", "type": "choice",
-     "choices": ["employed", "self-employed", "retired"]},
-    {"id": "deposit", "ask": "First deposit?", "type": "number"},
-    {"id": "employer", "ask": "Who do you work for?", "when": [
-      {"question": "work", "is": ["employed", "self-employed"]},
-      {"question": "deposit", "at_least": 1000},
-      {"question": "work", "is": ["employed", "retired"]},
-      {"question": "deposit", "at_most": 1000}]}]}
-  `
-
-test "conditions that leave just one answer are fine" with scenarios {
-  with_draft(barely_possible, "employed\n1000\n", () => {
-    expect run_command("check form") == CommandResult { stdout: "Account: 3 questions\n" }
-    expect asked(fill("")) == ["employer"]
   })
 }
 
