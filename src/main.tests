@@ -22,18 +22,18 @@ pub const self_employed = "Ann\n1960-04-01\n1 High St\nself-employed\nno\n50\n\n
 pub const employed = "Ann Lee\n1960-04-01\n1 High St\nemployed\nAcme\ndocs/slip.pdf\n50\n\n"
 
 // The PIN, and then the confirmation.
-const last_answers = "918273\nyes\n"
+pub const last_answers = "918273\nyes\n"
 
 // Where the draft keeps the text of docs/slip.pdf.
 pub const stored_slip =
   "app/draft/attachments/d649d9a71f75f48fed37764f42ae238b4f9f8f5dd0ef95441ed472574459caf7"
 
 // Runs a scene on a machine that has the bank's key, a form and a payslip.
-pub fn with_tool(may_lock_memory: Bool = true, scene: fn()) {
+pub fn with_tool(has_key: Bool = true, may_lock_memory: Bool = true, scene: fn()) {
   scenarios.run(
     () => if may_lock_memory { main() } else { main_as_ordinary_user() },
     autostart: false,
-    settings: ["PICKUP_KEY=0123456789abcdef"],
+    settings: if has_key { ["PICKUP_KEY=0123456789abcdef"] } else { [] },
     files: [("form", account), ("docs/slip.pdf", "PAYSLIP-1")],
     scene,
   )
@@ -251,17 +251,6 @@ test "nothing is submitted without a yes" with scenarios {
   })
 }
 
-test "a piped secret isn't taken as the answer to a question that has expired" with scenarios {
-  with_tool(() => {
-    expect fill(retired).exit_code == 0
-    move_clock(24h * 91)
-    run = submit()
-    expect run.exit_code == 3
-      and run.stderr.ends_with("some answers are needed first, so run fill\n")
-    expect count_writes_containing("918273") == 0
-  })
-}
-
 test "an answer that expires during the last question isn't submitted" with scenarios {
   with_tool(() => {
     expect fill(retired).exit_code == 0
@@ -271,37 +260,6 @@ test "an answer that expires during the last question isn't submitted" with scen
     move_clock(24h * 31)
     run.type_text("yes\n")
     expect run.wait_for_exit(1s) == 3 and status().contains("the answer has expired")
-  })
-}
-
-test "an answer leaves the draft when its question becomes secret" with scenarios {
-  with_tool(() => {
-    expect fill("Ann Lee\n").exit_code == 3
-    edit_form(`"max": 200`, `"secret": true`)
-    expect not status().contains("Ann Lee") and not fill("").stderr.contains("Ann Lee")
-    expect count_files_containing("Ann Lee") == 0
-  })
-}
-
-test "what a failed save left also goes when its question becomes secret" with scenarios {
-  with_tool(() => {
-    expect fill("").exit_code == 3
-    _ = simulate(() => fill("Ann Lee\n"))
-    edit_form(`"max": 200`, `"secret": true`)
-    expect fill("").exit_code == 3
-    expect count_files_containing("Ann Lee") == 0
-  })
-}
-
-test "a temporary that no later save would reuse is removed on return" with scenarios {
-  with_tool(() => {
-    expect fill("").exit_code == 3
-    write_file("app/draft/.answers.json.0123456789abcdef.saving~", "Ann Lee")
-    edit_form(`"max": 200`, `"secret": true`)
-    _ = run_command(
-      each("fill form app", "change form app born", "submit form app", "remove form app jobs.1")
-    )
-    expect count_files_containing("Ann Lee") == 0
   })
 }
 
@@ -344,49 +302,6 @@ test "a change at the same time as a submission is either in it or refused" with
   })
 }
 
-test "the bank's key reveals the secrets of the branch taken, and no write had them"
-    with scenarios {
-  with_tool(() => {
-    expect fill(self_employed).exit_code == 0
-    expect submit("TAX-555\n111222\nno\n").exit_code == 3
-    if each(true, false) {
-      expect submit("TAX-555\n{last_answers}").exit_code == 0
-      expect run_command("reveal-secrets app/submitted").stdout
-        == "tax_number: TAX-555\npin: 918273\n"
-    } else {
-      expect change("work", "student\n").exit_code == 0 and submit().exit_code == 0
-      expect run_command("reveal-secrets app/submitted").stdout == "pin: 918273\n"
-    }
-
-    expect ["TAX-555", "111222", "918273"].all(text => count_writes_containing(text) == 0)
-    wrong = run_command("PICKUP_KEY=fedcba9876543210 reveal-secrets app/submitted")
-    expect wrong.exit_code == 1 and wrong.stdout == "" and wrong.stderr.contains("isn't the key")
-  })
-}
-
-test "the bank reads a password with the spaces at its ends" with scenarios {
-  with_tool(() => {
-    expect fill(self_employed).exit_code == 0
-    run = submit(" pass word \n 918273 \nyes\n")
-    expect run.exit_code == 0 and not (run.stdout + run.stderr).contains("pass word")
-    expect count_writes_containing("pass word") == 0
-    expect run_command("reveal-secrets app/submitted").stdout
-      == "tax_number:  pass word \npin: 918273\n"
-  })
-}
-
-test "a submission prints no secret, whether it's accepted, refused or cut off" with scenarios {
-  with_tool(() => {
-    expect fill(self_employed).exit_code == 0
-    (ending, exit_code) = each(("918273", 3), ("918273\n918273\nno\n", 3), (last_answers, 0))
-    run = submit("TAX-555\n91827364\n{ending}")
-    expect run.exit_code == exit_code and run.stderr.contains("Please give digits")
-    for secret in ["TAX-555", "918273"] {
-      expect not run.stderr.contains(secret) and not run.stdout.contains(secret)
-    }
-  })
-}
-
 test "a change to any sealed file, even the secrets, is reported by every command that reads it"
     with scenarios {
   with_tool(() => {
@@ -403,55 +318,6 @@ test "a change to any sealed file, even the secrets, is reported by every comman
       expect run.exit_code == 1 and run.stdout == ""
       expect run.stderr.ends_with("the seal is broken: {file} isn't as it was submitted\n")
     }
-  })
-}
-
-test "an ordinary user is told that a secret could reach swap" with scenarios {
-  with_tool(may_lock_memory: false, () => {
-    expect fill(retired).exit_code == 0
-    run = submit()
-    expect run.exit_code == 0 and run.stderr.contains("swap")
-  })
-}
-
-fn count_swap_warnings(stderr: Str) -> Int { stderr.lines().count(line => line.contains("swap")) }
-
-const up_to_two_secrets = `
-  {"id": "f", "title": "F", "questions": [
-    {"id": "count", "ask": "How many?", "type": "number"},
-    {"id": "a", "ask": "A?", "secret": true, "when": [{"question": "count", "at_least": 1}]},
-    {"id": "b", "ask": "B?", "secret": true, "when": [{"question": "count", "at_least": 2}]}]}
-  `
-
-test "there's one warning, ahead of any secret, just when there are secrets and no lock"
-    with scenarios {
-  (is_granted, secret_count) = (each(true, false), each(0..=2))
-  expected = if secret_count > 0 and not is_granted { 1 } else { 0 }
-  with_tool(may_lock_memory: is_granted, () => {
-    write_file("form", up_to_two_secrets)
-    expect count_swap_warnings(fill("{secret_count}\n").stderr) == 0
-
-    submitted = submit("sesame\n".repeat(secret_count) + "yes\n")
-    (before_prompt, _) = submitted.stderr.cut_text("> ")
-    expect submitted.exit_code == 0 and submitted.stdout == read_file("app/submitted/receipt.txt")
-    expect count_swap_warnings(before_prompt) == expected
-    expect count_swap_warnings(submitted.stderr) == expected
-
-    revealed = run_command("reveal-secrets app/submitted")
-    expect revealed.exit_code == 0 and revealed.stdout.lines().size == secret_count
-    expect count_swap_warnings(revealed.stderr) == expected
-    expect revealed.stderr.lines().size == expected
-
-    // No secret is in memory when the receipt is only printed again.
-    expect count_swap_warnings(submit("").stderr) == 0
-  })
-}
-
-test "a form without secrets needs no key" with scenarios {
-  source = `{"id": "f", "title": "F", "questions": [{"id": "name", "ask": "Name?"}]}`
-  scenarios.run(main, autostart: false, files: [("form", source)], () => {
-    expect fill("Ann\n").exit_code == 0 and submit("yes\n").exit_code == 0
-    expect run_command("reveal-secrets app/submitted") == CommandResult {}
   })
 }
 
