@@ -61,7 +61,7 @@ pub fn change(id: Str, input: Str) -> CommandResult {
   run_command("change form app {id}", input: input)
 }
 
-fn remove(name: Str) -> CommandResult { run_command("remove form app {name}") }
+pub fn remove(name: Str) -> CommandResult { run_command("remove form app {name}") }
 
 pub fn status() -> Text { run_command("status form app").stdout }
 
@@ -91,7 +91,7 @@ pub fn asked(run: CommandResult) -> List<Text> {
 }
 
 // Returns the names of the entries' questions that a run asked.
-fn prompted(run: CommandResult) -> List<Text> {
+pub fn prompted(run: CommandResult) -> List<Text> {
   run.stderr.lines()
     .map(line => Text(line.cut_text(": ").0))
     .filter(name => { name.contains(".") and not name.contains(" ") })
@@ -120,8 +120,6 @@ pub fn folder_contents(folder: Path) -> List<(Text, List<u8>)>? {
     })
   })
 }
-
-const sample: [u8] = embed "../forms/account.json"
 
 test "a second run is turned away while the first has the application open" with scenarios {
   with_tool(() => {
@@ -177,305 +175,6 @@ test "someone else's folder, and a damaged draft, are left alone" with scenarios
     write_file("app/draft/answers.json", "[")
     expect fill(retired).stderr.starts_with("pickup: the draft is damaged")
     expect read_file("app/draft/answers.json") == "["
-  })
-}
-
-test "a draft is submitted once, and is then gone" with scenarios {
-  with_tool(() => {
-    expect fill(employed).exit_code == 0
-    first = submit()
-    expect first.exit_code == 0 and first.stdout.starts_with("Receipt for: Open a current account")
-    expect read_file("app/submitted/receipt.txt") == first.stdout
-    expect read_file("app/submitted/attachments/payslip.pdf") == "PAYSLIP-1"
-    expect read_file("app/draft/answers.json") is none and read_file(stored_slip) is none
-
-    expect submit("").stdout == first.stdout
-    expect run_command("verify app/submitted") == CommandResult { stdout: first.stdout }
-    expect status().starts_with("Submitted, with reference ")
-    refusal = CommandResult {
-      exit_code: 1,
-      stderr: "pickup: the application has already been submitted\n",
-    }
-
-    expect fill(retired) == refusal and change("name", "Bob\n") == refusal
-    expect remove("jobs.1") == refusal
-  })
-}
-
-test "a file that's named submitted doesn't cost the customer their draft" with scenarios {
-  with_tool(() => {
-    expect fill(employed).exit_code == 0
-    before = status()
-    write_file("app/submitted", "")  // A shell does this for `pickup submit … > app/submitted`.
-    run = submit()
-    expect run.exit_code == 1 and not run.stderr.contains("already been submitted")
-    remove_file("app/submitted")
-    expect status() == before and submit().exit_code == 0
-  })
-}
-
-test "the receipt is printed again even if the draft can't be removed" with scenarios {
-  with_tool(() => {
-    expect fill(employed).exit_code == 0
-    write_file("app/draft/stuck/file", "")
-    main_host().edit_disk(disk => disk.denied = ["app/draft/stuck/file"])
-    first = submit()
-    expect first.exit_code == 0 and first.stderr.contains("couldn't be removed yet")
-    again = submit("")
-    expect again.exit_code == 0 and again.stdout == first.stdout
-    expect again.stderr.contains("couldn't be removed yet")
-
-    main_host().edit_disk(disk => disk.denied = [])
-    expect submit("").stdout == first.stdout and read_file("app/draft/stuck/file") is none
-  })
-}
-
-test "nothing of an abandoned branch is left after submission" with scenarios {
-  with_tool(() => {
-    expect fill(employed).exit_code == 0 and change("work", "retired\n").exit_code == 0
-    remove_file("docs/slip.pdf")
-    traces = ["Acme", "slip.pdf", "PAYSLIP-1"]
-    expect traces.all(text => count_files_containing(text) > 0)
-    expect submit().exit_code == 0
-    power_loss()
-    expect traces.all(text => count_files_containing(text) == 0)
-  })
-}
-
-test "nothing is submitted without a yes" with scenarios {
-  with_tool(() => {
-    expect fill(retired).exit_code == 0
-    before = status()
-    expect submit(each("", "918273\n", "918273\n\n", "918273\nno\n")).exit_code == 3
-    expect status() == before
-  })
-}
-
-test "an answer that expires during the last question isn't submitted" with scenarios {
-  with_tool(() => {
-    expect fill(retired).exit_code == 0
-    run = start_command("submit form app")
-    run.type_text("918273\n")
-    expect becomes_true(1s, () => run.stderr().contains("Submit this application?"))
-    move_clock(24h * 31)
-    run.type_text("yes\n")
-    expect run.wait_for_exit(1s) == 3 and status().contains("the answer has expired")
-  })
-}
-
-test "whatever fails, submission leaves the draft or one application" with scenarios {
-  set_time_limit(120s)
-  with_tool(() => {
-    expect fill(employed).exit_code == 0
-    check_all_or_nothing(
-      "submit form app",
-      input: last_answers,
-      reads: ["status form app"],
-      // These have the time, or a random nonce, in them. `status` verifies them.
-      ignored_files: ["application.json", "secrets.enc", "SHA256SUMS", "receipt.txt"].map(
-        name => "app/submitted/{name}"
-      ),
-    )
-    expect count_writes_containing("918273") == 0
-  })
-}
-
-test "two submissions at once make one application" with scenarios {
-  with_tool(() => {
-    expect fill(employed).exit_code == 0
-    runs = simulate(only: [], () => tasks.map_index(2, _ => submit()))
-    receipt = read_file("app/submitted/receipt.txt") else panic("one of them submits")
-    expect runs.all(run => run.stdout == receipt or run.stderr.contains("open in another run"))
-  })
-}
-
-test "a change at the same time as a submission is either in it or refused" with scenarios {
-  with_tool(() => {
-    expect fill(employed).exit_code == 0
-    runs = simulate(only: [], () => {
-      tasks.map_index(2, at => if at == 0 { submit() } else { change("name", "Bob Ray\n") })
-    })
-
-    expect submit().exit_code == 0
-    expect read_file("app/submitted/application.json")?.contains("Bob Ray")
-      == (runs[1].exit_code == 0)
-  })
-}
-
-test "a change to any sealed file, even the secrets, is reported by every command that reads it"
-    with scenarios {
-  with_tool(() => {
-    expect fill(employed).exit_code == 0 and submit().exit_code == 0
-    file = each("application.json", "attachments/payslip.pdf", "secrets.enc")
-    write_file("app/submitted/{file}", "forged\n")
-    for command in [
-      "verify app/submitted",
-      "reveal-secrets app/submitted",
-      "status form app",
-      "submit form app",
-    ] {
-      run = run_command(command)
-      expect run.exit_code == 1 and run.stdout == ""
-      expect run.stderr.ends_with("the seal is broken: {file} isn't as it was submitted\n")
-    }
-  })
-}
-
-const first_edition = `
-  {"id": "account", "title": "Account", "questions": [
-    {"id": "name", "ask": "Name?"}]}
-  `
-
-const second_edition = `
-  {"id": "account", "title": "Account", "edition": 2, "questions": [
-    {"id": "name", "ask": "Name?"},
-    {"id": "employer", "ask": "Employer?"},
-    {"id": "payslip", "ask": "Payslip?", "type": "file"}]}
-  `
-
-const tenth_edition = `
-  {"id": "account", "title": "Account", "edition": 10, "questions": [
-    {"id": "name", "ask": "Name?"},
-    {"id": "employer", "ask": "Employer?"}]}
-  `
-
-// Begins with a draft that has all of the second edition's answers.
-fn with_editions(scene: fn()) {
-  with_tool(() => {
-    write_file("first", first_edition)
-    write_file("second", second_edition)
-    write_file("tenth", tenth_edition)
-    expect run_command("fill second app", input: "Ann\nAcme\ndocs/slip.pdf\n").exit_code == 0
-    scene()
-  })
-}
-
-const all_three = "Account\n  name: Ann\n  employer: Acme\n  payslip: slip.pdf (9 bytes)\n"
-
-fn edition_refusal(given: Int, highest: Int) -> CommandResult {
-  CommandResult {
-    exit_code: 1,
-    stderr: "pickup: this form is edition {given}, but the draft needs edition {highest} or later\n",
-  }
-}
-
-test "an older edition of the form erases no answer" with scenarios {
-  with_editions(() => {
-    run = run_command(
-      each("change first app nmae", "submit first app", "remove first app jobs.1"),
-      input: "yes\n",
-    )
-    expect run_command("status second app").stdout == all_three
-    expect run == edition_refusal(1, 2)
-  })
-}
-
-test "fill raises a draft's edition without asking anything, and status doesn't" with scenarios {
-  with_editions(() => {
-    expect run_command("status tenth app")
-      == CommandResult { stdout: "Account\n  name: Ann\n  employer: Acme\n" }
-    expect run_command("status second app") == CommandResult { stdout: all_three }
-    expect run_command("fill tenth app").exit_code == 0
-    expect run_command("change second app name", input: "Bob\n") == edition_refusal(2, 10)
-  })
-}
-
-// Each edition has a file of its own to attach, so any other would drop it.
-const any_edition = `
-  {"id": "f", "title": "F", "edition": EDITION, "questions": [
-    {"id": "name", "ask": "Name?"},
-    {"id": "scan_EDITION", "ask": "Scan?", "type": "file"}]}
-  `
-
-fn write_edition(edition: Int) {
-  write_file("form", any_edition.replace("EDITION", "{edition}"))
-}
-
-table Errand   | arguments: Str         | input: Str {
-  fill_nothing | "fill form app"        | ""
-  attach       | "fill form app"        | "docs/slip.pdf\n"
-  change_name  | "change form app name" | "Bob\n"
-  mistype_id   | "change form app nmae" | "Bob\n"
-  decline      | "submit form app"      | "no\n"
-  look         | "status form app"      | ""
-}
-
-type SmallEdition = Int where 1 <= it <= 4
-type Errands = List<(Errand, SmallEdition)> where it.size <= 8
-
-test "in any series of runs, just those with a lower edition are refused, and they change nothing" (
-  first: SmallEdition,
-  errands: Errands,
-) with scenarios {
-  set_time_limit(120s)
-  with_tool(() => {
-    write_edition(first)
-    expect fill("Ann\ndocs/slip.pdf\n").exit_code == 0
-    var highest = first
-    for (errand, edition) in errands {
-      write_edition(edition)
-      write_file("app/draft/attachments/incoming", "what a killed run left")
-      before = folder_contents("app")
-      run = run_command(errand.arguments, input: errand.input)
-      if edition < highest {
-        expect folder_contents("app") == before
-        expect run == edition_refusal(edition, highest)
-      } else {
-        expect not run.stderr.contains("edition")
-        if errand is not :mistype_id { expect run.exit_code is 0 | 3 }
-        if errand is not :change_name { expect not asked(run).has("name") }
-        if errand is not :look { highest = edition }
-      }
-    }
-  })
-}
-
-// A sealed folder of the form `account`, from before forms had editions.
-const sealed_account = embed "golden/submitted/"
-
-fn other_form_refusal(id: Str) -> CommandResult {
-  CommandResult { exit_code: 1, stderr: "pickup: this application belongs to another form, {id}\n" }
-}
-
-const loan = `{"id": "loan", "title": "Loan", "questions": [{"id": "name", "ask": "Name?"}]}`
-
-test "a loan doesn't get the receipt for an account" with scenarios {
-  with_tool(() => {
-    write_file("app/.pickup", "This folder holds one application, and is managed by pickup.")
-    for (name, contents) in sealed_account { write_file("app/submitted/{name}", contents) }
-    write_file("second", second_edition)
-    write_file("loan", loan)
-
-    expect run_command(each("submit loan app", "status loan app"), input: "yes\n")
-      == other_form_refusal("account")
-    own = run_command("submit second app")
-    expect own.exit_code == 0 and own.stdout == read_file("app/submitted/receipt.txt")
-  })
-}
-
-test "a submission is reported for any edition of its own form, and for no other form"
-    with scenarios {
-  with_editions(() => {
-    saved = read_file("app/draft/answers.json") else panic("there's a draft")
-    receipt = run_command("submit second app", input: "yes\n").stdout
-    expect receipt.starts_with("Receipt for: Account\n")
-
-    // A kill can leave the draft beside its submission.
-    if each(false, true) { write_file("app/draft/answers.json", saved) }
-    id = each("account", "account2", "loan")
-    source = each(first_edition, second_edition, tenth_edition)
-    write_file("form", source.replace(`"account"`, "\"{id}\""))
-    (command, report) = each(
-      ("submit", receipt),
-      ("status", "Submitted, with reference {draft.decode_reference(saved)}\n"),
-    )
-
-    run = run_command("{command} form app", input: "yes\n")
-    if id == "account" {
-      expect run.exit_code == 0 and run.stdout == report
-    } else {
-      expect run == other_form_refusal("account")
-    }
   })
 }
 
@@ -674,22 +373,6 @@ test "while a number in a total is needed, the later entries wait and are kept" 
 
       """
     expect prompted(fill("23\n")) == ["homes.2.months"]
-  })
-}
-
-test "the sample form asks for three years of addresses, and keeps an older draft's answers"
-    with scenarios {
-  with_tool(() => {
-    expect fill(employed).exit_code == 0
-    write_file("first", account)
-    write_file("form", sample)
-    expect run_command("check form").stdout == "Open a current account: 14 questions\n"
-    run = fill("1 High St\n35\n2 Low Rd\n1\n")
-    expect run.exit_code == 0 and asked(run) == []
-    expect prompted(run) == ["homes.1.street", "homes.1.months", "homes.2.street", "homes.2.months"]
-
-    expect run_command("fill first app") == edition_refusal(1, 2)
-    expect submit().exit_code == 0 and submitted_answers().get("address") == "1 High St"
   })
 }
 
