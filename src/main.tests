@@ -1,5 +1,4 @@
 // These tests run the real main on a simulated machine.
-import file_details
 import json
 import sim
 import tasks
@@ -70,7 +69,7 @@ pub fn submit(input: Str = last_answers) -> CommandResult {
 }
 
 // Starts a run, and returns once it's waiting for a line.
-fn start_and_wait(arguments: Str) -> HostProcess {
+pub fn start_and_wait(arguments: Str) -> HostProcess {
   run = start_command(arguments)
   expect becomes_true(1s, () => run.stderr().contains("> "))
   run
@@ -118,63 +117,6 @@ pub fn folder_contents(folder: Path) -> List<(Text, List<u8>)>? {
     io.walk(folder, _ => true).map(entry => {
       (Text(entry.name), if entry.stat.kind is :file { io.read(entry.path) } else { [] })
     })
-  })
-}
-
-test "a second run is turned away while the first has the application open" with scenarios {
-  with_tool(() => {
-    first = start_and_wait("fill form app")
-    expect fill("Bob\n")
-      == CommandResult { exit_code: 1, stderr: "pickup: the application is open in another run\n" }
-    first.signal(:kill)
-    _ = first.wait_for_exit(1s)
-    expect fill(retired).exit_code == 0
-  })
-}
-
-test "a second run is turned away at once, and doesn't wait for the first" with scenarios {
-  with_tool(() => {
-    first = start_and_wait("fill form app")
-    second = start_command(
-      each(
-        "status form app",
-        "fill form app",
-        "change form app name",
-        "submit form app",
-        "remove form app jobs.1",
-      )
-    )
-    expect second.wait_for_exit(100ms) == 1
-    expect second.stderr() == "pickup: the application is open in another run\n"
-    first.close_input()
-    expect first.wait_for_exit(1s) == 3
-  })
-}
-
-test "two runs that start an application at once take turns" with scenarios {
-  with_tool(
-    () => check_concurrent(
-      "fill form app",
-      "fill form app",
-      reads: ["status form app"],
-      busy: ["open in another run"],
-      first_input: "Ann\n",
-      second_input: "Bob\n",
-    )
-  )
-}
-
-test "someone else's folder, and a damaged draft, are left alone" with scenarios {
-  with_tool(() => {
-    write_file("letters/draft/answers.json", "mine")
-    expect run_command("fill form letters").stderr.contains("has other files in it")
-    expect run_command("status form letters").stderr.contains("no application has been started")
-    expect read_file("letters/draft/answers.json") == "mine"
-
-    expect fill("Ann\n").exit_code == 3
-    write_file("app/draft/answers.json", "[")
-    expect fill(retired).stderr.starts_with("pickup: the draft is damaged")
-    expect read_file("app/draft/answers.json") == "["
   })
 }
 
@@ -507,210 +449,5 @@ test "a removal and a change at the same time take turns" with scenarios {
       busy: ["open in another run"],
       second_input: "Dent\n",
     )
-  })
-}
-
-const name_only = `
-  {"id": "account", "title": "Account", "questions": [
-    {"id": "name", "ask": "Name?"}]}
-  `
-
-test "a waiting submission doesn't destroy the application that takes its folder's name"
-    with scenarios {
-  with_draft(name_only, "Ann\n", () => {
-    waiting = start_and_wait("submit form app")
-    main_host().run_function(() => io.rename("app", "old"))
-    expect fill("Bob\n").exit_code == 0
-    waiting.type_text("yes\n")
-    expect waiting.wait_for_exit(1s) == 0
-    expect status() == "Account\n  name: Bob\n"
-
-    expect run_command("submit form old").stdout == waiting.stdout()
-    bobs = submit("yes\n")
-    expect bobs.exit_code == 0 and bobs.stdout != waiting.stdout()
-    expect submitted_answers().get("name") == "Bob"
-  })
-}
-
-table Waiting | arguments: Str       | rest: Str         | outcome: Str {
-  answering   | "change form @ name" | "Anne\n"          | "name: Anne"
-  keeping     | "change form @ name" | "\n"              | "name: Ann"
-  attaching   | "change form @ slip" | "docs/slip.pdf\n" | "slip: slip.pdf"
-  filling     | "fill longer @"      | "Leeds\n"         | "town: Leeds"
-  submitting  | "submit form @"      | "918273\nyes\n"   | "Submitted"
-}
-
-type Loss = moved | parent_moved | unlinked | deleted
-type Successor = nothing | empty_folder | draft | submission
-
-const asks_pin = `
-  {"id": "account", "title": "Account", "questions": [
-    {"id": "name", "ask": "Name?"},
-    {"id": "phone", "ask": "Phone?", "optional": true},
-    {"id": "slip", "ask": "Slip?", "type": "file", "optional": true},
-    {"id": "pin", "ask": "PIN?", "secret": true}]}
-  `
-
-const asks_town = `
-  {"id": "account", "title": "Account", "questions": [
-    {"id": "name", "ask": "Name?"},
-    {"id": "phone", "ask": "Phone?", "optional": true},
-    {"id": "slip", "ask": "Slip?", "type": "file", "optional": true},
-    {"id": "town", "ask": "Town?"}]}
-  `
-
-test "whatever becomes of its folder's name, a run keeps to its own folder" with scenarios {
-  set_time_limit(120s)
-  (waiting, loss, successor) = (each(Waiting.all), each(Loss.all), each(Successor.all))
-  with_draft(asks_pin, "Ann\n555 0100\nacme.pdf\n", () => {
-    write_file("longer", asks_town)
-    main_host().run_function(() => {
-      io.make_folders("desk")
-      io.rename("app", if loss is :unlinked { "own" } else { "desk/app" })
-      if loss is :unlinked { file_details.make_symlink("/here/own", "desk/app") }
-    })
-
-    run = start_and_wait(waiting.arguments.replace("@", "desk/app"))
-    main_host().run_function(() => {
-      match loss {
-        :moved => io.rename("desk/app", "own")
-        :parent_moved => io.rename("desk", "shelf")
-        :unlinked => io.remove("desk/app")
-        :deleted => io.remove_tree("desk/app")
-      }
-
-      if successor is :empty_folder { io.make_folders("desk/app") }
-    })
-
-    if successor is :draft | :submission {
-      expect run_command("fill form desk/app", input: "Bob\n\ncog.pdf\n").exit_code == 0
-    }
-
-    if successor is :submission {
-      expect run_command("submit form desk/app", input: last_answers).exit_code == 0
-    }
-
-    before = folder_contents("desk/app")
-    run.type_text(waiting.rest)
-    exit_code = run.wait_for_exit(1s)
-    expect folder_contents("desk/app") == before
-    if loss is :deleted {
-      expect exit_code == 1 and run.stdout() == ""
-      return
-    }
-
-    own = if loss is :parent_moved { "shelf/app" } else { "own" }
-    expect exit_code == 0 and run.stdout() == (read_file("{own}/submitted/receipt.txt") else "")
-    expect run_command("status longer {own}").stdout.contains(waiting.outcome)
-  })
-}
-
-const mortgage = `
-  {"id": "m", "title": "Mortgage", "questions": [
-    {"id": "home", "ask": "Own?", "type": "yes_no", "valid_days": 2},
-    {"id": "lease", "ask": "Lease?", "type": "file", "when": [{"question": "home", "is": ["no"]}]},
-    {"id": "loan", "ask": "Loan?", "type": "yes_no", "when": [{"question": "home", "is": ["yes"]}]},
-    {"id": "deed", "ask": "Deed?", "type": "file", "when": [{"question": "loan", "is": ["no"]}]},
-    {"id": "code", "ask": "Code?", "secret": true, "when": [{"question": "loan", "is": ["yes"]}]}]}
-  `
-
-type Step = answer_next(Reply) | change_home(Reply) | change_loan(Reply) | wait_a_day | reword_loan
-
-type Reply = yes | no | enter
-type Steps = List<Step> where it.size <= 12
-
-data Model {
-  // The answers that are still good, with a file's contents standing for the file.
-  answers: Map<Text, Text> = Map(),
-  // The latest yes or no to each question, even if it's no longer good.
-  said: Map<Text, Text> = Map(),
-  days_since_home: Int = 0,
-  uploads: Int = 0,
-}
-
-fn Model.branch(self) -> List<Text> {
-  if @answers.get("home") == "no" { return ["home", "lease"] }
-  if @answers.get("home") != "yes" { return ["home"] }
-  if @answers.get("loan") == "no" { ["home", "loan", "deed"] } else { ["home", "loan"] }
-}
-
-fn Model.needed(self) -> List<Text> { @branch().filter(id => not @answers.has(id)) }
-
-// Notes an answer, and returns the line to type for it.
-fn Model.answer(edit self, id: Str, reply: Reply) -> Text {
-  if reply is :enter and not @said.has(id) { return "\n" }
-  if id is "lease" | "deed" {
-    @uploads += 1
-    @answers[id] = "UPLOAD-{@uploads}."
-    write_file("scan.pdf", "UPLOAD-{@uploads}.")
-    return "scan.pdf\n"
-  }
-
-  if id == "home" { @days_since_home = 0 }
-  if reply is not :enter { @said[id] = reply.name }
-  @answers[id] = @said[id]
-  if reply is :enter { "\n" } else { "{reply.name}\n" }
-}
-
-fn Model.answer_next(edit self, reply: Reply) {
-  needed = @needed()
-  run = fill(if needed is [id] { @answer(id, reply) } else { "" })
-  expect asked(run) == needed + @needed().filter(id => not needed.has(id))
-  expect run.stderr.contains("Please give") == (not needed.is_empty() and needed == @needed())
-  expect run.exit_code == if @needed().is_empty() { 0 } else { 3 }
-}
-
-fn Model.change(edit self, id: Str, reply: Reply) {
-  if @branch().has(id) {
-    run = change(id, @answer(id, reply))
-    expect asked(run) == [Text(id)] + @needed().filter(other => other != id)
-  } else {
-    expect change(id, "yes\n").exit_code == 1
-  }
-}
-
-fn Model.take_step(edit self, step: Step) {
-  match step {
-    :answer_next(reply) => @answer_next(reply)
-    :change_home(reply) => @change("home", reply)
-    :change_loan(reply) => @change("loan", reply)
-    :wait_a_day => {
-      move_clock(24h)
-      @days_since_home += 1
-      if @days_since_home >= 2 { _ = @answers.swap_remove("home") }
-    }
-    :reword_loan => {
-      edit_form("Loan?", "Loan??")
-      _ = @answers.swap_remove("loan")
-    }
-  }
-}
-
-test "any series of visits asks and submits what a plain model does" (steps: Steps, is_yes: Bool)
-    with scenarios {
-  set_time_limit(120s)
-  with_tool(() => {
-    write_file("form", mortgage)
-    expect fill("").exit_code == 3
-    var model = Model {}
-    for step in steps { model.take_step(step) }
-    while not model.needed().is_empty() {
-      expect submit("yes\nyes\n").exit_code == 3
-      model.answer_next(if is_yes { :yes } else { :no })
-    }
-
-    branch = model.branch()
-    model.answers.retain((id, _) => branch.has(id))
-    has_code = model.answers.get("loan") == "yes"
-    expect submit(if has_code { "CODE-7\nyes\n" } else { "yes\n" }).exit_code == 0
-    expect submitted_answers() == model.answers
-    expect run_command("reveal-secrets app/submitted").stdout
-      == if has_code { "code: CODE-7\n" } else { "" }
-    expect count_writes_containing("CODE-7") == 0
-
-    remove_file("scan.pdf")
-    power_loss()
-    expect count_files_containing("UPLOAD-")
-      == model.answers.count((_, a) => a.starts_with("UPLOAD-"))
   })
 }
