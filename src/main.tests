@@ -1,12 +1,9 @@
 // What the tests in scenes/ share. They run the real main on a simulated machine, where the form is
 // the file `form`, and the application is in the folder `app`.
 import json
-import sim
-import tasks
 import server/scenarios {
-  CommandResult, HostProcess, becomes_true, check_all_or_nothing, check_concurrent,
-  count_writes_containing, count_files_containing, remove_file, move_clock, power_loss, read_file,
-  run_command, start_command, write_file, main_host,
+  CommandResult, HostProcess, becomes_true, main_host, read_file, run_command, start_command,
+  write_file,
 }
 import unix { FakeProcess, ProcessControl }
 import ./answer { Answer }
@@ -26,6 +23,9 @@ pub const last_answers = "918273\nyes\n"
 // Where the draft keeps the text of docs/slip.pdf.
 pub const stored_slip =
   "app/draft/attachments/d649d9a71f75f48fed37764f42ae238b4f9f8f5dd0ef95441ed472574459caf7"
+
+// A sealed folder of the form with the id "account", from before forms had editions.
+pub const sealed_account = embed "golden/submitted/"
 
 // Runs a scene on a machine that has the bank's key, a form and a payslip.
 pub fn with_tool(has_key: Bool = true, may_lock_memory: Bool = true, scene: fn()) {

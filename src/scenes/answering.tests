@@ -1,9 +1,16 @@
 // Each answer is saved whole, and a customer who comes back is asked only what's needed.
-import server/scenarios { move_clock, power_loss, write_file }
+import server/scenarios { move_clock, power_loss, run_command, write_file }
 import ../main {
   account, asked, change, edit_form, employed, fill, retired, saved_answers, self_employed, status,
-  with_draft, with_tool,
+  submit, with_draft, with_tool,
 }
+
+const name_town_and_pin = `
+  {"id": "account", "title": "Account", "questions": [
+    {"id": "name", "ask": "Name?"},
+    {"id": "town", "ask": "Town?"},
+    {"id": "pin", "ask": "PIN?", "type": "digits", "secret": true}]}
+  `
 
 const savings = `
   {"id": "account", "title": "Account", "questions": [
@@ -92,6 +99,17 @@ test "a line that's cut off isn't taken as an answer" with scenarios {
   with_tool(() => {
     expect fill("Ann Lee\r\n1960-04-01\r\n1 Hi").exit_code == 3
     expect saved_answers().keys() == ["name", "born"]
+  })
+}
+
+test "an answer that was cut off is still needed, and submit doesn't ask for it" with scenarios {
+  with_draft(name_town_and_pin, "", () => {
+    stopped = fill("Ann\r\nLee")
+    expect stopped.exit_code == 3 and stopped.stdout == "" and stopped.stderr.contains("stopped")
+    early = submit("1234\nyes\n")
+    expect early.exit_code == 3 and early.stdout == "" and early.stderr.contains("run fill")
+    expect run_command("status form app/.").stdout
+      == "Account\n  name: Ann\n  town: (needed)\n  pin: (secret, asked when you submit)\n"
   })
 }
 

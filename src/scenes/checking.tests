@@ -9,6 +9,15 @@ const reaches_into_group = `
     {"id": "why", "ask": "Why?", "when": [{"question": "owed", "at_least": 1000}]}]}
   `
 
+const two_mistakes = `
+  {"id": "account", "title": "Account", "questions": [
+    {"id": "work", "ask": "What do you do?", "type": "choice", "choices": ["employed", "retired"]},
+    {"id": "employer", "ask": "Employer?", "when": [
+      {"question": "work", "is": ["employed"]},
+      {"question": "work", "is": ["student"]}]},
+    {"id": "work", "ask": "What did you do before?"}]}
+  `
+
 const work_and_deposit = `
   {"id": "account", "title": "Account", "questions": [
     {"id": "work", "ask": "What do you do?", "type": "choice",
@@ -86,6 +95,15 @@ test "a condition that reaches into a group is a mistake in the form" with scena
       stderr: "pickup: the form is invalid: question why: "
         + "\"when\" can't name a group, or reach into one\n",
     }
+  })
+}
+
+test "only the first of a form's mistakes is reported" with scenarios {
+  with_tool(() => {
+    write_file("form", two_mistakes)
+    run = run_command("check form")
+    expect run.exit_code == 2 and run.stdout == ""
+    expect run.stderr.ends_with("employer: \"when\" names an answer that isn't offered\n")
   })
 }
 

@@ -2,13 +2,11 @@
 import server/scenarios { CommandResult, read_file, run_command, write_file }
 import ../draft
 import ../main {
-  account, asked, employed, fill, folder_contents, prompted, submit, submitted_answers, with_tool,
+  account, asked, employed, fill, folder_contents, prompted, sealed_account, submit,
+  submitted_answers, with_tool,
 }
 
 const sample: [u8] = embed "../../forms/account.json"
-
-// A sealed folder of the form `account`, from before forms had editions.
-const sealed_account = embed "../golden/submitted/"
 
 const loan = `{"id": "loan", "title": "Loan", "questions": [{"id": "name", "ask": "Name?"}]}`
 

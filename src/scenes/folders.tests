@@ -56,6 +56,16 @@ test "someone else's folder, and a damaged draft, are left alone" with scenarios
   })
 }
 
+test "an application isn't started among other files" with scenarios {
+  with_tool(() => {
+    write_file("letters/bank.txt", "Dear bank\n")
+    expect run_command("fill form letters") == CommandResult {
+      exit_code: 1,
+      stderr: "pickup: that folder has other files in it, so choose a new or empty one\n",
+    }
+  })
+}
+
 test "a second run is turned away while the first has the application open" with scenarios {
   with_tool(() => {
     first = start_and_wait("fill form app")

@@ -6,7 +6,8 @@ import server/scenarios {
   start_command, write_file,
 }
 import ../main {
-  change, employed, fill, last_answers, remove, retired, status, stored_slip, submit, with_tool,
+  change, employed, fill, last_answers, remove, retired, sealed_account, status, stored_slip,
+  submit, with_tool,
 }
 
 test "a draft is submitted once, and is then gone" with scenarios {
@@ -146,6 +147,21 @@ test "a change to any sealed file, even the secrets, is reported by every comman
       run = run_command(command)
       expect run.exit_code == 1 and run.stdout == ""
       expect run.stderr.ends_with("the seal is broken: {file} isn't as it was submitted\n")
+    }
+  })
+}
+
+test "a copy of an older sealed folder verifies, until its attachment changes" with scenarios {
+  with_tool(has_key: false, () => {
+    for (name, contents) in sealed_account { write_file("copy/{name}", contents) }
+    receipt = read_file("copy/receipt.txt") else panic("it has a receipt")
+    expect run_command("verify copy") == CommandResult { stdout: receipt }
+    expect run_command("reveal-secrets copy") == CommandResult {}
+
+    write_file("copy/attachments/payslip.txt", "owed\n")
+    expect run_command("verify copy") == CommandResult {
+      exit_code: 1,
+      stderr: "pickup: the seal is broken: attachments/payslip.txt isn't as it was submitted\n",
     }
   })
 }
