@@ -1,43 +1,125 @@
 # pickup
 
-A branching application form for a Linux terminal. It saves each answer as it's given, and when you
-come back it asks only what's needed: what's unanswered, expired or changed on the branch that you're
-on. Submitting turns the draft into one sealed folder with a receipt.
+pickup lets a bank's customer fill in a long application form at a Linux terminal, over as many visits
+as it takes. Later questions can depend on earlier answers. Each answer is saved as it's given, and a
+customer who comes back is asked only the questions that still apply and are unanswered, expired or
+changed. Secret answers, such as a PIN, are never in the draft. Submitting turns the draft into one
+sealed folder with a receipt.
 
-## Running it
-Build it with `stet build -o tmp/pickup`. Each application has a folder of its own.
+## A first application
+From the project's folder, build the program, and make the key that encrypts secret answers.
 
-    export PATH="$PWD/tmp:$PATH"
-    export PICKUP_KEY=$(head -c 32 /dev/urandom | base64)  # the bank's key, for secret answers
+```sh
+stet build -o tmp/pickup
+export PATH="$PWD/tmp:$PATH"
+export PICKUP_KEY=$(head -c 32 /dev/urandom | base64)
+```
 
-    pickup check forms/account.json               # look for mistakes in a form
-    pickup fill forms/account.json tmp/ann        # Ctrl-D stops; run it again to pick up
-    pickup change forms/account.json tmp/ann work
-    pickup remove forms/account.json tmp/ann homes.2
-    pickup status forms/account.json tmp/ann
-    pickup submit forms/account.json tmp/ann      # asks the secrets, and prints the receipt
-    pickup verify tmp/ann/submitted
-    pickup reveal-secrets tmp/ann/submitted       # needs the same key
+Start the sample form in a new folder, `tmp/ann`. This example pipes its answers in, one to a line, and
+stops when they run out. To type them yourself, leave out the `printf`, and press Ctrl-D to stop.
 
-Questions go to standard error, and answers may be piped in, one to a line. The exit code is 0 when
-done, 1 for a failure, 2 for a mistake in the form or the command line, and 3 if you stopped or more
-answers are needed. After a kill, run the same command again.
+```console
+$ printf '%s\n' 'Ann Lee' 1960-04-01 '1 High St' | pickup fill forms/account.json tmp/ann
+Open a current account
+Each answer is saved as you go. Press Ctrl-D to stop for now.
 
-**If a folder is moved while a run has it open, the run carries on in that folder,** under its new
-name. It also keeps to that folder if a link to it is repointed. If the folder is deleted, or moved to
-another disk, the run's next save or submission exits with 1 and prints no receipt. Either way, it
-leaves alone whatever now has the old name.
+What is your full name? (text, at most 200 characters)
+>
+
+When were you born? (a date, as YYYY-MM-DD)
+>
+
+Where do you live? (text)
+>
+
+homes.1.street: List your homes of the last three years, newest first. What is this one's address? (text)
+>
+pickup: stopped. Your draft is saved, so pick it up when you like.
+```
+
+Look at what has been saved, and what's still needed.
+
+```console
+$ pickup status forms/account.json tmp/ann
+Open a current account
+  name: Ann Lee
+  born: 1960-04-01
+  address: 1 High St
+  homes.1.street: (needed)
+  homes.1.months: (needed)
+  work: (needed)
+  employer: (depends on an earlier answer)
+  payslip: (depends on an earlier answer)
+  company: (depends on an earlier answer)
+  company_number: (depends on an earlier answer)
+  tax_number: (depends on an earlier answer)
+  deposit: (needed)
+  source: (depends on an earlier answer)
+  phone: (needed)
+  pin: (secret, asked when you submit)
+```
+
+Pick it up with the same command. Ann has lived at 1 High St for 48 months, is retired, will pay in
+500, and skips her phone number with an empty line. Here `tail` leaves out the questions.
+
+```console
+$ printf '%s\n' '1 High St' 48 retired 500 '' | pickup fill forms/account.json tmp/ann 2>&1 | tail -n 1
+Your draft is complete, and ready to submit.
+```
+
+Submit it, which asks for the PIN and then for a yes. Your reference, time and seal will differ.
+
+```console
+$ printf '%s\n' 2468 yes | pickup submit forms/account.json tmp/ann 2> /dev/null
+Receipt for: Open a current account
+Reference:   6983cf4e-fda5-428d-b948-1b96b2e45ac9
+Submitted:   2027-01-08T05:49:45.894383Z
+Seal:        810c2f9cc6c7386ad3f500e6fd04c6a3b54350c0db126d1c33a00b3577202061
+```
+
+The bank can now check that the sealed folder is intact, and read the PIN with the same key.
+
+```console
+$ pickup verify tmp/ann/submitted
+Receipt for: Open a current account
+Reference:   6983cf4e-fda5-428d-b948-1b96b2e45ac9
+Submitted:   2027-01-08T05:49:45.894383Z
+Seal:        810c2f9cc6c7386ad3f500e6fd04c6a3b54350c0db126d1c33a00b3577202061
+$ pickup reveal-secrets tmp/ann/submitted
+pin: 2468
+```
+
+## Commands
+| Command | What it does |
+|-|-|
+| `check FORM` | Looks for mistakes in a form |
+| `fill FORM DIR` | Starts an application in a folder of its own, or picks it up again |
+| `status FORM DIR` | Shows the answers, and what's still needed |
+| `change FORM DIR work` | Asks one question again, and then any others that are needed |
+| `remove FORM DIR homes.2` | Removes one entry of a [group](#questions-that-repeat) |
+| `submit FORM DIR` | Asks the secrets, seals the application in `DIR/submitted` and prints its receipt |
+| `verify SEALED` | Checks a sealed folder, and prints its receipt |
+| `reveal-secrets SEALED` | Prints a sealed folder's secret answers |
+
+Questions go to standard error, and results to standard output. The exit code is 0 when done, 1 for a
+failure, 2 for a mistake in the form or the command line, and 3 if you stopped or more answers are
+needed. After a kill, run the same command again, but see [Limits](#limits) first if it was a `remove`
+or its answers were piped.
 
 A question that's asked again shows "You had said", and **Enter keeps that answer**, whose
 `valid_days` then start again. An attachment can't be kept, and nor can an answer that the question no
 longer accepts, so there Enter only asks again. To clear an optional question's answer, type `-`.
 
+Secret answers are asked only by `submit`, without echo, and are encrypted in memory with
+AES-256-GCM. **Keep the key,** since they can't be read without it.
+
 The sealed folder is read-only. It has `application.json`, `attachments/`, `secrets.enc`,
 `SHA256SUMS` and `receipt.txt`, whose seal is the SHA-256 of `SHA256SUMS`.
 
-Secret answers are asked only by `submit`, without echo, and are encrypted in memory with
-AES-256-GCM. Keep the key, since they can't be read without it. Core dumps are turned off first.
-Memory is also locked against swap, if the user may do that.
+If a folder is moved while a run has it open, the run carries on in that folder, under its new
+name. It also keeps to that folder if a link to it is repointed. If the folder is deleted, or moved to
+another disk, the run's next save or submission exits with 1 and prints no receipt. Either way, it
+leaves alone whatever now has the old name.
 
 ## Writing a form
 A form is JSON with an `id`, a `title` and `questions`, as in [forms/account.json](forms/account.json).
@@ -122,111 +204,44 @@ entry that applies, or if no more than `min` entries apply.
 - A draft that's copied by hand into a folder that a run has open isn't noticed, and that run's next
   save or submission replaces it.
 
-## What's proved, and what's tested
-The proofs hold for every form and draft. They share these gaps:
-- Most are about one step, such as opening a draft or asking one question. That a command passes the
-  draft unharmed from step to step is only tested.
-- For files, they say which calls are made, with what and in what order. What those calls do to a
-  disk, and which path names which file, is only tested.
-- Reading a line from the customer is only tested. So is finding the questions, groups and mistakes
-  in a form's file.
+## What's proved, and what's only tested
+The proofs hold for every form and draft, but most cover one step, such as asking one question. That a
+command passes the draft unharmed from step to step is only tested. For files, the proofs say which
+calls are made and in what order, and not what those calls do to a disk.
 
-**A run keeps to its own folder.**
-- Proved: a run opens at most one folder to change. It makes that folder by name if it has to, and
-  from then on changes files only through the open folder.
-- Only tested: that it reads its draft and receipt from there too, and what happens when the folder
-  is moved, deleted or replaced.
+These things are proved:
+- **Answers are kept.** Each is saved and synced before the run goes on, and no other changes. With an
+  unchanged form, all of them read back, except an attachment whose copy is found damaged. Enter never
+  erases an answer, and a draft never opens with a lower edition or another form.
+- **Only what's needed is asked.** `fill` asks only the questions that apply, aren't secret and have
+  no current answer, and it finishes only when none is left.
+- **Secrets stay out of the draft.** Asking for them writes no file. Core dumps are turned off first,
+  and either memory is locked or a warning is given.
+- **A submission is the branch finally taken.** Apart from secrets, it has the draft's current answer
+  to every question on that branch, and to no other. It lists just those answers' attachments.
+- **Removing an entry leaves the others whole.** Their answers keep their values and their ages.
+- **The draft outlasts an unfinished submission.** The sealed folder is written, made read-only,
+  synced and renamed to `submitted/` before the draft is removed.
+- **Nothing typed is echoed into redirected output.** All that `submit` writes to a redirected
+  standard output is the receipt of a folder that has passed `verify` and belongs to the named form.
+- **A run keeps to its own folder.** Once it has opened that, it changes files only through it.
 
-**Answers are kept.**
-- Proved: each answer is saved and synced to disk before the run goes on, and the other answers are
-  left alone. An attachment's copy is synced too, and no save removes a copy that an answer needs.
-- Proved: if the form hasn't changed, resuming brings back every answer, except an attachment whose
-  copy is found damaged. It starts afresh only if there's no draft file.
-- Proved: a draft opens with the edition that saved it or a higher one, and never with a lower one or
-  another form. Nothing is asked, saved, attached or submitted until the draft has opened, or been
-  found missing. `status` never saves it.
-- Only tested: that after the form is edited, resuming keeps every answer whose question is still
-  there and isn't secret.
-- Only tested: that a copy has the whole file, with the right size and digest; telling a damaged
-  copy from a good one; and that a run with a lower edition leaves every file as it was.
+These things are only tested:
+- A form's file is read rightly, and its mistakes are found.
+- A typed line is read as the right value, the editing keys and signals work, and a terminal never
+  echoes a secret. The prompts and `status` say the right things.
+- Answers survive an edit to the form, an attachment is copied whole, and a damaged copy is noticed.
+- No other file or message holds a secret readably, and the key reveals exactly what was typed.
+- No file keeps a trace of a removed entry, or of an abandoned branch after submission.
+- A kill, a power cut or a failing disk leaves a draft or exactly one application, and all of a
+  removed entry or none of it.
+- A second run is kept out, and a run copes with its folder being moved, deleted or replaced.
+- The receipt is right, and `verify` notices a change to the sealed folder.
 
-**An answer is saved whole.**
-- Proved: a line of 4,095 bytes or more is never taken from a terminal.
-- Only tested, at a real terminal: that a line is exactly what its edits left, or is refused. Drawn
-  pastes and edits are compared with a plain model.
-- Only tested: the echo, Ctrl-C, Ctrl-D, and resuming with `fg`.
+Every submission also checks, as it runs, that its secrets are those of the branch taken, and that each
+attachment matches its digest.
 
-**Enter never erases an answer.**
-- Proved: Enter, or a line of only spaces, keeps an earlier answer that the question still accepts,
-  unless it's an attachment. Otherwise it leaves that answer as it was.
-- Proved: a kept answer counts as given at that moment, and no other answer or age changes. Only `-`
-  turns an answer into a skip.
-- Only tested: what the prompts and corrections say, including the words after "You had said"; that
-  `-` does clear an optional answer; and that it's an ordinary answer elsewhere.
-
-**Secrets stay off the disk.**
-- Proved: a draft never holds an answer to a question that the form marks secret, in any entry or
-  outside one, and `submit` records no answer. Resuming saves that draft at once, and clears its
-  temporaries.
-- Proved: asking for secrets writes no file, prints only fixed messages and the form's own
-  questions, and hands on the cipher's output for `secrets.enc`. Before a secret is asked for or
-  decrypted, core dumps have been turned off, and either memory has been locked or the warning about
-  swap has been given.
-- Proved: a text secret that isn't skipped is taken exactly as it was read, apart from a carriage
-  return at its end.
-- Only tested: that no write, and nothing else that `submit` prints, contains a secret; that a
-  terminal doesn't echo one, even after a stop and `fg`; that the key reveals exactly what was typed,
-  under its entry's name; that there's one warning if the lock is refused, and none otherwise; and that
-  the lock takes effect, if the tests' user may have one.
-
-**Only what's needed is asked.**
-- Proved: `fill` asks only questions that aren't secret, are on the branch and have no current
-  answer, and finishes only when none is left. An answer is current if it has the question's wording
-  and options, fits its type and limits, and hasn't expired. One that's just been given is current.
-- Proved: if any of a question's choices has a digit, a line picks only the choice that it names.
-- Only tested: that anything else that's typed is read as the right value, and that a good one isn't
-  refused; the order of an entry's questions; and what `status` lists. Generated histories of a group
-  are compared with a plain model.
-
-**A submission is the branch finally taken.**
-- Proved: apart from secrets, it answers every question on that branch, and no other. Each answer is
-  the draft's own, and is still current after the customer's yes. Its list of attachments matches
-  those answers, and the text saved as `application.json` reads back as that submission.
-- Proved: it has exactly the entries that apply, with no gaps, and each yes or no that applies. In an
-  entry, it has the answers and lists the secrets of just those questions whose conditions hold.
-- Checked on every submission: the secrets are those of the branch taken, and each listed attachment
-  has been copied and matches its digest.
-- Only tested: that the sealed folder holds nothing else, and that an abandoned branch leaves no
-  trace.
-
-**Removing an entry leaves the others whole.**
-- Proved: once `remove` has opened the draft, all that it saves is that draft without the named entry.
-  That entry applied, and so did more than `min`. Each later entry's answers are one number down, with
-  their ages, and all other answers are as they were. It reads no input, and prints nothing on
-  standard output.
-- Only tested: that an entry that may go isn't refused; that the group's last entry is left blank;
-  that the removed attachments leave the disk; and that a kill, a power cut or a failing disk leaves
-  all of the entry or none.
-
-**A kill leaves a draft or one application.**
-- Proved: nothing is submitted until the confirmation has been read as a yes. The sealed folder is
-  written, made read-only and synced before it's renamed to `submitted/`.
-- Proved: the draft is removed only once that rename has been synced. A later run removes a leftover
-  draft's answers only if `submitted/` passes `verify` and has that draft's reference. A draft that
-  can't be removed doesn't make the command fail.
-- Proved: a run never waits for another's lock.
-- Only tested: that nothing but the customer's own yes is read as one; that a run takes the lock, and
-  so keeps a second one out; and recovery as a whole. The tests simulate kills, power cuts and disk
-  failures at the file operations of starting, answering, attaching and submitting.
-  `slow/kill.py tmp/pickup` kills the real program at each system call that changes a file, as it
-  submits and as it removes an entry.
-
-**A receipt is for the form that was named.**
-- Proved: `submit` prints a receipt only from a folder that has passed `verify` and has that form's
-  id. `status` prints only after it has read that form's draft or submission.
-- Only tested: that any edition of its own form gets the same receipt or reference.
-
-**A change to the sealed folder shows.**
-- Only tested: the receipt and `verify`. The tests change each file, remove or swap entries, and add
-  files, links, folders and pipes. They also rewrite a folder, checksums and all, and check that its
-  own seal is what's shown.
+`stet prove --list-claims` lists exactly what's proved, and `stet test --scripts` runs the tests. Those
+in src/scenes/ run whole commands on a simulated machine, and those in test/ run the built program.
+`slow/kill.py tmp/pickup` kills a real submission and a real removal at each call that changes a file.
+[NOTES.md](NOTES.md) has the finer rules.
