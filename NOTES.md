@@ -33,7 +33,7 @@ The exceptions that the owner has accepted are under [Limits](README.md#limits) 
 - A choice's name may be typed in any case.
 - `-` skips an optional question that has an earlier answer, even if that was a skip. There, a choice
   named `-` can be picked only by position, if its list has positions, and a file of that name is
-  `./-`.
+  `./-`. Anywhere else, `-` is an ordinary answer.
 - A skipped answer meets no condition.
 - An attachment is copied when it's given, and has to be a regular file that isn't empty. `~/` means
   the home folder. If the copy is lost or damaged, it's asked for again. If it can't be read, the
@@ -81,6 +81,7 @@ The exceptions that the owner has accepted are under [Limits](README.md#limits) 
 ### Submitting
 - `submit` asks only the secrets and the confirmation, and asks them afresh each time. If any other
   answer is needed, even one that expires while it waits, it stops and says to run `fill`.
+- If the draft can't be removed once it has been submitted, `submit` says so, and still succeeds.
 - A submitted attachment is named after its question, with its extension if that's up to 8 letters or
   digits.
 - The seal covers the names, kinds and contents of all that's in the folder, even an empty

@@ -222,8 +222,9 @@ These things are proved:
 - **Removing an entry leaves the others whole.** Their answers keep their values and their ages.
 - **The draft outlasts an unfinished submission.** The sealed folder is written, made read-only,
   synced and renamed to `submitted/` before the draft is removed.
-- **Nothing typed is echoed into redirected output.** All that `submit` writes to a redirected
-  standard output is the receipt of a folder that has passed `verify` and belongs to the named form.
+- **Nothing typed gets into a saved receipt.** An answer's echo goes only to a terminal. All that
+  `submit` writes to a redirected standard output is the receipt of a folder that has passed `verify`
+  and belongs to the named form.
 - **A run keeps to its own folder.** Once it has opened that, it changes files only through it.
 
 These things are only tested:
@@ -236,7 +237,7 @@ These things are only tested:
 - A kill, a power cut or a failing disk leaves a draft or exactly one application, and all of a
   removed entry or none of it.
 - A second run is kept out, and a run copes with its folder being moved, deleted or replaced.
-- The receipt is right, and `verify` notices a change to the sealed folder.
+- The sealed folder holds nothing extra, its receipt is right, and `verify` notices a change to it.
 
 Every submission also checks, as it runs, that its secrets are those of the branch taken, and that each
 attachment matches its digest.
